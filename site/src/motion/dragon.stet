@@ -1,0 +1,160 @@
+// How the dragon moves. Its head chases the pearl, its body slides along the curve that the head
+// has drawn, and that curve sways, sags and tightens. Speeds are in units a second.
+import math { pi, tau }
+import ../rules/plane { Point, direction, distance, origin, point, turn_between }
+import ./easing { approach, ramp }
+import ./spine { Joint }
+
+pub const joint_count = 130
+pub const joint_spacing = 14.0
+
+// The snout stops this far from the pearl. That's more than the radius of its tightest turn, so it
+// can't end up circling a pearl that it never reaches.
+pub const reach = 30.0
+const tightest_turn = 27.0
+const top_speed = 1800.0
+
+// Each coil lies this much outside the one before, which leaves a gap for cloud to bulge through.
+const coil_gap = 40.0
+
+// These set the feel of the body.
+const gravity = 90.0
+const air_drag = 4.0
+const stiffness = 300.0
+const tension = 0.035
+const fling = 6.0
+const lurch = 0.12
+const swimming = 170.0
+
+// A stretch of the body that's drawn in toward `center` by pulling, and can't get nearer than
+// `radius`.
+pub data Cinch { first: Int, last: Int, center: Point, radius: F64 }
+
+pub type Dragon {
+  pub readonly joints: List<Joint>,
+  // Each joint's roll is 1 if its back is up when it flies to the right, and -1 if to the left.
+  pub readonly rolls: List<F64>,
+  pub readonly speed: F64 = 0.0,
+  // The speed of the last moment, which lingers as the strain in a rope does.
+  pub readonly pull: F64 = 0.0,
+  heading: F64 = 0.0,
+  // How much longer the body is than at rest, as a share of that length, and how fast that's
+  // growing.
+  stretch: F64 = 0.0,
+  stretching: F64 = 0.0,
+  // This is positive if it has lately flown to the right.
+  rightward: F64 = 1.0,
+  age: F64 = 0.0,
+}
+
+// A dragon that's flying to the right, with its body in waves behind it.
+pub fn Dragon.new(snout: Point) -> Dragon {
+  track = List.filled_by(joint_count, i => {
+    Joint { position: snout + point(F64(-i) * joint_spacing, 60.0 - (F64(i) * 0.16).cos() * 60.0) }
+  })
+
+  Dragon {
+    joints: spine.thread(track, joint_count, joint_spacing),
+    rolls: List.filled(joint_count, 1.0),
+  }
+}
+
+pub fn Dragon.snout(self) -> Point { @joints[0].position }
+
+pub fn Dragon.body(self) -> List<Point> { @joints.map(joint => joint.position) }
+
+// The springs are stable for steps of up to a fiftieth of a second. The body floats on `surface`.
+pub fn Dragon.advance(edit self, seconds: F64, pearl: Point, cinches: [Cinch], surface: F64) {
+  @age += seconds
+  old_velocity = direction(@heading) * @speed
+  snout = @chase(seconds, pearl)
+  jolt = old_velocity - direction(@heading) * @speed
+
+  @sway(seconds, jolt, cinches, surface)
+  @spring(seconds)
+  @roll_upright(seconds)
+  if distance(snout, @snout()) > 0.001 { @joints.insert(0, Joint { position: snout }) }
+  @joints = spine.thread(@joints, joint_count, joint_spacing * (1.0 + @stretch))
+}
+
+// Turns and speeds the head toward the pearl, and returns where the snout gets to.
+fn Dragon.chase(edit self, seconds: F64, pearl: Point) -> Point {
+  to_pearl = pearl - @snout()
+  gap = max(0.0, to_pearl.length() - reach)
+  approach(edit @speed, min(gap * 20.0, top_speed), seconds, 0.03)
+  approach(edit @pull, @speed, seconds, if @speed > @pull { 0.1 } else { 0.7 })
+
+  travel = min(@speed * seconds, gap)
+  widest = travel / tightest_turn
+  turn = turn_between(direction(@heading), to_pearl).clamp(-widest, widest)
+  @heading = (@heading + turn).floor_mod(tau)
+  @snout() + direction(@heading) * travel
+}
+
+// When the head stops or swerves, the body carries on by part of that `jolt`.
+fn Dragon.sway(edit self, seconds: F64, jolt: Point, cinches: [Cinch], surface: F64) {
+  pushes = List.filled_by(joint_count, index => @push_on(index, cinches, surface))
+  for index, push in pushes {
+    edit joint = @joints[index]
+    joint.sway += push * seconds + jolt * (lurch * tailward(index))
+    joint.sway *= 1.0 - air_drag * seconds
+
+    // The head and the neck hold their course.
+    joint.position += joint.sway * (seconds * ramp(F64(index), 1, 9))
+  }
+}
+
+fn tailward(index: Int) -> F64 { F64(index) / F64(joint_count - 1) }
+
+// The sum of the forces on a joint.
+fn Dragon.push_on(self, index: Int, cinches: [Cinch], surface: F64) -> Point {
+  position = @joints[index].position
+  bend = spine.bend(@joints, index)
+  kink = bend * 2.0 - spine.bend(@joints, index - 1) - spine.bend(@joints, index + 1)
+
+  // A dragon at rest hovers, so that a loop stays where it was left.
+  weight = gravity * ramp(@pull, 0, 40) - max(0.0, position.y - surface) * 12.0
+  push = kink * stiffness + bend * (tension * @pull) + point(0, weight)
+
+  match cinches.first_where(cinch => cinch.first <= index <= cinch.last) {
+    some(cinch) => push + cinch.push_on(index, position, @pull)
+    none => push + @play(index)
+  }
+}
+
+// A stretch that's free ripples as it swims, and toward the tail it swings wide of each turn.
+fn Dragon.play(self, index: Int) -> Point {
+  ripple = (F64(index) * 0.26 - @age * 3.2).sin() * swimming * (0.5 + tailward(index))
+  outward = -spine.bend(@joints, index, reach: 4) * (fling * tailward(index) * ramp(@speed, 0, 700))
+  spine.tangent(@joints, index).perpendicular() * ripple + outward
+}
+
+fn Cinch.push_on(self, index: Int, position: Point, pull: F64) -> Point {
+  // The coils make a spiral, which starts from the tail's end. Its area grows evenly with its
+  // length.
+  length = max(0.0, F64(@last - index) * joint_spacing - 0.7 * tau * @radius)
+  radius = (@radius * @radius + length * coil_gap / pi).sqrt()
+  slack = distance(position, @center) - radius
+  inward = (@center - position).normalize_or_zero()
+  if slack < 0.0 { return inward * (slack * 40.0) }
+
+  // The loop gives up its length about as fast as the head takes it away.
+  inward * (pull / tau * air_drag * ramp(slack, 0, 30))
+}
+
+// Speed stretches the body, and it bounces a little when it's let go.
+fn Dragon.spring(edit self, seconds: F64) {
+  wanted = 0.05 * ramp(@speed, 0, 1400)
+  @stretching += ((wanted - @stretch) * 50.0 - @stretching * 4.0) * seconds
+  @stretch += @stretching * seconds
+}
+
+// After a while upside down, the head rolls over, and the twist runs down the body as in a ribbon.
+fn Dragon.roll_upright(edit self, seconds: F64) {
+  approach(edit @rightward, @heading.cos(), seconds, 0.5)
+  side = if @rightward.abs() > 0.45 { @rightward } else { @rolls[0] }
+  approach(edit @rolls[0], 1.0.copysign(side), seconds, 0.07)
+
+  share = min(1.0, seconds * 50.0)
+  for i in reverse 1..joint_count { @rolls[i] += (@rolls[i - 1] - @rolls[i]) * share }
+}
