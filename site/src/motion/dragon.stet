@@ -1,11 +1,11 @@
 // How the dragon moves. Its head chases the pearl, its body slides along the curve that the head
 // has drawn, and that curve sways, sags and tightens. Speeds are in units a second.
-import math { pi, tau }
+import math { tau }
 import ../rules/plane { Point, direction, distance, origin, point, turn_between }
 import ./easing { approach, ramp }
 import ./spine { Joint }
 
-pub const joint_count = 130
+pub const joint_count = 150
 pub const joint_spacing = 14.0
 
 // The snout stops this far from the pearl. That's more than the radius of its tightest turn, so it
@@ -14,17 +14,18 @@ pub const reach = 30.0
 const tightest_turn = 27.0
 const top_speed = 1800.0
 
-// Each coil lies this much outside the one before, which leaves a gap for cloud to bulge through.
-const coil_gap = 40.0
+// A second coil lies this much outside the first, which leaves a gap for cloud to bulge through.
+const coil_gap = 34.0
 
 // These set the feel of the body.
 const gravity = 90.0
 const air_drag = 4.0
-const stiffness = 300.0
+const stiffness = 220.0
 const tension = 0.035
 const fling = 6.0
 const lurch = 0.12
 const swimming = 170.0
+const vapor_pressure = 110.0
 
 // A stretch of the body that's drawn in toward `center` by pulling, and can't get nearer than
 // `radius`.
@@ -114,11 +115,11 @@ fn Dragon.push_on(self, index: Int, cinches: [Cinch], surface: F64) -> Point {
 
   // A dragon at rest hovers, so that a loop stays where it was left.
   weight = gravity * ramp(@pull, 0, 40) - max(0.0, position.y - surface) * 12.0
-  push = kink * stiffness + bend * (tension * @pull) + point(0, weight)
+  push = kink * stiffness + point(0, weight)
 
   match cinches.first_where(cinch => cinch.first <= index <= cinch.last) {
     some(cinch) => push + cinch.push_on(index, position, @pull)
-    none => push + @play(index)
+    none => push + bend * (tension * @pull) + @play(index)
   }
 }
 
@@ -130,16 +131,16 @@ fn Dragon.play(self, index: Int) -> Point {
 }
 
 fn Cinch.push_on(self, index: Int, position: Point, pull: F64) -> Point {
-  // The coils make a spiral, which starts from the tail's end. Its area grows evenly with its
-  // length.
-  length = max(0.0, F64(@last - index) * joint_spacing - 0.7 * tau * @radius)
-  radius = (@radius * @radius + length * coil_gap / pi).sqrt()
-  slack = distance(position, @center) - radius
+  away = distance(position, @center)
   inward = (@center - position).normalize_or_zero()
-  if slack < 0.0 { return inward * (slack * 40.0) }
+  if away < @radius { return inward * ((away - @radius) * vapor_pressure) }
+
+  // The coil nearest the tail was made first, and the others lie outside it.
+  turns = F64(@last - index) * joint_spacing / (tau * @radius)
+  slack = away - @radius - coil_gap * ramp(turns, 0.8, 1.5)
 
   // The loop gives up its length about as fast as the head takes it away.
-  inward * (pull / tau * air_drag * ramp(slack, 0, 30))
+  inward * (1.4 * pull / tau * air_drag * ramp(slack, 0, 30))
 }
 
 // Speed stretches the body, and it bounces a little when it's let go.

@@ -14,7 +14,7 @@ fn Dragon.length(self) -> F64 {
   total
 }
 
-const rest_length = 129.0 * 14.0
+const rest_length = 149.0 * 14.0
 
 test "the dragon comes to rest at the pearl, wherever that is" {
   pearl = each(point(500, 0), point(-300, 0), point(0, 40), point(-10, -35))

@@ -1,0 +1,88 @@
+// How a puff moves and looks, when it's free and when it's caught. Nothing here can change its
+// water.
+import math { tau }
+import ../rules/grips { Grip }
+import ../rules/plane { Point, direction, distance, origin, point }
+import ../rules/water { Form, Puff }
+import ./dragon { Dragon }
+import ./easing { approach, ramp }
+import ./sky { Sky }
+import ./spine
+
+pub fn radius_for(drops: Int) -> F64 { F64(drops).sqrt() * 8.0 }
+
+// A free puff drifts home, and is stirred by the dragon as that goes by.
+pub fn drift(
+  puff: Puff,
+  others: [Puff],
+  dragon: Dragon,
+  sky: Sky,
+  time: F64,
+  seconds: F64,
+) -> Form {
+  var form = puff.form
+  to_home = sky.home(form.home, time) - form.position
+
+  // The pull is stronger up and down than sideways, which makes a cloud wider than it's tall.
+  pull = point(to_home.x * 0.35, to_home.y * 1.1)
+  homing = pull.normalize_or_zero() * min(pull.length(), 70.0)
+  eddy = direction(time * (0.4 + form.quirk * 0.5) + form.quirk * tau) * 14.0
+  push = homing + eddy + jostling(form, others) + wake(form.position, dragon)
+  move(edit form, push, 1.8, seconds)
+
+  approach(edit form.radius, radius_for(puff.drops), seconds, 0.3)
+  approach(edit form.gloom, 0, seconds, 1.6)
+  form.bulge *= 1.0 - easing.share(seconds, 0.5)
+  if to_home.y > -130.0 { form.haze = max(0.0, form.haze - seconds * 0.45) }
+  form
+}
+
+// A caught puff is herded by the body. `fullness` is 1 when the vapor just fits in the loop.
+pub fn gather(puff: Puff, others: [Puff], grip: Grip, fullness: F64, seconds: F64) -> Form {
+  var form = puff.form
+  outward = form.position - grip.noose.center()
+  huddle = outward * (-16.0 * ramp(fullness, 0.25, 1.5))
+  move(
+    edit form,
+    huddle + herding(form, grip.noose.corners) + jostling(form, others) * 1.6,
+    9,
+    seconds,
+  )
+
+  squeezed = ramp(fullness, 0.6, 1.5)
+  approach(edit form.radius, radius_for(puff.drops), seconds, 0.3)
+  approach(edit form.gloom, ramp(fullness, 0.5, 1.4), seconds, 0.25)
+  form.bulge = form.bulge.mix(outward * (squeezed * 1.1), easing.share(seconds, 0.15))
+  form.haze = max(0.0, form.haze - seconds * squeezed * 4.0)
+  form
+}
+
+fn move(edit form: Form, push: Point, drag: F64, seconds: F64) {
+  form.velocity += (push - form.velocity * drag) * seconds
+  form.position += form.velocity * seconds
+}
+
+// Puffs may overlap a good deal before they push each other apart.
+fn jostling(form: Form, others: [Puff]) -> Point {
+  var push = origin
+  for other in others {
+    away = form.position - other.form.position
+    overlap = (form.radius + other.form.radius) * 0.66 - away.length()
+    if overlap > 0.0 { push += away.normalize_or_zero() * (overlap * 9.0) }
+  }
+
+  push
+}
+
+// The push from the nearest part of the body.
+fn herding(form: Form, corners: [Point]) -> Point {
+  nearest = corners.min_by(corner => distance(corner, form.position)) else return origin
+  away = form.position - nearest
+  away.normalize_or_zero() * (max(0.0, 12.0 + form.radius * 0.6 - away.length()) * 160.0)
+}
+
+// The air that the head drags along.
+fn wake(spot: Point, dragon: Dragon) -> Point {
+  nearness = ramp(distance(spot, dragon.snout()), 90, 20)
+  spine.tangent(dragon.joints, 0) * (-nearness * min(dragon.speed, 900.0) * 0.7)
+}

@@ -1,0 +1,109 @@
+// The whole scene, and how it goes from one moment to the next.
+import math { pi }
+import random { Rng }
+import ../rules/grips { Grip }
+import ../rules/loops { Loop }
+import ../rules/plane { Point, direction, point }
+import ../rules/water { Form, Water }
+import ./dragon { Cinch, Dragon }
+import ./puffs
+import ./sky { Sky, cloud_count }
+
+const longest_step = 0.02
+
+// These are the drops in each puff of a new cloud, from its middle outward.
+const first_puffs = [34, 30, 26, 24, 22, 20, 18, 18, 16, 16, 14, 14, 14, 14]
+
+pub type World {
+  pub readonly sky: Sky,
+  pub readonly dragon: Dragon,
+  pub readonly pearl: Point,
+  pub readonly water: Water,
+  pub readonly loops: List<Loop> = [],
+  pub readonly grips: List<Grip> = [],
+  pub readonly time: F64 = 0.0,
+  // The river's drops, smoothed so that its surface doesn't jump.
+  pub readonly level: F64,
+  rng: Rng,
+}
+
+pub fn World.new(sky: Sky, seed: Int) -> World {
+  var rng = random.new(seed), water = Water()
+  for home in 0..cloud_count {
+    for index, drops in first_puffs {
+      offset = direction(F64(index) * 2.4 + rng.float() * 0.6) * F64(index).sqrt()
+      position = sky.home(home, 0) + offset * point(34, 14)
+      water.evaporate(drops, Form {
+        position,
+        home,
+        radius: puffs.radius_for(drops),
+        quirk: rng.float(),
+      })
+    }
+  }
+
+  pearl = sky.at(0.58, 0.66)
+  World { sky, dragon: Dragon(pearl - point(30, 0)), pearl, level: F64(water.river), water, rng }
+}
+
+pub fn World.surface(self) -> F64 { @sky.surface(@level) }
+
+// This is 1 when the vapor in a grip just fits, and more when it doesn't.
+pub fn World.fullness(self, grip: Grip) -> F64 {
+  F64(@water.vapor_in(grip.noose)) / F64(max(grip.noose.room, 1))
+}
+
+// Lets `seconds` pass, while the pearl goes in a straight line to `pearl`.
+pub fn World.advance(edit self, seconds: F64, pearl: Point) {
+  steps = (seconds / longest_step).ceil().to_int_clamped()
+  for steps_left in reverse 1..=steps {
+    @pearl = @pearl.mix(@sky.nearest_to(pearl), 1.0 / F64(steps_left))
+    @step(seconds / F64(steps))
+  }
+}
+
+fn World.step(edit self, seconds: F64) {
+  @time += seconds
+  @dragon.advance(seconds, @pearl, @cinches(), @surface())
+  @loops = loops.find(@dragon.body())
+  @grips = grips.find(@loops, @water.puffs)
+  @move_puffs(seconds)
+}
+
+// A loop that holds cloud tightens until the vapor pushes back. An empty one pulls through.
+fn World.cinches(self) -> List<Cinch> {
+  holding = @grips.map(grip => @cinch_around(grip))
+  holding + @loops.map(noose => {
+    Cinch { first: noose.first, last: noose.last, center: noose.center(), radius: 1 }
+  })
+}
+
+// This takes in every coil around the grip, so that they tighten together.
+fn World.cinch_around(self, grip: Grip) -> Cinch {
+  center = grip.noose.center()
+  var first = grip.noose.first, last = grip.noose.last
+  for noose in @loops {
+    if not noose.winds_around(center) { continue }
+    first = min(first, noose.first)
+    last = max(last, noose.last)
+  }
+
+  // More coils press the same vapor into less room.
+  area = F64(@water.vapor_in(grip.noose)) * loops.area_per_drop / (2.4 * F64(grip.coils))
+  Cinch { first, last, center, radius: max((area / pi).sqrt(), 34.0) }
+}
+
+fn World.move_puffs(edit self, seconds: F64) {
+  before = copy @water.puffs
+  for index, puff in before {
+    if @grips.any(grip => grip.caught.has(index)) { continue }
+    @water.reshape_puff(index, puffs.drift(puff, before, @dragon, @sky, @time, seconds))
+  }
+
+  for grip in @grips {
+    fullness = @fullness(grip)
+    for index in grip.caught {
+      @water.reshape_puff(index, puffs.gather(before[index], before, grip, fullness, seconds))
+    }
+  }
+}
