@@ -83,7 +83,7 @@ fn Dragon.chase(edit self, seconds: F64, pearl: Point) -> Point {
   to_pearl = pearl - @snout()
   gap = max(0.0, to_pearl.length() - reach)
   approach(edit @speed, min(gap * 20.0, top_speed), seconds, 0.03)
-  approach(edit @pull, @speed, seconds, if @speed > @pull { 0.1 } else { 0.7 })
+  approach(edit @pull, @speed, seconds, if @speed > @pull { 0.1 } else { 0.45 })
 
   travel = min(@speed * seconds, gap)
   widest = travel / tightest_turn

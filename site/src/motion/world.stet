@@ -4,12 +4,17 @@ import random { Rng }
 import ../rules/grips { Grip }
 import ../rules/loops { Loop }
 import ../rules/plane { Point, direction, point }
-import ../rules/water { Form, Water }
+import ../rules/water { Form, Raindrop, Water }
 import ./dragon { Cinch, Dragon }
+import ./easing
 import ./puffs
 import ./sky { Sky, cloud_count }
+import ./weather
 
 const longest_step = 0.02
+
+// The loops squeeze once in this many seconds, whatever the frame rate.
+const beat = 0.08
 
 // These are the drops in each puff of a new cloud, from its middle outward.
 const first_puffs = [34, 30, 26, 24, 22, 20, 18, 18, 16, 16, 14, 14, 14, 14]
@@ -24,6 +29,11 @@ pub type World {
   pub readonly time: F64 = 0.0,
   // The river's drops, smoothed so that its surface doesn't jump.
   pub readonly level: F64,
+  // These count the drops that have ever been wrung out, and list those that have just landed.
+  pub readonly wrung: Int = 0,
+  pub readonly splashes: List<Raindrop> = [],
+  // A puff of mist rises each time that this reaches 1.
+  mist_due: F64 = 0.8,
   rng: Rng,
 }
 
@@ -55,6 +65,7 @@ pub fn World.fullness(self, grip: Grip) -> F64 {
 
 // Lets `seconds` pass, while the pearl goes in a straight line to `pearl`.
 pub fn World.advance(edit self, seconds: F64, pearl: Point) {
+  @splashes.clear()
   steps = (seconds / longest_step).ceil().to_int_clamped()
   for steps_left in reverse 1..=steps {
     @pearl = @pearl.mix(@sky.nearest_to(pearl), 1.0 / F64(steps_left))
@@ -63,11 +74,40 @@ pub fn World.advance(edit self, seconds: F64, pearl: Point) {
 }
 
 fn World.step(edit self, seconds: F64) {
+  is_beat = ((@time + seconds) / beat).floor() > (@time / beat).floor()
   @time += seconds
   @dragon.advance(seconds, @pearl, @cinches(), @surface())
+  @move_puffs(seconds)
+  @turn_water(seconds)
+  if is_beat { weather.merge_wisps(edit @water, @free_puffs()) }
+
   @loops = loops.find(@dragon.body())
   @grips = grips.find(@loops, @water.puffs)
-  @move_puffs(seconds)
+  if is_beat { @wring() }
+}
+
+fn World.wring(edit self) {
+  before = @water.rain.size
+  for grip in @grips { @water.wring(grip.noose, grip.coils) }
+  @wrung += @water.rain.size - before
+}
+
+fn World.turn_water(edit self, seconds: F64) {
+  surface = @surface()
+  @splashes.append(weather.fall(edit @water, edit @rng, surface, seconds))
+  easing.approach(edit @level, F64(@water.river), seconds, 0.4)
+
+  @mist_due += weather.mist_rate(@water.river) * seconds
+  if @mist_due >= 1.0 {
+    @mist_due = 0
+    weather.raise_mist(edit @water, edit @rng, @sky, surface)
+  }
+}
+
+pub fn World.is_caught(self, puff: Int) -> Bool { @grips.any(grip => grip.caught.has(puff)) }
+
+fn World.free_puffs(self) -> List<Int> {
+  List.filled_by(@water.puffs.size, index => index).filter(index => not @is_caught(index))
 }
 
 // A loop that holds cloud tightens until the vapor pushes back. An empty one pulls through.
@@ -90,14 +130,14 @@ fn World.cinch_around(self, grip: Grip) -> Cinch {
 
   // More coils press the same vapor into less room.
   area = F64(@water.vapor_in(grip.noose)) * loops.area_per_drop / (2.4 * F64(grip.coils))
-  Cinch { first, last, center, radius: max((area / pi).sqrt(), 34.0) }
+  tightest = if grip.coils == 1 { 56.0 } else { 41.0 }
+  Cinch { first, last, center, radius: max((area / pi).sqrt(), tightest) }
 }
 
 fn World.move_puffs(edit self, seconds: F64) {
   before = copy @water.puffs
-  for index, puff in before {
-    if @grips.any(grip => grip.caught.has(index)) { continue }
-    @water.reshape_puff(index, puffs.drift(puff, before, @dragon, @sky, @time, seconds))
+  for index in @free_puffs() {
+    @water.reshape_puff(index, puffs.drift(before[index], before, @dragon, @sky, @time, seconds))
   }
 
   for grip in @grips {

@@ -53,7 +53,77 @@ test "a loop gathers its cloud as it tightens, and darkens no other" {
   world.pull_away()
   expect world.grips.map(grip => Int(grip.coils)) == [1]
   expect world.spread() < loose * 0.6
-  for puff in world.water.puffs[..70] {
+  for puff in world.water.puffs.filter(puff => puff.form.haze == 0.0) {
     expect (puff.form.gloom > 0.5) == (puff.form.home == target)
+  }
+}
+
+test "a loose loop makes no rain" {
+  var world = new_world()
+  world.circle_target(1, radius: 200)
+  expect world.grips.size == 1
+  expect world.wrung == 0 and world.water.rain.is_empty()
+}
+
+test "flying straight through every cloud makes no rain" {
+  var world = new_world()
+  for cloud in [3, 4, 2, 0, 1] { world.lead_to(world.sky.home(cloud, world.time)) }
+  expect world.wrung == 0
+}
+
+fn wrung_by(turns: F64) -> Int {
+  var world = new_world()
+  world.circle_target(turns)
+  world.pull_away()
+  world.rest(2)
+  world.wrung
+}
+
+test "pulling a loop tight makes rain, and a double coil makes more" {
+  single = wrung_by(1)
+  expect single > 80
+  expect wrung_by(2) > single + 40
+}
+
+test "rain raises the river, and mist slowly mends the cloud that was wrung" {
+  set_time_limit(60s)
+  var world = new_world()
+  world.circle_target(2)
+  world.pull_away()
+  world.lead_to(point(1400, 700))
+  world.lead_to(point(0, 700))
+  expect world.water.river > 720
+
+  world.rest(5)
+  expect world.water.river > 650
+  world.rest(50)
+  expect weather.low_water <= world.water.river < weather.low_water + 18
+
+  home = world.sky.home(target, world.time)
+  nearby = world.water.puffs.filter(puff => distance(puff.form.position, home) < 160.0)
+  expect nearby.sum(puff => puff.drops) > 200
+}
+
+test "in any scribble, rain begins only inside a loop that's too small" (seed: u8) {
+  set_time_limit(120s)
+  var world = new_world(), rng = random.new(seed), angle = 0.0
+  for _ in 0..4 {
+    center = world.sky.home(target, 0) + point(rng.normal(), rng.normal()) * 40.0
+    radius = 70.0 + rng.float() * 90.0
+    for _ in 0..30 {
+      angle += 0.16
+      wrung = world.wrung
+      world.advance(0.02, center + direction(angle) * radius)
+
+      // The rain is the last thing in a step, so the vapor that was inside is what's left and that.
+      fresh = world.water.rain.filter(drop => drop.velocity == plane.origin)
+      expect fresh.size == world.wrung - wrung
+      for drop in fresh {
+        expect world.loops.any(noose => {
+          lost = fresh.count(other => noose.winds_around(other.position))
+          noose.winds_around(drop.position) and world.water.vapor_in(noose) + lost > noose.room
+        })
+      }
+    }
   }
 }

@@ -129,4 +129,4 @@ pub fn Water.forget_dry_puffs(edit self) { @puffs.retain(puff => puff.drops > 0)
 
 pub fn Water.reshape_puff(edit self, index: Int, form: Form) { @puffs[index].form = form }
 
-pub fn Water.move_raindrop(edit self, index: Int, drop: Raindrop) { @rain[index] = drop }
+pub fn Water.move_raindrop(edit self, index: Int, take drop: Raindrop) { @rain[index] = drop }
