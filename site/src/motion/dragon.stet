@@ -64,6 +64,12 @@ pub fn Dragon.snout(self) -> Point { @joints[0].position }
 
 pub fn Dragon.body(self) -> List<Point> { @joints.map(joint => joint.position) }
 
+// Stretches the curve that the body lies along, which keeps its own length.
+pub fn Dragon.rescale(edit self, stretch: Point) {
+  for edit joint in @joints { joint.position *= stretch }
+  @joints = spine.thread(@joints, joint_count, joint_spacing)
+}
+
 // The springs are stable for steps of up to a fiftieth of a second. The body floats on `surface`.
 pub fn Dragon.advance(edit self, seconds: F64, pearl: Point, cinches: [Cinch], surface: F64) {
   @age += seconds

@@ -56,6 +56,23 @@ pub fn World.new(sky: Sky, seed: Int) -> World {
   World { sky, dragon: Dragon(pearl - point(30, 0)), pearl, level: F64(water.river), water, rng }
 }
 
+// Fits the world to a new window. Each thing keeps its place in the picture, and no water is lost.
+pub fn World.resize(edit self, sky: Sky) {
+  stretch = point(sky.width / @sky.width, sky.height / @sky.height)
+  for index, puff in copy @water.puffs {
+    @water.reshape_puff(index, Form { ..puff.form, position: puff.form.position * stretch })
+  }
+
+  for index, drop in copy @water.rain {
+    @water.move_raindrop(index, Raindrop { ..drop, position: drop.position * stretch })
+  }
+
+  @dragon.rescale(stretch)
+  @pearl *= stretch
+  @sky = sky
+  @find_grips()
+}
+
 pub fn World.surface(self) -> F64 { @sky.surface(@level) }
 
 // This is 1 when the vapor in a grip just fits, and more when it doesn't.
@@ -81,9 +98,13 @@ fn World.step(edit self, seconds: F64) {
   @turn_water(seconds)
   if is_beat { weather.merge_wisps(edit @water, @free_puffs()) }
 
+  @find_grips()
+  if is_beat { @wring() }
+}
+
+fn World.find_grips(edit self) {
   @loops = loops.find(@dragon.body())
   @grips = grips.find(@loops, @water.puffs)
-  if is_beat { @wring() }
 }
 
 fn World.wring(edit self) {

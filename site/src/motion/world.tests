@@ -127,3 +127,11 @@ test "in any scribble, rain begins only inside a loop that's too small" (seed: u
     }
   }
 }
+
+test "turning a phone on its side keeps the clouds and the dragon in view" {
+  var world = World(Sky.for_window(390, 800), 1)
+  world.resize(Sky.for_window(800, 390))
+  for spot in world.water.puffs.map(puff => puff.form.position) + [world.dragon.snout()] {
+    expect 0.0 < spot.x < world.sky.width and 0.0 < spot.y < world.surface()
+  }
+}

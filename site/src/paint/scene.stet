@@ -1,0 +1,39 @@
+// Puts the pictures together, on two canvases that lie one over the other.
+import browser
+import ../motion/sky { Sky }
+import ../motion/world { World }
+import ./brush { Pen }
+import ./landscape
+import ./river
+
+// More pixels than this would slow the frames for little gain.
+const most_pixels = 4_200_000.0
+
+// `back` is painted when the window changes size, and `front` on every frame.
+pub data Canvases { back: Pen, front: Pen }
+
+pub fn Canvases.find() -> Canvases? {
+  back = document.element("canvas#landscape")
+  front = document.element("canvas#sky")
+  Canvases { back: try back.get_context("2d"), front: try front.get_context("2d") }
+}
+
+// Sizes the canvases for a window, and scales their pens so that they draw in the sky's units.
+pub fn Canvases.fit(self, sky: Sky, width: F64, height: F64) {
+  sharpness = min(window.device_pixel_ratio, (most_pixels / (width * height)).sqrt())
+  for pen in [@back, @front] {
+    pen.canvas.width = (width * sharpness).ceil()
+    pen.canvas.height = (height * sharpness).ceil()
+    pen.scale(F64(pen.canvas.width) / sky.width, F64(pen.canvas.height) / sky.height)
+    pen.line_cap = :round
+    pen.line_join = :round
+  }
+
+  landscape.draw(@back, sky)
+}
+
+pub fn Canvases.draw(self, world: World) {
+  pen = @front
+  pen.clear_rect(0, 0, world.sky.width, world.sky.height)
+  river.draw(pen, @back.canvas, world.sky, world.surface(), world.time)
+}

@@ -1,0 +1,34 @@
+// The page's state, and the loop that moves and paints it.
+import viewport
+import ./motion/sky { Sky }
+import ./motion/world { World }
+import ./paint/scene { Canvases }
+
+// A hidden tab gets no frames, so a longer gap than this counts as this many seconds.
+const longest_frame = 0.1
+
+var world = World(Sky.for_window(viewport.width, viewport.height), Random.below(1_000_000))
+
+task animate {
+  restart on viewport.width, viewport.height
+
+  await next_draw()
+  canvases = Canvases.find() else return
+  @world.resize(Sky.for_window(viewport.width, viewport.height))
+  canvases.fit(@world.sky, F64(max(viewport.width, 1)), F64(max(viewport.height, 1)))
+  canvases.draw(@world)
+
+  var last_frame = await Window.next_frame()
+  loop {
+    now = await Window.next_frame()
+    advance(min((now - last_frame) / 1000.0, longest_frame))
+    last_frame = now
+    canvases.draw(@world)
+  }
+}
+
+fn advance(seconds: F64) { @world.advance(seconds, @world.pearl) }
+
+pub live cloud_drops = @world.water.cloud()
+pub live rain_drops = @world.water.rain.size
+pub live river_drops = @world.water.river
