@@ -14,3 +14,15 @@ test "the ledger starts with five clouds, and the first mist comes out of the ri
   wait(1s)
   expect ledger(tab) == [1418, 0, 582, 2000]
 }
+
+// Whether the pearl's white is at this place in the window.
+fn shows_pearl(tab: BrowserTab, x: F64, y: F64) -> Bool {
+  color = tab.color_at(css("#sky"), x, y)
+  color.r == 255 and color.g >= 248 and color.b >= 240
+}
+
+test "the pearl is drawn" {
+  tab = open_tab("/")
+  expect shows_pearl(tab, 1280.0 * 0.58, 800.0 * 0.66)
+  expect not shows_pearl(tab, 1100, 600)
+}

@@ -25,6 +25,13 @@ pub fn path(pen: Pen, points: [Point]) {
   for point in points { pen.line_to(point.x, point.y) }
 }
 
+pub fn move_to(pen: Pen, start: Point) { pen.move_to(start.x, start.y) }
+
+pub fn line(pen: Pen, start: Point, end: Point) {
+  move_to(pen, start)
+  pen.line_to(end.x, end.y)
+}
+
 pub fn curve_to(pen: Pen, toward: Point, end: Point) {
   pen.quadratic_curve_to(toward.x, toward.y, end.x, end.y)
 }

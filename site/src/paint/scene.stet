@@ -2,7 +2,9 @@
 import browser
 import ../motion/sky { Sky }
 import ../motion/world { World }
+import ./body { Flutter }
 import ./brush { Pen }
+import ./head
 import ./landscape
 import ./river
 
@@ -36,4 +38,9 @@ pub fn Canvases.draw(self, world: World) {
   pen = @front
   pen.clear_rect(0, 0, world.sky.width, world.sky.height)
   river.draw(pen, @back.canvas, world.sky, world.surface(), world.time)
+
+  flutter = Flutter(world.dragon, world.time)
+  body.draw(pen, world.dragon, flutter)
+  head.draw(pen, world.dragon, flutter)
+  head.draw_pearl(pen, world.pearl, world.time)
 }
