@@ -22,6 +22,8 @@ main, canvas {
 
 main { color: var(--paper); font-family: var(--serif) }
 
+#sky { touch-action: none; -webkit-tap-highlight-color: transparent }
+
 /* The pointer passes through the words, so the dragon can be led anywhere. */
 main > header, main > footer {
   position: absolute;

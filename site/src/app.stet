@@ -4,7 +4,15 @@ import ./play
 view Page() {
   <main class="dark">
     <canvas id="landscape" aria-hidden="true"></canvas>
-    <canvas id="sky" role="img" aria-label="A long red dragon among clouds, over a river"></canvas>
+    <canvas
+      id="sky"
+      role="img"
+      aria-label="A long red dragon among clouds, over a river"
+      on.pointerdown={play.press(event)}
+      on.pointermove={play.follow(event)}
+      on.pointerup={play.lift(event)}
+      on.pointercancel={play.lift(event)}
+    ></canvas>
     <header>
       <h1>"The Cloud Wringer"</h1>
     </header>

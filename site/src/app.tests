@@ -1,3 +1,4 @@
+import math { tau }
 import test_tabs { BrowserTab, css, open_tab, wait }
 
 with test_tabs
@@ -25,4 +26,47 @@ test "the pearl is drawn" {
   tab = open_tab("/")
   expect shows_pearl(tab, 1280.0 * 0.58, 800.0 * 0.66)
   expect not shows_pearl(tab, 1100, 600)
+}
+
+// Moves the pointer along a line, in ten steps.
+fn sweep(tab: BrowserTab, from: (F64, F64), to: (F64, F64)) {
+  for step in 1..=10 {
+    part = F64(step) / 10.0
+    tab.point_at(css("#sky"), from.0 + (to.0 - from.0) * part, from.1 + (to.1 - from.1) * part)
+    wait(80ms)
+  }
+}
+
+// Takes the pearl clockwise around the cloud at (660, 210), and ends below it, heading left.
+fn circle_cloud(tab: BrowserTab, turns: Int) {
+  tab.point_at(css("#sky"), 800, 550)
+  tab.pointer_down()
+  tab.pointer_up()
+  sweep(tab, (1100, 560), (660, 360))
+  for step in 1..=20 * turns {
+    angle = F64(step) * tau / 20.0
+    tab.point_at(css("#sky"), 660.0 - angle.sin() * 170.0, 210.0 + angle.cos() * 150.0)
+    wait(66ms)
+  }
+}
+
+fn pull_away(tab: BrowserTab) { sweep(tab, (660, 360), (120, 520)) }
+
+test "a loop darkens its cloud and rains once it's pulled, and the rain ends in the river" {
+  set_time_limit(120s)
+  tab = open_tab("/")
+  tab.set_frame_rate(15)
+  circle_cloud(tab, 1)
+  before = ledger(tab)
+  expect before[1] == 0
+  expect tab.color_at(css("#sky"), 660, 210).r > 200
+
+  pull_away(tab)
+  wait(400ms)
+  raining = ledger(tab)
+  expect raining[1] > 30 and raining[0] < before[0] - 30
+  expect raining[0] + raining[1] + raining[2] == 2000 and raining[3] == 2000
+
+  wait(4s)
+  expect ledger(tab)[2] > before[2] + 80
 }

@@ -1,5 +1,6 @@
 // The page's state, and the loop that moves and paints it.
 import viewport
+import ./motion/easing
 import ./motion/sky { Sky }
 import ./motion/world { World }
 import ./paint/scene { Canvases }
@@ -8,6 +9,26 @@ import ./paint/scene { Canvases }
 const longest_frame = 0.1
 
 var world = World(Sky.for_window(viewport.width, viewport.height), Random.below(1_000_000))
+
+// Where the pearl is wanted, as shares of the sky's width and height.
+var aim: (F64, F64)? = none
+
+// While one finger has the pearl, the others are ignored.
+var finger: Int? = none
+
+pub fn press(event: PointerEvent) {
+  if event.touch and @finger is none { @finger = event.id }
+  follow(event)
+}
+
+pub fn follow(event: PointerEvent) {
+  if event.touch and @finger != event.id { return }
+  @aim = (event.x / event.width, event.y / event.height)
+}
+
+pub fn lift(event: PointerEvent) {
+  if @finger == event.id { @finger = none }
+}
 
 task animate {
   restart on viewport.width, viewport.height
@@ -27,7 +48,10 @@ task animate {
   }
 }
 
-fn advance(seconds: F64) { @world.advance(seconds, @world.pearl) }
+fn advance(seconds: F64) {
+  goal = @aim.map(((across, down)) => @world.sky.at(across, down)) else @world.pearl
+  @world.advance(seconds, @world.pearl.mix(goal, easing.share(seconds, 0.02)))
+}
 
 pub live cloud_drops = @world.water.cloud()
 pub live rain_drops = @world.water.rain.size

@@ -89,7 +89,7 @@ fn Dragon.chase(edit self, seconds: F64, pearl: Point) -> Point {
   to_pearl = pearl - @snout()
   gap = max(0.0, to_pearl.length() - reach)
   approach(edit @speed, min(gap * 20.0, top_speed), seconds, 0.03)
-  approach(edit @pull, @speed, seconds, if @speed > @pull { 0.1 } else { 0.45 })
+  approach(edit @pull, @speed, seconds, if @speed > @pull { 0.1 } else { 0.35 })
 
   travel = min(@speed * seconds, gap)
   widest = travel / tightest_turn
@@ -145,8 +145,8 @@ fn Cinch.push_on(self, index: Int, position: Point, pull: F64) -> Point {
   turns = F64(@last - index) * joint_spacing / (tau * @radius)
   slack = away - @radius - coil_gap * ramp(turns, 0.8, 1.5)
 
-  // The loop gives up its length about as fast as the head takes it away.
-  inward * (1.4 * pull / tau * air_drag * ramp(slack, 0, 30))
+  // The loop gives up its length faster than the head takes it away, to make up for its inertia.
+  inward * (1.9 * pull / tau * air_drag * ramp(slack, 0, 30))
 }
 
 // Speed stretches the body, and it bounces a little when it's let go.

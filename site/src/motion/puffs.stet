@@ -32,6 +32,7 @@ pub fn drift(
 
   approach(edit form.radius, radius_for(puff.drops), seconds, 0.3)
   approach(edit form.gloom, 0, seconds, 1.6)
+  approach(edit form.pressure, 0, seconds, 0.1)
   form.bulge *= 1.0 - easing.share(seconds, 0.5)
   if to_home.y > -130.0 { form.haze = max(0.0, form.haze - seconds * 0.45) }
   form
@@ -41,7 +42,7 @@ pub fn drift(
 pub fn gather(puff: Puff, others: [Puff], grip: Grip, fullness: F64, seconds: F64) -> Form {
   var form = puff.form
   outward = form.position - grip.noose.center()
-  huddle = outward * (-16.0 * ramp(fullness, 0.25, 1.5))
+  huddle = outward * (-16.0 * ramp(fullness, 0.35, 2))
   move(
     edit form,
     huddle + herding(form, grip.noose.corners) + jostling(form, others) * 1.6,
@@ -49,9 +50,10 @@ pub fn gather(puff: Puff, others: [Puff], grip: Grip, fullness: F64, seconds: F6
     seconds,
   )
 
-  squeezed = ramp(fullness, 0.6, 1.5)
+  squeezed = ramp(fullness, 0.7, 1.3)
   approach(edit form.radius, radius_for(puff.drops), seconds, 0.3)
-  approach(edit form.gloom, ramp(fullness, 0.5, 1.4), seconds, 0.25)
+  approach(edit form.gloom, ramp(fullness, 0.6, 1.15), seconds, 0.25)
+  approach(edit form.pressure, squeezed, seconds, 0.15)
   form.bulge = form.bulge.mix(outward * (squeezed * 1.1), easing.share(seconds, 0.15))
   form.haze = max(0.0, form.haze - seconds * squeezed * 4.0)
   form

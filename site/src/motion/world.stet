@@ -151,7 +151,7 @@ fn World.cinch_around(self, grip: Grip) -> Cinch {
 
   // More coils press the same vapor into less room.
   area = F64(@water.vapor_in(grip.noose)) * loops.area_per_drop / (2.4 * F64(grip.coils))
-  tightest = if grip.coils == 1 { 56.0 } else { 41.0 }
+  tightest = if grip.coils == 1 { 62.0 } else { 41.0 }
   Cinch { first, last, center, radius: max((area / pi).sqrt(), tightest) }
 }
 

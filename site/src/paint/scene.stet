@@ -4,6 +4,7 @@ import ../motion/sky { Sky }
 import ../motion/world { World }
 import ./body { Flutter }
 import ./brush { Pen }
+import ./clouds
 import ./head
 import ./landscape
 import ./river
@@ -38,9 +39,13 @@ pub fn Canvases.draw(self, world: World) {
   pen = @front
   pen.clear_rect(0, 0, world.sky.width, world.sky.height)
   river.draw(pen, @back.canvas, world.sky, world.surface(), world.time)
+  for grip in world.grips { clouds.draw_grip(pen, grip) }
+  clouds.draw(pen, world.water.puffs, world.time)
 
   flutter = Flutter(world.dragon, world.time)
   body.draw(pen, world.dragon, flutter)
+  clouds.draw_rain(pen, world.water.rain)
+  clouds.draw_spill(pen, world.water.puffs, world.time)
   head.draw(pen, world.dragon, flutter)
   head.draw_pearl(pen, world.pearl, world.time)
 }

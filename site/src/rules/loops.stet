@@ -3,7 +3,7 @@ import ./outline
 import ./plane { Point }
 
 // A drop of vapor needs this much of the sky's area.
-pub const area_per_drop = 90.0
+pub const area_per_drop = 130.0
 
 pub type Loop {
   // The body's joints from `first` to `last` are in the loop.

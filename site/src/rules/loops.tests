@@ -10,10 +10,10 @@ test "a straight body has no loop, at any angle" (angle: u8) {
 test "a body that almost closes has no loop" { expect find(circle(origin, 100)).is_empty() }
 
 test "a loop runs from the crossing around to the crossing" {
-  body = [point(-50, 0), point(90, 0), point(90, 100), point(0, 100), point(0, -50)]
+  body = [point(-50, 0), point(130, 0), point(130, 100), point(0, 100), point(0, -50)]
   [square] = find(body) else panic("expected one loop")
   expect (square.first, square.last) == (1, 3)
-  expect square.corners == [point(0, 0), point(90, 0), point(90, 100), point(0, 100)]
+  expect square.corners == [point(0, 0), point(130, 0), point(130, 100), point(0, 100)]
   expect square.room == 100
   expect square.winds_around(point(45, 50))
   expect not square.winds_around(point(-10, -10))

@@ -16,7 +16,8 @@ pub data Form {
   quirk: F64 = 0.0,
   // This is 0 for a white puff, and 1 for a thundercloud.
   gloom: F64 = 0.0,
-  // How far it swells out from under the coils that hold it.
+  // How hard it's pressed, from 0 to 1, and how far that makes it swell out from under the coils.
+  pressure: F64 = 0.0,
   bulge: Point = origin,
   // This is 1 for fresh mist, and 0 once it has thickened into cloud.
   haze: F64 = 0.0,

@@ -2,7 +2,7 @@ import ./plane { point }
 
 // This has room for 100 drops.
 fn square() -> Loop {
-  Loop(1, 3, [point(0, 0), point(90, 0), point(90, 100), point(0, 100)])
+  Loop(1, 3, [point(0, 0), point(130, 0), point(130, 100), point(0, 100)])
 }
 
 // The first two puffs are inside the square, and a larger one is outside it.
@@ -10,7 +10,7 @@ fn sky_with(first: Size, second: Size) -> Water {
   var water = Water()
   water.evaporate(first, Form { position: point(20, 30) })
   water.evaporate(second, Form { position: point(60, 70) })
-  water.evaporate(500, Form { position: point(95, 50) })
+  water.evaporate(500, Form { position: point(135, 50) })
   water
 }
 
