@@ -22,10 +22,20 @@ fn shows_pearl(tab: BrowserTab, x: F64, y: F64) -> Bool {
   color.r == 255 and color.g >= 248 and color.b >= 240
 }
 
-test "the pearl is drawn" {
+test "the pearl comes to the mouse after a click, and then follows it" {
   tab = open_tab("/")
-  expect shows_pearl(tab, 1280.0 * 0.58, 800.0 * 0.66)
-  expect not shows_pearl(tab, 1100, 600)
+  tab.point_at(css("#sky"), 100, 600)
+  wait(300ms)
+  expect not shows_pearl(tab, 100, 600)
+
+  tab.pointer_down()
+  tab.pointer_up()
+  wait(300ms)
+  expect shows_pearl(tab, 100, 600)
+
+  tab.point_at(css("#sky"), 1100, 600)
+  wait(300ms)
+  expect shows_pearl(tab, 1100, 600)
 }
 
 // Moves the pointer along a line, in ten steps.

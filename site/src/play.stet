@@ -1,6 +1,6 @@
 // The page's state, and the loop that moves and paints it.
 import viewport
-import ./motion/easing
+import ./motion/reins { Reins }
 import ./motion/sky { Sky }
 import ./motion/world { World }
 import ./paint/scene { Canvases }
@@ -10,24 +10,27 @@ const longest_frame = 0.1
 
 var world = World(Sky.for_window(viewport.width, viewport.height), Random.below(1_000_000))
 
-// Where the pearl is wanted, as shares of the sky's width and height.
-var aim: (F64, F64)? = none
+var reins = Reins()
 
-// While one finger has the pearl, the others are ignored.
-var finger: Int? = none
+pub live is_piloted = @reins.is_piloted()
+
+// The page opens with a show, unless the person has asked for less motion.
+task begin_show {
+  if not Window.matches_media("(prefers-reduced-motion: reduce)") { @reins.toggle_pilot() }
+}
 
 pub fn press(event: PointerEvent) {
-  if event.touch and @finger is none { @finger = event.id }
-  follow(event)
+  @reins.press(event.x / event.width, event.y / event.height, finger_of(event))
 }
 
 pub fn follow(event: PointerEvent) {
-  if event.touch and @finger != event.id { return }
-  @aim = (event.x / event.width, event.y / event.height)
+  @reins.move(event.x / event.width, event.y / event.height, finger_of(event))
 }
 
-pub fn lift(event: PointerEvent) {
-  if @finger == event.id { @finger = none }
+pub fn lift(event: PointerEvent) { @reins.lift(finger_of(event)) }
+
+fn finger_of(event: PointerEvent) -> Int? {
+  if event.touch { event.id } else { none }
 }
 
 task animate {
@@ -48,10 +51,7 @@ task animate {
   }
 }
 
-fn advance(seconds: F64) {
-  goal = @aim.map(((across, down)) => @world.sky.at(across, down)) else @world.pearl
-  @world.advance(seconds, @world.pearl.mix(goal, easing.share(seconds, 0.02)))
-}
+fn advance(seconds: F64) { @world.advance(seconds, @reins.lead(@world, seconds)) }
 
 pub live cloud_drops = @world.water.cloud()
 pub live rain_drops = @world.water.rain.size
