@@ -1,6 +1,6 @@
 // How the dragon moves. Its head chases the pearl, its body slides along the curve that the head
 // has drawn, and that curve sways, sags and tightens. Speeds are in units a second.
-import math { tau }
+import math { pi, tau }
 import ../rules/plane { Point, direction, distance, origin, point, turn_between }
 import ./easing { approach, ramp }
 import ./spine { Joint }
@@ -14,7 +14,7 @@ pub const reach = 30.0
 const tightest_turn = 27.0
 const top_speed = 1800.0
 
-// A second coil lies this much outside the first, which leaves a gap for cloud to bulge through.
+// Each coil lies this much outside the one before, which leaves a gap for cloud to bulge through.
 const coil_gap = 34.0
 
 // These set the feel of the body.
@@ -141,12 +141,13 @@ fn Cinch.push_on(self, index: Int, position: Point, pull: F64) -> Point {
   inward = (@center - position).normalize_or_zero()
   if away < @radius { return inward * ((away - @radius) * vapor_pressure) }
 
-  // The coil nearest the tail was made first, and the others lie outside it.
-  turns = F64(@last - index) * joint_spacing / (tau * @radius)
-  slack = away - @radius - coil_gap * ramp(turns, 0.8, 1.5)
+  // The coil nearest the tail was made first, and the rest of the body lies around it in a spiral.
+  wrapped = max(0.0, F64(@last - index) * joint_spacing - 0.8 * tau * @radius)
+  slack = away - (@radius * @radius + wrapped * coil_gap / pi).sqrt()
 
   // The loop gives up its length faster than the head takes it away, to make up for its inertia.
-  inward * (1.9 * pull / tau * air_drag * ramp(slack, 0, 30))
+  // A coil that has slipped inside its place is eased back out.
+  inward * (1.9 * pull / tau * air_drag * (slack / 30.0).clamp(-0.5, 1))
 }
 
 // Speed stretches the body, and it bounces a little when it's let go.

@@ -14,6 +14,8 @@ type Stage = approaching | circling(angle: F64) | pulling(seconds: F64)
 pub type Pilot {
   // How many clouds it has finished with.
   round: Int = 0,
+  // The number of the cloud that it's after. This one is near where the dragon starts.
+  target: Int = 3,
   stage: Stage = :approaching,
   heading: F64 = 0.0,
   speed: F64 = 0.0,
@@ -23,10 +25,10 @@ pub fn Pilot.new() -> Pilot { Pilot {} }
 
 // Returns where the pearl should be after `seconds`.
 pub fn Pilot.fly(edit self, world: World, seconds: F64) -> Point {
-  cloud = cloud_for(@round, world)
-  next_cloud = cloud_for(@round + 1, world)
+  cloud = world.sky.home(@target, world.time)
+  exit = farthest_cloud(cloud, world)
   (course, speed) = match @stage {
-    :pulling(time) => (next_cloud - world.pearl, if time < 0.85 { cruising_speed } else { 70.0 })
+    :pulling(time) => (exit - world.pearl, if time < 0.85 { cruising_speed } else { 70.0 })
     else => (around(cloud, world.pearl, @spin()), cruising_speed)
   }
 
@@ -38,7 +40,7 @@ pub fn Pilot.fly(edit self, world: World, seconds: F64) -> Point {
   match @stage {
     :approaching => if distance(pearl, cloud) < orbit * 1.25 { @stage = :circling(0) }
     :circling(angle) => {
-      is_aimed = turn_between(direction(@heading), next_cloud - pearl).abs() < 0.6
+      is_aimed = turn_between(direction(@heading), exit - pearl).abs() < 0.6
       swept = turn_between(world.pearl - cloud, pearl - cloud) * @spin()
       @stage = if angle > @least_angle() and is_aimed {
         :pulling(0)
@@ -46,9 +48,10 @@ pub fn Pilot.fly(edit self, world: World, seconds: F64) -> Point {
         :circling(angle + swept)
       }
     }
-    :pulling(time) if time < 2.6 => @stage = :pulling(time + seconds)
+    :pulling(time) if time < 3.0 => @stage = :pulling(time + seconds)
     :pulling(_) => {
       @round += 1
+      @target = fullest_cloud(world)
       @stage = :approaching
     }
   }
@@ -56,9 +59,26 @@ pub fn Pilot.fly(edit self, world: World, seconds: F64) -> Point {
   pearl
 }
 
-// Skipping a cloud each time leaves room for a long pull.
-fn cloud_for(round: Int, world: World) -> Point {
-  world.sky.home((3 + round * 3) % cloud_count, world.time)
+// Heading for this leaves room for a long pull.
+fn farthest_cloud(spot: Point, world: World) -> Point {
+  homes = List.filled_by(cloud_count, cloud => world.sky.home(cloud, world.time))
+  homes.max_by(home => distance(home, spot)) else panic("there are no clouds")
+}
+
+// This passes over a cloud that's too near to be circled from outside.
+fn fullest_cloud(world: World) -> Int {
+  var fullest = 0, most = -1
+  for cloud in 0..cloud_count {
+    home = world.sky.home(cloud, world.time)
+    nearby = world.water.puffs.filter(puff => distance(puff.form.position, home) < orbit)
+    drops = nearby.sum(puff => puff.drops)
+    if drops > most and distance(home, world.pearl) > orbit * 1.8 {
+      fullest = cloud
+      most = drops
+    }
+  }
+
+  fullest
 }
 
 // This is 1 for clockwise, and -1 for counterclockwise.

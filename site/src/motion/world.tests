@@ -135,3 +135,11 @@ test "turning a phone on its side keeps the clouds and the dragon in view" {
     expect 0.0 < spot.x < world.sky.width and 0.0 < spot.y < world.surface()
   }
 }
+
+test "whirling on and on lays the coils side by side, and doesn't roll the dragon into a ball" {
+  var world = new_world()
+  world.circle_target(8, radius: 130, speed: 1200)
+  expect world.wrung > 150
+  body = world.dragon.body()
+  expect body.count(joint => distance(joint, plane.middle(body)) < 75.0) < body.size / 2
+}
