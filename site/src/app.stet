@@ -2,7 +2,7 @@
 import ./play
 
 view Page() {
-  <main class="dark">
+  <main class="dark" on.keydown={play.press_key(event)} on.keyup={play.release_key(event)}>
     <canvas id="landscape" aria-hidden="true"></canvas>
     <canvas
       id="sky"

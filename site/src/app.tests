@@ -80,3 +80,36 @@ test "a loop darkens its cloud and rains once it's pulled, and the rain ends in 
   wait(4s)
   expect ledger(tab)[2] > before[2] + 80
 }
+
+test "an arrow takes the pearl, which stays inside the window and doesn't stick to a lifted key" {
+  set_time_limit(60s)
+  tab = open_tab("/")
+  tab.set_frame_rate(10)
+  tab.key_down("left")
+  tab.key_down("up")
+  wait(2500ms)
+  expect shows_pearl(tab, 1, 1)
+
+  tab.key_up("up")
+  tab.key_up("left")
+  tab.key_down("down")
+  wait(2500ms)
+  expect shows_pearl(tab, 1, 798)
+}
+
+test "a finger leads the pearl, and another can after the first is interrupted" {
+  set_time_limit(60s)
+  tab = open_tab("/")
+  tab.set_frame_rate(10)
+  tab.finger_down(css("#sky"), 200, 600)
+  tab.finger_down(css("#sky"), 900, 600, finger: 2)
+  tab.finger_move(css("#sky"), 100, 500)
+  tab.finger_move(css("#sky"), 1000, 600, finger: 2)
+  wait(300ms)
+  expect shows_pearl(tab, 100, 500)
+
+  tab.cancel_touch()
+  tab.finger_down(css("#sky"), 1100, 600, finger: 3)
+  wait(300ms)
+  expect shows_pearl(tab, 1100, 600)
+}

@@ -1,6 +1,6 @@
 // The page's state, and the loop that moves and paints it.
 import viewport
-import ./motion/reins { Reins }
+import ./motion/reins { Arrow, Reins }
 import ./motion/sky { Sky }
 import ./motion/world { World }
 import ./paint/scene { Canvases }
@@ -31,6 +31,28 @@ pub fn lift(event: PointerEvent) { @reins.lift(finger_of(event)) }
 
 fn finger_of(event: PointerEvent) -> Int? {
   if event.touch { event.id } else { none }
+}
+
+pub fn press_key(event: KeyEvent) {
+  // With a modifier, an arrow is one of the browser's own shortcuts.
+  if event.alt or event.ctrl or event.meta { return }
+  arrow = arrow_of(event) else return
+  event.prevent_default()
+  @reins.hold(arrow)
+}
+
+pub fn release_key(event: KeyEvent) {
+  if arrow_of(event) is some(arrow) { @reins.release(arrow) }
+}
+
+fn arrow_of(event: KeyEvent) -> Arrow? { Arrow.all.first_where(arrow => arrow.key == event.key) }
+
+// The page never hears of a key that's let go in another window.
+task release_on_blur {
+  loop {
+    await Window.wait_for(["blur"])
+    @reins.release_all()
+  }
 }
 
 task animate {

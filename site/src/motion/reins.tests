@@ -28,3 +28,22 @@ test "a second finger is ignored until the first lifts" {
   reins.move(0.8, 0.8, 8)
   expect reins.leads_to(800, 400)
 }
+
+test "the arrows alone can wring a cloud" {
+  var reins = Reins(), world = World(Sky.for_window(1440, 900), 1)
+  for (arrow, steps) in [(Arrow.right, 26), (:up, 24), (:left, 28), (:down, 30), (:right, 60)] {
+    reins.hold(arrow)
+    for _ in 0..steps { world.advance(0.02, reins.lead(world, 0.02)) }
+    reins.release(arrow)
+  }
+
+  expect world.wrung > 0
+}
+
+test "the pearl coasts to a stop when the keys are let go" {
+  var reins = Reins(), world = World(Sky.for_window(1440, 900), 1)
+  reins.hold(:left)
+  expect reins.lead(world, 0.1).x < world.pearl.x - 10.0
+  reins.release_all()
+  expect distance(reins.lead(world, 3), world.pearl) < 0.01
+}
