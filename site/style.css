@@ -22,7 +22,8 @@ main, canvas {
 
 main { color: var(--paper); font-family: var(--serif) }
 
-#sky { touch-action: none; -webkit-tap-highlight-color: transparent }
+#sky { touch-action: none; cursor: crosshair; -webkit-tap-highlight-color: transparent }
+#sky.waiting { cursor: pointer }
 
 /* The pointer passes through the words, so the dragon can be led anywhere. */
 main > header, main > footer {
@@ -32,9 +33,47 @@ main > header, main > footer {
   -webkit-user-select: none;
 }
 
-main > header { inset: 1.25rem 1.5rem auto }
+main > header {
+  inset: 0 0 auto;
+  display: grid;
+  grid-template-columns: 1fr auto;
+  align-items: center;
+  gap: 0.2rem 0.5rem;
+  padding: clamp(0.6rem, 2.4vmin, 1.25rem) clamp(0.75rem, 3vw, 1.75rem);
+}
 
-h1 { margin: 0; font-size: clamp(1.3rem, 3vw, 2.1rem); font-weight: 500; letter-spacing: 0.01em }
+h1 { margin: 0; font-size: clamp(1rem, 4.8vmin, 2.2rem); font-weight: 500; letter-spacing: 0.01em }
+
+#hint {
+  grid-column: 1 / -1;
+  margin: 0;
+  color: var(--gold);
+  font-size: clamp(1rem, 2.6vmin, 1.3rem);
+  font-style: italic;
+  line-height: 1.25;
+  text-shadow: 0 1px 6px var(--night);
+}
+
+.buttons { display: flex; gap: clamp(0.2rem, 1vw, 0.5rem); pointer-events: auto }
+
+.buttons button {
+  width: 2.5rem;
+  height: 2.5rem;
+  min-height: 0;
+  padding: 0;
+  border: 1px solid rgb(255 246 228 / 0.35);
+  border-radius: 50%;
+  background: rgb(13 44 66 / 0.55);
+  color: var(--paper);
+}
+
+.buttons button:hover { border-color: var(--gold) }
+.buttons button[aria-pressed="true"] { background: var(--gold); color: var(--night) }
+
+dialog { background: var(--night); color: var(--paper); font-size: 1.05rem }
+dialog h2 { font-size: 1.5rem; font-weight: 500 }
+dialog strong { color: var(--gold) }
+dialog li + li { margin-top: 0.35rem }
 
 /* The ledger */
 

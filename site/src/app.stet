@@ -1,11 +1,53 @@
 // The page: two canvases that fill the window, and the words and buttons that lie over them.
+import icons { Icon }
+import widgets/dialog
+import widgets/shortcuts { Command }
+import widgets/tooltips
+import ./help { HowToPlay }
+import ./ledger { Ledger }
 import ./play
 
+type Control = pilot | pause | help
+
+const commands: List<Command<Control>> = [
+  Command { id: :pilot, label: "Let the dragon fly itself", keys: "d" },
+  Command { id: :pause, label: "Pause", keys: "p" },
+  Command { id: :help, label: "How to play", keys: "?" },
+]
+
+var listener = shortcuts.Listener()
+var shows_help = false
+
+live hint = if play.is_paused {
+  "Paused. Press the sky to go on."
+} else if play.is_piloted {
+  "Loop a cloud and pull tight. Press the sky to take the pearl."
+} else {
+  play.advice.words()
+}
+
+fn operate(control: Control) {
+  match control {
+    :pilot => play.toggle_pilot()
+    :pause => play.toggle_pause()
+    :help => {
+      play.release_all()
+      @shows_help = true
+    }
+  }
+}
+
+fn press_key(event: KeyEvent) {
+  play.press_key(event)
+  if not event.repeat and @listener.press(event, commands) is some(control) { operate(control) }
+}
+
 view Page() {
-  <main class="dark" on.keydown={play.press_key(event)} on.keyup={play.release_key(event)}>
+  <main class="dark" on.keydown={press_key(event)} on.keyup={play.release_key(event)}>
     <canvas id="landscape" aria-hidden="true"></canvas>
     <canvas
       id="sky"
+      class.waiting={play.is_piloted or play.is_paused}
       role="img"
       aria-label="A long red dragon among clouds, over a river"
       on.pointerdown={play.press(event)}
@@ -15,26 +57,40 @@ view Page() {
     ></canvas>
     <header>
       <h1>"The Cloud Wringer"</h1>
+      <Buttons/>
+      <p id="hint" role="status">{@hint}</p>
     </header>
     <Ledger/>
+    if @shows_help { <Help/> }
+    <tooltips.Tooltips/>
   </main>
 }
 
-// Where the water is. The total is added up afresh, so it would show if a drop went missing.
-view Ledger() {
-  live total = play.cloud_drops + play.rain_drops + play.river_drops
+view Buttons() {
+  <div class="buttons">
+    <Button control={:pilot} aria-pressed={play.is_piloted}><Icon name={icons.sparkles}/></Button>
+    <Button control={:pause} aria-pressed={play.is_paused}><Icon name={icons.pause}/></Button>
+    <Button control={:help}><Icon name={icons.info}/></Button>
+  </div>
+}
 
-  <footer>
-    <div class="gauge" aria-hidden="true">
-      <span class="cloud" style.flex-grow={play.cloud_drops}></span>
-      <span class="rain" style.flex-grow={play.rain_drops}></span>
-      <span class="river" style.flex-grow={play.river_drops}></span>
-    </div>
-    <dl>
-      <div class="cloud"><dt>"Cloud"</dt><dd>{play.cloud_drops.with_commas()}</dd></div>
-      <div class="rain"><dt>"Rain"</dt><dd>{play.rain_drops.with_commas()}</dd></div>
-      <div class="river"><dt>"River"</dt><dd>{play.river_drops.with_commas()}</dd></div>
-      <div class="total"><dt>"Drops"</dt><dd>{@total.with_commas()}</dd></div>
-    </dl>
-  </footer>
+view Button(control: Control, children: view(), ...button) {
+  command = commands.first_where(command => command.id == control) else return
+  <button
+    aria-label={command.label}
+    data-tip={command.label}
+    data-tip-keys={command.keys.upper_ascii()}
+    on.click={operate(control)}
+    ...
+  >
+    children()
+  </button>
+}
+
+view Help() {
+  <dialog.Dialog aria-label="How to wring a cloud" on.close={@shows_help = false}>
+    <HowToPlay/>
+    <shortcuts.Sheet commands={commands}/>
+    <button class="primary" on.click={@shows_help = false}>"Back to the sky"</button>
+  </dialog.Dialog>
 }

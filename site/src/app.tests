@@ -1,7 +1,9 @@
 import math { tau }
-import test_tabs { BrowserTab, css, open_tab, wait }
+import test_tabs { BrowserTab, css, open_blank_tab, open_tab, wait }
 
 with test_tabs
+
+fn hint_in(tab: BrowserTab) -> Text { tab.texts(css("#hint"))[0] }
 
 // The drops in cloud, rain and river, and then their total.
 fn ledger(tab: BrowserTab) -> List<Int> {
@@ -75,6 +77,7 @@ test "a loop darkens its cloud and rains once it's pulled, and the rain ends in 
   wait(400ms)
   raining = ledger(tab)
   expect raining[1] > 30 and raining[0] < before[0] - 30
+  expect hint_in(tab) == "Rain! A second coil would squeeze harder."
   expect raining[0] + raining[1] + raining[2] == 2000 and raining[3] == 2000
 
   wait(4s)
@@ -112,4 +115,63 @@ test "a finger leads the pearl, and another can after the first is interrupted" 
   tab.finger_down(css("#sky"), 1100, 600, finger: 3)
   wait(300ms)
   expect shows_pearl(tab, 1100, 600)
+}
+
+test "pausing stops the world, and a press on the sky starts it again" {
+  tab = open_tab("/")
+  tab.set_frame_rate(10)
+  tab.click("Pause")
+  wait(1m)
+  expect ledger(tab) == [1400, 0, 600, 2000]
+  expect hint_in(tab) == "Paused. Press the sky to go on."
+
+  // A new size wipes the canvas, which has to be painted again although nothing is moving.
+  tab.resize(640, 400)
+  wait(100ms)
+  expect tab.color_at(css("#sky"), 335, 104).r > 200
+
+  tab.click(css("#sky"))
+  wait(1200ms)
+  expect ledger(tab) == [1418, 0, 582, 2000]
+  expect hint_in(tab) == "Circle a cloud until the dragon crosses its own body."
+}
+
+test "the pearl can be handed back to the dragon, by button or key" {
+  tab = open_tab("/")
+  button = "Let the dragon fly itself"
+  tab.click(css("#sky"))
+  expect tab.attribute(button, "aria-pressed") == "false"
+  tab.click(button)
+  tab.point_at(css("#sky"), 300, 300)
+  expect tab.attribute(button, "aria-pressed") == "true"
+  expect hint_in(tab) == "Loop a cloud and pull tight. Press the sky to take the pearl."
+  tab.press("d")
+  expect tab.attribute(button, "aria-pressed") == "false"
+}
+
+test "the help opens and closes" {
+  tab = open_tab("/")
+  tab.click("How to play")
+  expect tab.is_visible(css("dialog"))
+  tab.click("Back to the sky")
+  expect not tab.is_visible(css("dialog"))
+  tab.press("?")
+  expect tab.is_visible(css("dialog"))
+  tab.press("escape")
+  expect not tab.is_visible(css("dialog"))
+}
+
+test "there's no opening show for someone who has asked for less motion" {
+  tab = open_blank_tab()
+  tab.set_reduced_motion(true)
+  tab.visit("/")
+  expect tab.attribute("Let the dragon fly itself", "aria-pressed") == "false"
+}
+
+test "the words and buttons fit a small phone" {
+  tab = open_tab("/")
+  tab.resize(320, 568)
+  buttons = tab.bounding_box(css(".buttons"))
+  expect buttons.x + buttons.width <= 320.0 and not buttons.overlaps(tab.bounding_box(css("h1")))
+  expect not tab.overflows_horizontally(css("header, footer"))
 }

@@ -1,6 +1,8 @@
 // The page's state, and the loop that moves and paints it.
 import viewport
+import ./motion/advice { Advice }
 import ./motion/reins { Arrow, Reins }
+import ./motion/scenery { Scenery }
 import ./motion/sky { Sky }
 import ./motion/world { World }
 import ./paint/scene { Canvases }
@@ -10,7 +12,10 @@ const longest_frame = 0.1
 
 var world = World(Sky.for_window(viewport.width, viewport.height), Random.below(1_000_000))
 
+var scenery = Scenery()
 var reins = Reins()
+pub var is_paused = false
+pub var advice = Advice.no_catch
 
 pub live is_piloted = @reins.is_piloted()
 
@@ -19,7 +24,25 @@ task begin_show {
   if not Window.matches_media("(prefers-reduced-motion: reduce)") { @reins.toggle_pilot() }
 }
 
+// The advice changes only now and then, so that there's time to read it.
+task advise {
+  loop {
+    await sleep(400ms)
+    @advice = Advice.of(@world)
+  }
+}
+
+pub fn toggle_pause() { @is_paused = not @is_paused }
+
+pub fn toggle_pilot() {
+  @reins.toggle_pilot()
+  @is_paused = false
+}
+
+pub fn release_all() { @reins.release_all() }
+
 pub fn press(event: PointerEvent) {
+  @is_paused = false
   @reins.press(event.x / event.width, event.y / event.height, finger_of(event))
 }
 
@@ -38,6 +61,7 @@ pub fn press_key(event: KeyEvent) {
   if event.alt or event.ctrl or event.meta { return }
   arrow = arrow_of(event) else return
   event.prevent_default()
+  @is_paused = false
   @reins.hold(arrow)
 }
 
@@ -51,29 +75,32 @@ fn arrow_of(event: KeyEvent) -> Arrow? { Arrow.all.first_where(arrow => arrow.ke
 task release_on_blur {
   loop {
     await Window.wait_for(["blur"])
-    @reins.release_all()
+    release_all()
   }
 }
 
 task animate {
-  restart on viewport.width, viewport.height
+  restart on viewport.width, viewport.height, @is_paused
 
   await next_draw()
   canvases = Canvases.find() else return
   @world.resize(Sky.for_window(viewport.width, viewport.height))
   canvases.fit(@world.sky, F64(max(viewport.width, 1)), F64(max(viewport.height, 1)))
-  canvases.draw(@world)
+  canvases.draw(@world, @scenery)
 
   var last_frame = await Window.next_frame()
-  loop {
+  while not @is_paused {
     now = await Window.next_frame()
     advance(min((now - last_frame) / 1000.0, longest_frame))
     last_frame = now
-    canvases.draw(@world)
+    canvases.draw(@world, @scenery)
   }
 }
 
-fn advance(seconds: F64) { @world.advance(seconds, @reins.lead(@world, seconds)) }
+fn advance(seconds: F64) {
+  @world.advance(seconds, @reins.lead(@world, seconds))
+  _ = @scenery.follow(@world, seconds)
+}
 
 pub live cloud_drops = @world.water.cloud()
 pub live rain_drops = @world.water.rain.size

@@ -19,6 +19,9 @@ const beat = 0.08
 // These are the drops in each puff of a new cloud, from its middle outward.
 const first_puffs = [34, 30, 26, 24, 22, 20, 18, 18, 16, 16, 14, 14, 14, 14]
 
+// When rain was last wrung out, and by how many coils.
+pub data Shower { time: F64, coils: Int }
+
 pub type World {
   pub readonly sky: Sky,
   pub readonly dragon: Dragon,
@@ -32,6 +35,7 @@ pub type World {
   // These count the drops that have ever been wrung out, and list those that have just landed.
   pub readonly wrung: Int = 0,
   pub readonly splashes: List<Raindrop> = [],
+  pub readonly shower: Shower? = none,
   // A puff of mist rises each time that this reaches 1.
   mist_due: F64 = 0.8,
   rng: Rng,
@@ -58,6 +62,7 @@ pub fn World.new(sky: Sky, seed: Int) -> World {
 
 // Fits the world to a new window. Each thing keeps its place in the picture, and no water is lost.
 pub fn World.resize(edit self, sky: Sky) {
+  if sky == @sky { return }
   stretch = point(sky.width / @sky.width, sky.height / @sky.height)
   for index, puff in copy @water.puffs {
     @water.reshape_puff(index, Form { ..puff.form, position: puff.form.position * stretch })
@@ -108,9 +113,15 @@ fn World.find_grips(edit self) {
 }
 
 fn World.wring(edit self) {
-  before = @water.rain.size
-  for grip in @grips { @water.wring(grip.noose, grip.coils) }
-  @wrung += @water.rain.size - before
+  var most_coils = 0
+  for grip in @grips {
+    before = @water.rain.size
+    @water.wring(grip.noose, grip.coils)
+    @wrung += @water.rain.size - before
+    if @water.rain.size > before { most_coils = max(most_coils, grip.coils) }
+  }
+
+  if most_coils > 0 { @shower = Shower { time: @time, coils: most_coils } }
 }
 
 fn World.turn_water(edit self, seconds: F64) {
@@ -151,8 +162,16 @@ fn World.cinch_around(self, grip: Grip) -> Cinch {
 
   // More coils press the same vapor into less room.
   area = F64(@water.vapor_in(grip.noose)) * loops.area_per_drop / (2.4 * F64(grip.coils))
-  tightest = if grip.coils == 1 { 62.0 } else { 41.0 }
-  Cinch { first, last, center, radius: max((area / pi).sqrt(), tightest) }
+  Cinch { first, last, center, radius: max((area / pi).sqrt(), tightest_radius(grip)) }
+}
+
+fn tightest_radius(grip: Grip) -> F64 {
+  if grip.coils == 1 { 62 } else { 41 }
+}
+
+// Whether a grip holds clearly more than would fit in it at its tightest.
+pub fn World.has_more_to_give(self, grip: Grip) -> Bool {
+  F64(@water.vapor_in(grip.noose)) * loops.area_per_drop > 1.15 * pi * tightest_radius(grip).pow(2)
 }
 
 fn World.move_puffs(edit self, seconds: F64) {

@@ -1,5 +1,6 @@
 // Puts the pictures together, on two canvases that lie one over the other.
 import browser
+import ../motion/scenery { Scenery }
 import ../motion/sky { Sky }
 import ../motion/world { World }
 import ./body { Flutter }
@@ -8,6 +9,7 @@ import ./clouds
 import ./head
 import ./landscape
 import ./river
+import ./wonders
 
 // More pixels than this would slow the frames for little gain.
 const most_pixels = 4_200_000.0
@@ -35,17 +37,32 @@ pub fn Canvases.fit(self, sky: Sky, width: F64, height: F64) {
   landscape.draw(@back, sky)
 }
 
-pub fn Canvases.draw(self, world: World) {
-  pen = @front
-  pen.clear_rect(0, 0, world.sky.width, world.sky.height)
-  river.draw(pen, @back.canvas, world.sky, world.surface(), world.time)
-  for grip in world.grips { clouds.draw_grip(pen, grip) }
-  clouds.draw(pen, world.water.puffs, world.time)
+pub fn Canvases.draw(self, world: World, scenery: Scenery) {
+  @front.clear_rect(0, 0, world.sky.width, world.sky.height)
+  wonders.draw_rainbow(@front, world.sky, scenery.rainbow)
+  @draw_river(world, scenery)
+  @draw_air(world, scenery)
+}
 
-  flutter = Flutter(world.dragon, world.time)
+fn Canvases.draw_river(self, world: World, scenery: Scenery) {
+  (pen, surface, time) = (@front, world.surface(), world.time)
+  for leap in scenery.leaps { wonders.draw_leap(pen, leap, surface, time) }
+  river.draw(pen, @back.canvas, world.sky, surface, time)
+  for ripple in scenery.ripples { wonders.draw_ripple(pen, ripple, surface, time) }
+  for lotus, bloom in scenery.blooms {
+    wonders.draw_lotus(pen, lotus, bloom, world.sky, surface, time)
+  }
+}
+
+fn Canvases.draw_air(self, world: World, scenery: Scenery) {
+  (pen, time) = (@front, world.time)
+  flutter = Flutter(world.dragon, time)
+  for grip in world.grips { clouds.draw_grip(pen, grip) }
+  clouds.draw(pen, world.water.puffs, time)
   body.draw(pen, world.dragon, flutter)
   clouds.draw_rain(pen, world.water.rain)
-  clouds.draw_spill(pen, world.water.puffs, world.time)
+  clouds.draw_spill(pen, world.water.puffs, time)
+  if scenery.bolt is some(bolt) { wonders.draw_bolt(pen, bolt, time) }
   head.draw(pen, world.dragon, flutter)
-  head.draw_pearl(pen, world.pearl, world.time)
+  head.draw_pearl(pen, world.pearl, time)
 }

@@ -1,0 +1,15 @@
+import ./pilot { Pilot }
+import ./sky { Sky }
+
+test "the advice follows a cloud from its catch to its last drop" {
+  var world = World(Sky.for_window(1280, 800), 1), pilot = Pilot()
+  var heard = List<Advice>()
+
+  // This ends before fresh mist rises into the loop, and starts another shower.
+  for step in 0..480 {
+    world.advance(0.02, if step < 220 { pilot.fly(world, 0.02) } else { world.pearl })
+    if heard.last() != Advice.of(world) { heard.push(Advice.of(world)) }
+  }
+
+  expect heard == [:no_catch, :loose, :raining(1), :spent]
+}

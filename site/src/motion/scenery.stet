@@ -1,0 +1,99 @@
+// What the rain brings about: ripples, leaping carp, lotuses, lightning and a rainbow. These only
+// watch the world, and hold none of its water.
+import random { Rng }
+import ../rules/plane { Point, direction }
+import ./easing { approach, mix }
+import ./world { World }
+
+// Each lotus is open while the river has at least this many drops.
+pub const lotus_marks = [680, 750, 820, 890, 960, 1030, 1100, 1170]
+
+// These are how many seconds each thing lasts.
+pub const ripple_life = 1.1
+pub const leap_life = 1.2
+pub const bolt_life = 0.45
+
+const splashes_per_leap = 70
+const seconds_between_bolts = 1.6
+
+// `nearness` is from 0 at the far bank to 1, and `start` is the world's time when it began.
+pub data Ripple { x: F64, nearness: F64, start: F64 }
+
+// A carp leaps to the right if `way` is 1, and to the left if it's -1.
+pub data Leap { x: F64, way: F64, start: F64 }
+pub data Bolt { path: List<Point>, start: F64 }
+
+// Something that has just happened, and could be heard.
+pub type Happening = splash(across: F64) | bloom(lotus: Int) | thunder
+
+pub type Scenery {
+  pub readonly ripples: List<Ripple> = [],
+  pub readonly leaps: List<Leap> = [],
+  pub readonly bolt: Bolt? = none,
+  // How far each lotus has opened, and how bright the rainbow is, from 0 to 1.
+  pub readonly blooms: List<F64> = List.filled(lotus_marks.size, 0.0),
+  pub readonly rainbow: F64 = 0.0,
+  open_lotuses: Int = 0,
+  splashes: Int = 0,
+  rng: Rng,
+}
+
+pub fn Scenery.new() -> Scenery { Scenery { rng: random.new(1) } }
+
+// Call this once each time that the world has advanced.
+pub fn Scenery.follow(edit self, world: World, seconds: F64) -> List<Happening> {
+  var news = List<Happening>()
+  @ripples.retain(ripple => world.time - ripple.start < ripple_life)
+  @leaps.retain(leap => world.time - leap.start < leap_life)
+  for drop in world.splashes {
+    @splash(drop.position.x, world.time)
+    news.push(:splash(drop.position.x / world.sky.width))
+  }
+
+  if @strike(world) { news.push(:thunder) }
+  news + @flower(world.water.river, seconds)
+}
+
+fn Scenery.splash(edit self, x: F64, time: F64) {
+  @ripples.push(Ripple { x, nearness: @rng.float().pow(2), start: time })
+  @splashes += 1
+  if @splashes % splashes_per_leap == 0 {
+    @leaps.push(Leap { x, way: if @rng.chance(0.5) { 1 } else { -1 }, start: time })
+  }
+}
+
+// Lightning needs at least a double coil, around a cloud that's far too large for it.
+fn Scenery.strike(edit self, world: World) -> Bool {
+  if @bolt is some(bolt) and world.time - bolt.start < seconds_between_bolts { return false }
+  grip =
+    world.grips.first_where(grip => grip.coils > 1 and world.fullness(grip) > 1.5) else return false
+
+  var path: List<Point> = [grip.noose.center()]
+  course = mix(1.1, 2, @rng.float())
+  for zig in 0..8 {
+    swerve = mix(0.2, 0.9, @rng.float()) * (if zig % 2 == 0 { 1.0 } else { -1.0 })
+    path.push(path[zig] + direction(course + swerve) * mix(22, 48, @rng.float()))
+  }
+
+  @bolt = Bolt { path, start: world.time }
+  true
+}
+
+fn Scenery.flower(edit self, river: Int, seconds: F64) -> List<Happening> {
+  open = lotus_marks.count(mark => river >= mark)
+  news: List<Happening> = if open > @open_lotuses { [:bloom(open - 1)] } else { [] }
+  @open_lotuses = open
+
+  // They open quickly and close slowly, so that a river near a mark doesn't make one flap.
+  for lotus in 0..@blooms.size { fade(edit @blooms[lotus], lotus < open, seconds) }
+  fade(edit @rainbow, open == lotus_marks.size, seconds / 2.0)
+  news
+}
+
+fn fade(edit amount: F64, is_on: Bool, seconds: F64) {
+  if is_on {
+    approach(edit amount, 1, seconds, 0.5)
+  } else {
+    approach(edit amount, 0, seconds, 2.5)
+  }
+}
