@@ -2,7 +2,7 @@
 // water.
 import math { tau }
 import ../rules/grips { Grip }
-import ../rules/plane { Point, direction, distance, origin, point }
+import ../rules/plane { Point, at_most, direction, distance, origin, point }
 import ../rules/water { Form, Puff }
 import ./dragon { Dragon }
 import ./easing { approach, ramp }
@@ -25,7 +25,7 @@ pub fn drift(
 
   // The pull is stronger up and down than sideways, which makes a cloud wider than it's tall.
   pull = point(to_home.x * 0.35, to_home.y * 1.1)
-  homing = pull.normalize_or_zero() * min(pull.length(), 70.0)
+  homing = at_most(pull, 70)
   eddy = direction(time * (0.4 + form.quirk * 0.5) + form.quirk * tau) * 14.0
   push = homing + eddy + jostling(form, others) + wake(form.position, dragon)
   move(edit form, push, 1.8, seconds)
@@ -54,7 +54,7 @@ pub fn gather(puff: Puff, others: [Puff], grip: Grip, fullness: F64, seconds: F6
   approach(edit form.radius, radius_for(puff.drops), seconds, 0.3)
   approach(edit form.gloom, ramp(fullness, 0.6, 1.15), seconds, 0.25)
   approach(edit form.pressure, squeezed, seconds, 0.15)
-  form.bulge = form.bulge.mix(outward * (squeezed * 1.1), easing.share(seconds, 0.15))
+  form.bulge = form.bulge.mix(at_most(outward * 1.5, 46) * squeezed, easing.share(seconds, 0.15))
   form.haze = max(0.0, form.haze - seconds * squeezed * 4.0)
   form
 }

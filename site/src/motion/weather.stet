@@ -15,6 +15,9 @@ const drops_in_mist = 18
 // A puff with fewer drops than this is a wisp, which seeps into any larger puff that it touches.
 const wisp = 11
 
+// A puff with this many takes in no more.
+const plump = 26
+
 // Moves the rain, and returns the drops that have joined the river.
 pub fn fall(edit water: Water, edit rng: Rng, surface: F64, seconds: F64) -> List<Raindrop> {
   for index in 0..water.rain.size {
@@ -70,5 +73,5 @@ pub fn merge_wisps(edit water: Water, free: [Int]) {
 fn can_absorb(puff: Puff, scrap: Puff) -> Bool {
   is_touching =
     distance(puff.form.position, scrap.form.position) < puff.form.radius + scrap.form.radius
-  is_touching and puff.drops >= scrap.drops
+  is_touching and scrap.drops <= puff.drops < plump
 }

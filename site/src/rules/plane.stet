@@ -17,6 +17,10 @@ pub fn turn_between(from: Point, to: Point) -> F64 { from.cross(to).atan2(from.d
 
 pub fn distance(a: Point, b: Point) -> F64 { (a - b).length() }
 
+pub fn at_most(vector: Point, length: F64) -> Point {
+  vector.normalize_or_zero() * min(vector.length(), length)
+}
+
 pub fn middle(points: [Point]) -> Point {
   require not points.is_empty()
 
