@@ -57,8 +57,8 @@ h1 { margin: 0; font-size: clamp(1rem, 4.8vmin, 2.2rem); font-weight: 500; lette
 .buttons { display: flex; gap: clamp(0.2rem, 1vw, 0.5rem); pointer-events: auto }
 
 .buttons button {
-  width: 2.5rem;
-  height: 2.5rem;
+  width: min(2.5rem, 10vw);
+  height: min(2.5rem, 10vw);
   min-height: 0;
   padding: 0;
   border: 1px solid rgb(255 246 228 / 0.35);

@@ -6,12 +6,14 @@ import widgets/tooltips
 import ./help { HowToPlay }
 import ./ledger { Ledger }
 import ./play
+import ./sound
 
-type Control = pilot | pause | help
+type Control = pilot | pause | sound | help
 
 const commands: List<Command<Control>> = [
   Command { id: :pilot, label: "Let the dragon fly itself", keys: "d" },
   Command { id: :pause, label: "Pause", keys: "p" },
+  Command { id: :sound, label: "Sound", keys: "s" },
   Command { id: :help, label: "How to play", keys: "?" },
 ]
 
@@ -30,6 +32,7 @@ fn operate(control: Control) {
   match control {
     :pilot => play.toggle_pilot()
     :pause => play.toggle_pause()
+    :sound => sound.toggle()
     :help => {
       play.release_all()
       @shows_help = true
@@ -70,6 +73,9 @@ view Buttons() {
   <div class="buttons">
     <Button control={:pilot} aria-pressed={play.is_piloted}><Icon name={icons.sparkles}/></Button>
     <Button control={:pause} aria-pressed={play.is_paused}><Icon name={icons.pause}/></Button>
+    <Button control={:sound} aria-pressed={sound.is_on}>
+      <Icon name={if sound.is_on { icons.volume_2 } else { icons.volume_x }}/>
+    </Button>
     <Button control={:help}><Icon name={icons.info}/></Button>
   </div>
 }

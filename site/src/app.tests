@@ -68,6 +68,7 @@ test "a loop darkens its cloud and rains once it's pulled, and the rain ends in 
   set_time_limit(120s)
   tab = open_tab("/")
   tab.set_frame_rate(15)
+  tab.click("Sound")
   circle_cloud(tab, 1)
   before = ledger(tab)
   expect before[1] == 0
@@ -147,6 +148,15 @@ test "the pearl can be handed back to the dragon, by button or key" {
   expect hint_in(tab) == "Loop a cloud and pull tight. Press the sky to take the pearl."
   tab.press("d")
   expect tab.attribute(button, "aria-pressed") == "false"
+}
+
+test "sound is off until it's asked for" {
+  tab = open_tab("/")
+  for is_on in ["false", "true", "false", "true"] {
+    expect tab.attribute("Sound", "aria-pressed") == is_on
+    tab.click("Sound")
+    wait(50ms)
+  }
 }
 
 test "the help opens and closes" {

@@ -6,6 +6,7 @@ import ./motion/scenery { Scenery }
 import ./motion/sky { Sky }
 import ./motion/world { World }
 import ./paint/scene { Canvases }
+import ./sound
 
 // A hidden tab gets no frames, so a longer gap than this counts as this many seconds.
 const longest_frame = 0.1
@@ -99,7 +100,8 @@ task animate {
 
 fn advance(seconds: F64) {
   @world.advance(seconds, @reins.lead(@world, seconds))
-  _ = @scenery.follow(@world, seconds)
+  news = @scenery.follow(@world, seconds)
+  sound.accompany(news, @world.dragon.speed, @world.water.rain.size)
 }
 
 pub live cloud_drops = @world.water.cloud()
