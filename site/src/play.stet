@@ -12,13 +12,15 @@ import ./sound
 const longest_frame = 0.1
 
 var world = World(Sky.for_window(viewport.width, viewport.height), Random.below(1_000_000))
-
 var scenery = Scenery()
 var reins = Reins()
 pub var is_paused = false
 pub var advice = Advice.no_catch
 
 pub live is_piloted = @reins.is_piloted()
+pub live cloud_drops = @world.water.cloud()
+pub live rain_drops = @world.water.rain.size
+pub live river_drops = @world.water.river
 
 // The page opens with a show, unless the person has asked for less motion.
 task begin_show {
@@ -103,7 +105,3 @@ fn advance(seconds: F64) {
   news = @scenery.follow(@world, seconds)
   sound.accompany(news, @world.dragon.speed, @world.water.rain.size)
 }
-
-pub live cloud_drops = @world.water.cloud()
-pub live rain_drops = @world.water.rain.size
-pub live river_drops = @world.water.river

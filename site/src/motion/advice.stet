@@ -1,4 +1,5 @@
 // What to tell someone about the loop that they've made.
+import ./cinches
 import ./world { World }
 
 pub type Advice = no_catch | loose | raining(coils: Int) | spent
@@ -7,7 +8,7 @@ pub fn Advice.of(world: World) -> Advice {
   if world.grips.is_empty() { return :no_catch }
 
   // A spent cloud still drips now and then, which isn't worth announcing.
-  if not world.grips.any(grip => world.has_more_to_give(grip)) { return :spent }
+  if not world.grips.any(grip => cinches.has_more_to_give(grip, world.water)) { return :spent }
   shower = world.shower else return :loose
   if world.time - shower.time < 0.6 { :raining(shower.coils) } else { :loose }
 }

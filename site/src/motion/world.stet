@@ -1,11 +1,11 @@
 // The whole scene, and how it goes from one moment to the next.
-import math { pi }
 import random { Rng }
 import ../rules/grips { Grip }
 import ../rules/loops { Loop }
 import ../rules/plane { Point, direction, point }
 import ../rules/water { Form, Raindrop, Water }
-import ./dragon { Cinch, Dragon }
+import ./cinches
+import ./dragon { Dragon }
 import ./easing
 import ./puffs
 import ./sky { Sky, cloud_count }
@@ -98,7 +98,7 @@ pub fn World.advance(edit self, seconds: F64, pearl: Point) {
 fn World.step(edit self, seconds: F64) {
   is_beat = ((@time + seconds) / beat).floor() > (@time / beat).floor()
   @time += seconds
-  @dragon.advance(seconds, @pearl, @cinches(), @surface())
+  @dragon.advance(seconds, @pearl, cinches.find(@loops, @grips, @water), @surface())
   @move_puffs(seconds)
   @turn_water(seconds)
   if is_beat { weather.merge_wisps(edit @water, @free_puffs()) }
@@ -136,42 +136,10 @@ fn World.turn_water(edit self, seconds: F64) {
   }
 }
 
-pub fn World.is_caught(self, puff: Int) -> Bool { @grips.any(grip => grip.caught.has(puff)) }
+fn World.is_caught(self, puff: Int) -> Bool { @grips.any(grip => grip.caught.has(puff)) }
 
 fn World.free_puffs(self) -> List<Int> {
   List.filled_by(@water.puffs.size, index => index).filter(index => not @is_caught(index))
-}
-
-// A loop that holds cloud tightens until the vapor pushes back. An empty one pulls through.
-fn World.cinches(self) -> List<Cinch> {
-  holding = @grips.map(grip => @cinch_around(grip))
-  holding + @loops.map(noose => {
-    Cinch { first: noose.first, last: noose.last, center: noose.center(), radius: 1 }
-  })
-}
-
-// This takes in every coil around the grip, so that they tighten together.
-fn World.cinch_around(self, grip: Grip) -> Cinch {
-  center = grip.noose.center()
-  var first = grip.noose.first, last = grip.noose.last
-  for noose in @loops {
-    if not noose.winds_around(center) { continue }
-    first = min(first, noose.first)
-    last = max(last, noose.last)
-  }
-
-  // More coils press the same vapor into less room.
-  area = F64(@water.vapor_in(grip.noose)) * loops.area_per_drop / (2.4 * F64(grip.coils))
-  Cinch { first, last, center, radius: max((area / pi).sqrt(), tightest_radius(grip)) }
-}
-
-fn tightest_radius(grip: Grip) -> F64 {
-  if grip.coils == 1 { 62 } else { 41 }
-}
-
-// Whether a grip holds clearly more than would fit in it at its tightest.
-pub fn World.has_more_to_give(self, grip: Grip) -> Bool {
-  F64(@water.vapor_in(grip.noose)) * loops.area_per_drop > 1.15 * pi * tightest_radius(grip).pow(2)
 }
 
 fn World.move_puffs(edit self, seconds: F64) {
