@@ -96,6 +96,9 @@ pub fn World.advance(edit self, seconds: F64, pearl: Point) {
 }
 
 fn World.step(edit self, seconds: F64) {
+  // No rain begins while the body has nothing in its grip.
+  claim @water.rain.size <= old @water.rain.size or not @grips.is_empty()
+
   is_beat = ((@time + seconds) / beat).floor() > (@time / beat).floor()
   @time += seconds
   @dragon.advance(seconds, @pearl, cinches.find(@loops, @grips, @water), @surface())
@@ -113,8 +116,17 @@ fn World.find_grips(edit self) {
 }
 
 fn World.wring(edit self) {
+  claim identical(@grips, old @grips)
+  claim (@water.rain.size > old @water.rain.size) == is_any_too_small(@grips, old @water)
+
   var most_coils = 0
-  for grip in @grips {
+  for done, grip in @grips {
+    invariant if is_any_too_small(@grips[..done], old @water) {
+      @water.rain.size > old @water.rain.size
+    } else {
+      identical(@water, old @water)
+    }
+
     before = @water.rain.size
     @water.wring(grip.noose, grip.coils)
     @wrung += @water.rain.size - before
@@ -122,6 +134,10 @@ fn World.wring(edit self) {
   }
 
   if most_coils > 0 { @shower = Shower { time: @time, coils: most_coils } }
+}
+
+spec fn is_any_too_small(held: [Grip], all_water: Water) -> Bool {
+  held.any(grip => water.vapor_inside(all_water.puffs, grip.noose) > grip.noose.room)
 }
 
 fn World.turn_water(edit self, seconds: F64) {

@@ -29,6 +29,9 @@ pub fn Loop.center(self) -> Point { plane.middle(@corners) }
 
 // Returns a loop for each crossing, with the tightest first.
 pub fn find(joints: [Point]) -> List<Loop> {
+  // Each loop is a stretch of the body itself, closed at a crossing.
+  claim every found in result { is_stretch_of(joints, found) }
+
   var loops = List<Loop>()
   for first in 1..joints.size {
     for last in first + 2..joints.size - 1 {
@@ -41,6 +44,13 @@ pub fn find(joints: [Point]) -> List<Loop> {
 
   loops.sort_by(found => found.room)
   loops
+}
+
+spec fn is_stretch_of(joints: [Point], found: Loop) -> Bool {
+  (first, last) = (found.first, found.last)
+  1 <= first < last < joints.size - 1
+    and crossing(joints[first - 1], joints[first], joints[last], joints[last + 1]) is some(at)
+    and identical(found.corners[..], [at] + joints[first..last + 1])
 }
 
 // Where the line from a to b crosses the one from c to d. A point that's exactly on the other line

@@ -65,6 +65,7 @@ pub fn Water.wring(edit self, noose: Loop, coils: Coils) {
 
   // Vapor that fits is never wrung out, and a puff outside the loop is left alone.
   claim vapor_inside(@puffs, noose) >= min(vapor, noose.room)
+  claim vapor > noose.room or identical(self, old self)
   claim @puffs.size == old @puffs.size
   claim every i, puff in old @puffs {
     noose.winds_around(puff.form.position) or @puffs[i].drops == puff.drops
