@@ -1,5 +1,5 @@
 import math { tau }
-import test_tabs { BrowserTab, css, open_blank_tab, open_tab, wait }
+import test_tabs { BrowserTab, TestColor, css, open_blank_tab, open_tab, wait }
 
 with test_tabs
 
@@ -64,25 +64,86 @@ fn circle_cloud(tab: BrowserTab, turns: Int) {
 
 fn pull_away(tab: BrowserTab) { sweep(tab, (660, 360), (120, 520)) }
 
+// How many of every third pixel along a level line have a color that's wanted.
+fn count_along(
+  tab: BrowserTab,
+  from: Int,
+  to: Int,
+  y: F64,
+  is_wanted: fn(TestColor) -> Bool,
+) -> Int {
+  var count = 0
+  for x in from..to by 3 {
+    if is_wanted(tab.color_at(css("#sky"), F64(x), y)) { count += 1 }
+  }
+
+  count
+}
+
+fn is_storm(color: TestColor) -> Bool {
+  color.a == 255 and color.r < 120 and color.b > color.r + 30
+}
+
+fn is_rain(color: TestColor) -> Bool { color == TestColor { r: 174, g: 224, b: 255, a: 255 } }
+fn is_petal(color: TestColor) -> Bool { color.r > 235 and color.b > color.g + 10 }
+
+// An empty river is 712 pixels down this window, and it rises by 96 with all 2,000 drops.
+fn shows_river_of(tab: BrowserTab, drops: Int) -> Bool {
+  surface = 712.0 - 96.0 * F64(drops) / 2000.0
+  above = tab.color_at(css("#sky"), 5, surface - 3.0)
+  above.a == 0 and tab.color_at(css("#sky"), 5, surface + 3.0).a == 255
+}
+
 test "a loop darkens its cloud and rains once it's pulled, and the rain ends in the river" {
-  set_time_limit(120s)
+  set_time_limit(3m)
   tab = open_tab("/")
   tab.set_frame_rate(15)
   tab.click("Sound")
   circle_cloud(tab, 1)
   before = ledger(tab)
-  expect before[1] == 0
+  expect before[1] == 0 and shows_river_of(tab, before[2])
   expect tab.color_at(css("#sky"), 660, 210).r > 200
+  expect count_along(tab, 560, 760, 250, is_storm) == 0
+  expect count_along(tab, 720, 790, 680, is_petal) == 0
 
   pull_away(tab)
-  wait(400ms)
+  wait(1s)
   raining = ledger(tab)
   expect raining[1] > 30 and raining[0] < before[0] - 30
-  expect hint_in(tab) == "Rain! A second coil would squeeze harder."
   expect raining[0] + raining[1] + raining[2] == 2000 and raining[3] == 2000
+  expect hint_in(tab) == "Rain! A second coil would squeeze harder."
+  expect count_along(tab, 560, 760, 250, is_storm) > 15
+  expect count_along(tab, 560, 760, 400, is_rain) > 0
 
   wait(4s)
-  expect ledger(tab)[2] > before[2] + 80
+  expect ledger(tab)[2] > before[2] + 80 and shows_river_of(tab, ledger(tab)[2])
+  expect count_along(tab, 720, 790, 680, is_petal) > 5
+}
+
+test "going around twice makes a double coil, which pours" {
+  set_time_limit(3m)
+  tab = open_tab("/")
+  tab.set_frame_rate(15)
+  circle_cloud(tab, 2)
+  pull_away(tab)
+  expect hint_in(tab) == "A double coil. It’s pouring!"
+  expect ledger(tab)[1] > 90
+
+  // The gauge is 384 pixels wide.
+  for index, part in ["cloud", "rain", "river"] {
+    width = tab.bounding_box(css(".gauge .{part}")).width
+    expect width.is_near(384.0 * F64(ledger(tab)[index]) / 2000.0, 1)
+  }
+}
+
+test "the world waits while its tab is hidden" {
+  tab = open_tab("/")
+  wait(50ms)
+  tab.hide()
+  wait(1m)
+  tab.show()
+  wait(50ms)
+  expect ledger(tab) == [1400, 0, 600, 2000]
 }
 
 test "an arrow takes the pearl, which stays inside the window and doesn't stick to a lifted key" {

@@ -17,3 +17,14 @@ test "the pilot wrings rain from every cloud that it visits, in any window" {
     expect world.wrung > before + cloud.sum(puff => puff.drops) / 4
   }
 }
+
+fn wrung_in_first_round(frames_a_second: F64) -> F64 {
+  var world = World(Sky.for_window(1280, 800), 3), pilot = Pilot()
+  seconds = 1.0 / frames_a_second
+  while pilot.round == 0 { world.advance(seconds, pilot.fly(world, seconds)) }
+  F64(world.wrung)
+}
+
+test "a slow screen and a fast one get about the same rain" {
+  expect wrung_in_first_round(each(24.0, 144.0)).is_near(wrung_in_first_round(60), 15)
+}
