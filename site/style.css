@@ -101,3 +101,16 @@ main > footer dl div + div::before {
 }
 
 main > footer dl div.total::before { content: "=" }
+
+/* In a short window, the header and the ledger each take one line, clear of the clouds and lotuses. */
+@media (max-height: 640px) and (min-width: 560px) {
+  main > header { grid-template-columns: auto 1fr auto; column-gap: 1.25rem }
+  #hint { grid-area: 1 / 2 }
+
+  main > footer { bottom: 0.3rem }
+  main > footer dl { margin-top: 0.15rem }
+  main > footer dl div { flex-direction: row-reverse; align-items: baseline; justify-content: center; gap: 0.25rem }
+  main > footer dl div + div::before { top: -0.1rem }
+  main > footer dd { font-size: 0.95rem }
+  .gauge { height: 3px }
+}

@@ -246,3 +246,11 @@ test "the words and buttons fit a small phone" {
   expect buttons.x + buttons.width <= 320.0 and not buttons.overlaps(tab.bounding_box(css("h1")))
   expect not tab.overflows_horizontally(css("header, footer"))
 }
+
+test "on a phone that's on its side, the words keep clear of the clouds and stay in the river" {
+  tab = open_tab("/")
+  tab.resize(844, 390)
+  words = tab.bounding_box(css("#hint"))
+  expect words.y + words.height < 55.0
+  expect tab.bounding_box(css("footer")).y > 355.0
+}
