@@ -85,6 +85,7 @@ fn is_storm(color: TestColor) -> Bool {
 }
 
 fn is_rain(color: TestColor) -> Bool { color == TestColor { r: 174, g: 224, b: 255, a: 255 } }
+fn is_dragon(color: TestColor) -> Bool { color == TestColor { r: 226, g: 67, b: 46, a: 255 } }
 fn is_petal(color: TestColor) -> Bool { color.r > 235 and color.b > color.g + 10 }
 
 // An empty river is 712 pixels down this window, and it rises by 96 with all 2,000 drops.
@@ -113,6 +114,7 @@ test "a loop darkens its cloud and rains once it's pulled, and the rain ends in 
   expect raining[0] + raining[1] + raining[2] == 2000 and raining[3] == 2000
   expect hint_in(tab) == "Rain! A second coil would squeeze harder."
   expect count_along(tab, 560, 760, 250, is_storm) > 15
+  expect count_along(tab, 560, 760, 250, is_dragon) > 0
   expect count_along(tab, 560, 760, 400, is_rain) > 0
 
   wait(4s)
@@ -230,6 +232,15 @@ test "the help opens and closes" {
   expect tab.is_visible(css("dialog"))
   tab.press("escape")
   expect not tab.is_visible(css("dialog"))
+}
+
+test "an arrow that's held when the help opens stops steering" {
+  tab = open_tab("/")
+  tab.set_frame_rate(10)
+  tab.key_down("left")
+  tab.press("?")
+  wait(1s)
+  expect shows_pearl(tab, 742, 528)
 }
 
 test "there's no opening show for someone who has asked for less motion" {

@@ -85,6 +85,23 @@ test "pulling a loop tight makes rain, and a double coil makes more" {
   expect wrung_by(2) > single + 40
 }
 
+test "each squeeze of a double coil wrings out what two coils should" {
+  var world = new_world(), squeezes = 0
+  world.circle_target(2.3)
+  for _ in 0..12 {
+    before = world.wrung
+    world.advance(0.02, world.pearl)
+    wrung = world.wrung - before
+    if wrung == 0 { continue }
+    noose = world.grips[0].noose
+    excess = world.water.vapor_in(noose) + wrung - noose.room
+    expect wrung == 2 + 2 * (excess / 24)
+    squeezes += 1
+  }
+
+  expect squeezes == 3
+}
+
 test "rain raises the river, and mist slowly mends the cloud that was wrung" {
   set_time_limit(60s)
   var world = new_world()
