@@ -23,7 +23,13 @@ pub fn Loop.new(first: Int, last: Int, take corners: List<Point>) -> Loop {
 // How many times the loop goes around `spot`, in whichever direction.
 pub fn Loop.turns_around(self, spot: Point) -> Int { outline.winding(@corners, spot).abs() }
 
-pub fn Loop.winds_around(self, spot: Point) -> Bool { outline.winding(@corners, spot) != 0 }
+pub fn Loop.winds_around(self, spot: Point) -> Bool {
+  // The claims about catching and rain all rest on this function, so it has its own.
+  claim result == (outline.winding(@corners, spot) != 0)
+  claim not result or @corners.any(corner => corner.y > spot.y)
+
+  outline.winding(@corners, spot) != 0
+}
 
 pub fn Loop.center(self) -> Point { plane.middle(@corners) }
 
