@@ -1,6 +1,7 @@
 // Wherever the body crosses itself, the stretch between the two strands is a loop.
 import ./outline
 import ./plane { Point }
+import ./strands
 
 // A drop of vapor needs this much of the sky's area.
 pub const area_per_drop = 130.0
@@ -13,6 +14,13 @@ pub type Loop {
   pub readonly corners: List<Point>,
   // How many drops of vapor fit inside.
   pub readonly room: Size,
+}
+  claim is_room_in(@room, outline.enclosed_area(@corners))
+
+// The room is the fewest drops that cover the area. The whole sky would hold some 10,000.
+spec fn is_room_in(room: Size, area: F64) -> Bool {
+  drops = area / area_per_drop
+  if 0.0 <= drops <= 1e9 { F64(room) == drops.ceil() }
 }
 
 pub fn Loop.new(first: Int, last: Int, take corners: List<Point>) -> Loop {
@@ -38,10 +46,24 @@ pub fn find(joints: [Point]) -> List<Loop> {
   // Each loop is a stretch of the body itself, closed at a crossing.
   claim every found in result { is_stretch_of(joints, found) }
 
+  // Each crossing has a loop, and only one.
+  claim every first in 1..joints.size {
+    every last in first + 2..joints.size - 1 {
+      count_between(result, first, last) == Int(crosses_itself(joints, first, last))
+    }
+  }
+
+  claim every i in 1..result.size { result[i - 1].room <= result[i].room }
+
   var loops = List<Loop>()
   for first in 1..joints.size {
+    invariant is_found_before(loops, joints, first, 0)
+
     for last in first + 2..joints.size - 1 {
-      at = crossing(joints[first - 1], joints[first], joints[last], joints[last + 1]) else continue
+      invariant is_found_before(loops, joints, first, last)
+
+      at = strands.crossing(joints[first - 1], joints[first], joints[last], joints[last + 1])
+        else continue
       var corners: List<Point> = [at]
       corners.extend(joints[first..last + 1])
       loops.push(Loop(first, last, corners))
@@ -52,24 +74,32 @@ pub fn find(joints: [Point]) -> List<Loop> {
   loops
 }
 
-spec fn is_stretch_of(joints: [Point], found: Loop) -> Bool {
+spec fn count_between(loops: [Loop], first: Int, last: Int) -> Int {
+  loops.count(found => found.first == first and found.last == last)
+}
+
+// The search has got as far as this pair of joints, and has a loop for each crossing before it.
+spec fn is_found_before(loops: [Loop], joints: [Point], first: Int, last: Int) -> Bool {
+  every i in 1..joints.size {
+    every j in i + 2..joints.size - 1 {
+      is_done = i < first or (i == first and j < last)
+      count_between(loops, i, j) == Int(is_done and crosses_itself(joints, i, j))
+    }
+  }
+}
+
+pub spec fn is_stretch_of(joints: [Point], found: Loop) -> Bool {
   (first, last) = (found.first, found.last)
-  1 <= first < last < joints.size - 1
-    and crossing(joints[first - 1], joints[first], joints[last], joints[last + 1]) is some(at)
-    and identical(found.corners[..], [at] + joints[first..last + 1])
+  crosses_itself(joints, first, last)
+    and found.corners.first() is some(at)
+    and strands.meet_at(joints[first - 1], joints[first], joints[last], joints[last + 1], at)
+    and identical(found.corners[1..], joints[first..last + 1])
 }
 
-// Where the line from a to b crosses the one from c to d. A point that's exactly on the other line
-// counts as being to one side of it, so a crossing at a joint is found once and not twice.
-fn crossing(a: Point, b: Point, c: Point, d: Point) -> Point? {
-  if max(a.x, b.x) < min(c.x, d.x) or max(c.x, d.x) < min(a.x, b.x) { return none }
-  if max(a.y, b.y) < min(c.y, d.y) or max(c.y, d.y) < min(a.y, b.y) { return none }
-  if (side(a, b, c) > 0.0) == (side(a, b, d) > 0.0) { return none }
-
-  (before, after) = (side(c, d, a), side(c, d, b))
-  if (before > 0.0) == (after > 0.0) { return none }
-  a.mix(b, before / (before - after))
+// Whether the strand that leads into joint `first` crosses the one that leads out of `last`. It
+// takes at least three joints to enclose anything.
+spec fn crosses_itself(joints: [Point], first: Int, last: Int) -> Bool {
+  1 <= first
+    and first + 2 <= last < joints.size - 1
+    and strands.cross(joints[first - 1], joints[first], joints[last], joints[last + 1])
 }
-
-// This is positive on one side of the line and negative on the other, and grows with the distance.
-fn side(from: Point, to: Point, spot: Point) -> F64 { (to - from).cross(spot - from) }

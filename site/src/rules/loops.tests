@@ -27,3 +27,8 @@ test "a crossing that falls exactly on two joints makes one loop" {
 test "a double coil is a tight loop inside one that goes around twice" {
   expect find(lasso(origin, 60, turns: 2)).map(found => found.turns_around(origin)) == [1, 2]
 }
+
+test "a loop has room for a drop that only partly fits" {
+  (width, room) = each((0.0, 0), (1.0, 1), (129.0, 100), (130.0, 100), (131.0, 101))
+  expect Loop(1, 3, [origin, point(width, 0), point(width, 100), point(0, 100)]).room == room
+}

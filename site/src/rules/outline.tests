@@ -60,3 +60,14 @@ test "the area of a tangle matches a count of the squares that it winds around" 
 
   expect enclosed_area(tangle).is_near(F64(squares), F64(squares) * 0.02)
 }
+
+test "the area of any triangle is right to within one strip, once or twice around" (
+  spots: [(i8, i8); 3],
+) {
+  corners = spots[..].map(((x, y)) => point(F64(x) * 3.1, F64(y) * 3.1))
+  [a, b, c] = corners else panic("expected three corners")
+  exact = (b - a).cross(c - a).abs() / 2.0
+  strip = (max(a.x, max(b.x, c.x)) - min(a.x, min(b.x, c.x))) * 4.0
+  expect enclosed_area(corners).is_near(exact, strip + 1e-6)
+  expect enclosed_area(corners + corners).is_near(enclosed_area(corners), 1e-6)
+}
