@@ -8,6 +8,9 @@ const row_height = 4.0
 // How many times the outline goes around `spot`: positive if clockwise, and negative if not. It
 // adds up the edges that cross a ray from the spot to the right.
 pub fn winding(corners: [Point], spot: Point) -> Int {
+  // It's the number of turns that someone at the spot makes in watching the outline go by.
+  claim if is_clear_of(corners, spot) { 4 * result == quarter_turns(corners, spot, corners.size) }
+
   // Nothing is wound around unless the outline passes it on all four sides.
   claim result == 0 or corners.any(corner => corner.y > spot.y)
   claim result == 0 or not corners.all(corner => corner.y > spot.y)
@@ -16,7 +19,13 @@ pub fn winding(corners: [Point], spot: Point) -> Int {
 
   var from = corners.last() else return 0
   var turns = 0
-  for to in corners {
+  for done, to in corners {
+    invariant identical(from, corner_before(corners, done))
+    invariant if is_clear_of(corners, spot) {
+      quarter_turns(corners, spot, done)
+        == 4 * turns + quarter_of(from, spot) - quarter_of(corner_before(corners, 0), spot)
+    }
+
     // An outline that's all to the right crosses the ray down and up by turns.
     invariant if corners.all(corner => corner.x > spot.x) {
       turns == Int(from.y > spot.y) - Int(corners[corners.size - 1].y > spot.y)
@@ -27,6 +36,35 @@ pub fn winding(corners: [Point], spot: Point) -> Int {
   }
 
   turns
+}
+
+// The four quarters around a spot are numbered clockwise, from the one below it and to its right.
+spec fn quarter_of(corner: Point, spot: Point) -> Int {
+  if corner.y > spot.y {
+    if corner.x > spot.x { 0 } else { 1 }
+  } else {
+    if corner.x > spot.x { 3 } else { 2 }
+  }
+}
+
+// How far an edge goes around the spot: -1, 0 or 1 quarters, or 2 if it goes to the opposite one.
+spec fn quarters_along(corners: [Point], edge: Int, spot: Point) -> Int {
+  change = quarter_of(corners[edge], spot) - quarter_of(corner_before(corners, edge), spot)
+  (change + 5) % 4 - 1
+}
+
+spec fn corner_before(corners: [Point], index: Int) -> Point {
+  corners[if index == 0 { corners.size - 1 } else { index - 1 }]
+}
+
+spec fn quarter_turns(corners: [Point], spot: Point, edges: Int) -> Int {
+  range_list(0, edges).sum(edge => quarters_along(corners, edge, spot))
+}
+
+// An edge that goes to the opposite quarter could pass on either side. The body's edges are short,
+// so that only happens at a spot that's under the body.
+spec fn is_clear_of(corners: [Point], spot: Point) -> Bool {
+  every edge in 0..corners.size { quarters_along(corners, edge, spot) != 2 }
 }
 
 // This is 1 if the edge crosses the ray going down, -1 if it crosses going up, and otherwise 0.
