@@ -112,7 +112,7 @@ fn World.step(edit self, seconds: F64) {
 
 fn World.find_grips(edit self) {
   @loops = loops.find(@dragon.body())
-  @grips = grips.find(@loops, @water.puffs)
+  @grips = grips.find(@loops, @water.spots())
 }
 
 fn World.wring(edit self) {

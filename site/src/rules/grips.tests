@@ -1,11 +1,9 @@
 import ./plane { origin, point }
 import ./shapes { circle, lasso }
-import ./water { Form }
 
 // The coils and the puffs of each grip.
 fn catches(body: [Point], spots: [Point]) -> List<(Int, List<Int>)> {
-  puffs = spots.map(position => Puff { drops: 20, form: Form { position } })
-  find(loops.find(body), puffs).map(grip => (Int(grip.coils), grip.caught))
+  find(loops.find(body), spots).map(grip => (Int(grip.coils), grip.caught))
 }
 
 test "a loop catches the puffs inside it, and not one in the corner beside it" {

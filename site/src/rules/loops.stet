@@ -43,23 +43,16 @@ pub fn Loop.center(self) -> Point { plane.middle(@corners) }
 
 // Returns a loop for each crossing, with the tightest first.
 pub fn find(joints: [Point]) -> List<Loop> {
-  // Each loop is a stretch of the body itself, closed at a crossing.
-  claim every found in result { is_stretch_of(joints, found) }
-
-  // Each crossing has a loop, and only one.
-  claim every first in 1..joints.size {
-    every last in first + 2..joints.size - 1 {
-      count_between(result, first, last) == Int(crosses_itself(joints, first, last))
-    }
-  }
-
-  claim every i in 1..result.size { result[i - 1].room <= result[i].room }
+  claim are_loops_of(result, joints)
+  claim is_tightest_first(result)
 
   var loops = List<Loop>()
   for first in 1..joints.size {
+    invariant every found in loops { is_stretch_of(joints, found) }
     invariant is_found_before(loops, joints, first, 0)
 
     for last in first + 2..joints.size - 1 {
+      invariant every found in loops { is_stretch_of(joints, found) }
       invariant is_found_before(loops, joints, first, last)
 
       at = strands.crossing(joints[first - 1], joints[first], joints[last], joints[last + 1])
@@ -71,7 +64,23 @@ pub fn find(joints: [Point]) -> List<Loop> {
   }
 
   loops.sort_by(found => found.room)
+  prove every found in loops { is_stretch_of(joints, found) }
   loops
+}
+
+// Each loop is a stretch of the body itself, closed at a crossing, and each crossing has one loop.
+pub spec fn are_loops_of(loops: [Loop], joints: [Point]) -> Bool {
+  (every found in loops { is_stretch_of(joints, found) }) and every first in 1..joints.size {
+    every last in first + 2..joints.size - 1 {
+      count_between(loops, first, last) == Int(crosses_itself(joints, first, last))
+    }
+  }
+}
+
+pub spec fn is_tightest_first(loops: [Loop]) -> Bool {
+  every later in 0..loops.size {
+    every earlier in 0..later { loops[earlier].room <= loops[later].room }
+  }
 }
 
 spec fn count_between(loops: [Loop], first: Int, last: Int) -> Int {

@@ -41,6 +41,14 @@ pub fn Water.new() -> Water { Water { puffs: [], rain: [], river: total_drops } 
 
 pub fn Water.cloud(self) -> Int { @puffs.sum(puff => puff.drops) }
 
+// A puff counts as being where its middle is.
+pub fn Water.spots(self) -> List<Point> {
+  claim result.size == @puffs.size
+  claim every i, puff in @puffs { identical(result[i], puff.form.position) }
+
+  @puffs.map(puff => puff.form.position)
+}
+
 pub fn Water.vapor_in(self, noose: Loop) -> Int {
   claim result == vapor_inside(@puffs, noose)
 
