@@ -62,7 +62,13 @@ pub fn Dragon.new(snout: Point) -> Dragon {
 
 pub fn Dragon.snout(self) -> Point { @joints[0].position }
 
-pub fn Dragon.body(self) -> List<Point> { @joints.map(joint => joint.position) }
+pub fn Dragon.body(self) -> List<Point> {
+  // Loops are looked for in all of the body, from the snout to the tail.
+  claim result.size == @joints.size
+  claim every i, joint in @joints { identical(result[i], joint.position) }
+
+  @joints.map(joint => joint.position)
+}
 
 // Stretches the curve that the body lies along, which keeps its own length.
 pub fn Dragon.rescale(edit self, stretch: Point) {

@@ -65,8 +65,8 @@ fn Scenery.splash(edit self, x: F64, time: F64) {
 // Lightning needs at least a double coil, around a cloud that's far too large for it.
 fn Scenery.strike(edit self, world: World) -> Bool {
   if @bolt is some(bolt) and world.time - bolt.start < seconds_between_bolts { return false }
-  grip =
-    world.grips.first_where(grip => grip.coils > 1 and world.fullness(grip) > 1.5) else return false
+  grip = world.grips.first_where(grip => grip.coils > 1 and world.water.fullness(grip.noose) > 1.5)
+    else return false
 
   var path: List<Point> = [grip.noose.center()]
   course = mix(1.1, 2, @rng.float())

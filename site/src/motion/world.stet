@@ -2,6 +2,7 @@
 import random { Rng }
 import ../rules/grips { Grip }
 import ../rules/loops { Loop }
+import ../rules/outline
 import ../rules/plane { Point, direction, point }
 import ../rules/water { Form, Raindrop, Water }
 import ./cinches
@@ -27,8 +28,8 @@ pub type World {
   pub readonly dragon: Dragon,
   pub readonly pearl: Point,
   pub readonly water: Water,
-  pub readonly loops: List<Loop> = [],
-  pub readonly grips: List<Grip> = [],
+  pub readonly loops: List<Loop>,
+  pub readonly grips: List<Grip>,
   pub readonly time: F64 = 0.0,
   // The river's drops, smoothed so that its surface doesn't jump.
   pub readonly level: F64,
@@ -39,6 +40,19 @@ pub type World {
   // A puff of mist rises each time that this reaches 1.
   mist_due: F64 = 0.8,
   rng: Rng,
+}
+  // The loops and grips are never out of date: they're those of the body and the puffs as they are.
+  claim loops.are_loops_of(@loops, @dragon.body())
+  claim grips.are_grips_of(@grips, @loops, @water.spots())
+
+// So in any World, a puff is caught only if a stretch of the dragon's body winds around it.
+pub proof fn catches_are_wound_around(world: World) {
+  claim every grip in world.grips {
+    loops.is_stretch_of(world.dragon.body(), grip.noose) and every index in grip.caught {
+      0 <= index < world.water.puffs.size
+        and outline.winding(grip.noose.corners, world.water.puffs[index].form.position) != 0
+    }
+  }
 }
 
 pub fn World.new(sky: Sky, seed: Int) -> World {
@@ -57,11 +71,25 @@ pub fn World.new(sky: Sky, seed: Int) -> World {
   }
 
   pearl = sky.at(0.58, 0.66)
-  World { sky, dragon: Dragon(pearl - point(30, 0)), pearl, level: F64(water.river), water, rng }
+  dragon = Dragon(pearl - point(30, 0))
+  (nooses, held) = find_grips(dragon, water)
+  World { sky, dragon, pearl, loops: nooses, grips: held, level: F64(water.river), water, rng }
+}
+
+fn find_grips(dragon: Dragon, all_water: Water) -> (List<Loop>, List<Grip>) {
+  nooses = loops.find(dragon.body())
+  held = grips.find(nooses, all_water.spots())
+  (nooses, held)
 }
 
 // Fits the world to a new window. Each thing keeps its place in the picture, and no water is lost.
 pub fn World.resize(edit self, sky: Sky) {
+  claim identical(@sky, sky) or @sky == sky
+  claim @water.puffs.size == old @water.puffs.size
+  claim every i, puff in old @water.puffs { @water.puffs[i].drops == puff.drops }
+  claim @water.rain.size == old @water.rain.size and @water.river == old @water.river
+  claim @wrung == old @wrung
+
   if sky == @sky { return }
   stretch = point(sky.width / @sky.width, sky.height / @sky.height)
   for index, puff in copy @water.puffs {
@@ -75,15 +103,10 @@ pub fn World.resize(edit self, sky: Sky) {
   @dragon.rescale(stretch)
   @pearl *= stretch
   @sky = sky
-  @find_grips()
+  (@loops, @grips) = find_grips(@dragon, @water)
 }
 
 pub fn World.surface(self) -> F64 { @sky.surface(@level) }
-
-// This is 1 when the vapor in a grip just fits, and more when it doesn't.
-pub fn World.fullness(self, grip: Grip) -> F64 {
-  F64(@water.vapor_in(grip.noose)) / F64(max(grip.noose.room, 1))
-}
 
 // Lets `seconds` pass, while the pearl goes in a straight line to `pearl`.
 pub fn World.advance(edit self, seconds: F64, pearl: Point) {
@@ -100,19 +123,28 @@ fn World.step(edit self, seconds: F64) {
   claim @water.rain.size <= old @water.rain.size or not @grips.is_empty()
 
   is_beat = ((@time + seconds) / beat).floor() > (@time / beat).floor()
-  @time += seconds
-  @dragon.advance(seconds, @pearl, cinches.find(@loops, @grips, @water), @surface())
-  @move_puffs(seconds)
-  @turn_water(seconds)
-  if is_beat { weather.merge_wisps(edit @water, @free_puffs()) }
-
-  @find_grips()
+  @stir(seconds, is_beat)
   if is_beat { @wring() }
 }
 
-fn World.find_grips(edit self) {
-  @loops = loops.find(@dragon.body())
-  @grips = grips.find(@loops, @water.spots())
+// Moves everything, and then finds what the body has caught. The loops and grips are out of date
+// until then, so its helpers are given fields and not the whole World.
+fn World.stir(edit self, seconds: F64, is_beat: Bool) {
+  surface = @surface()
+  @time += seconds
+  @dragon.advance(seconds, @pearl, cinches.find(@loops, @grips, @water), surface)
+  move_puffs(edit @water, @grips, @dragon, @sky, @time, seconds)
+  @splashes.append(weather.fall(edit @water, edit @rng, surface, seconds))
+  easing.approach(edit @level, F64(@water.river), seconds, 0.4)
+
+  @mist_due += weather.mist_rate(@water.river) * seconds
+  if @mist_due >= 1.0 {
+    @mist_due = 0
+    weather.raise_mist(edit @water, edit @rng, @sky, surface)
+  }
+
+  if is_beat { weather.merge_wisps(edit @water, free_puffs(@water, @grips)) }
+  (@loops, @grips) = find_grips(@dragon, @water)
 }
 
 fn World.wring(edit self) {
@@ -121,6 +153,7 @@ fn World.wring(edit self) {
 
   var most_coils = 0
   for done, grip in @grips {
+    invariant identical(@water.spots(), old @water.spots())
     invariant if is_any_too_small(@grips[..done], old @water) {
       @water.rain.size > old @water.rain.size
     } else {
@@ -140,34 +173,29 @@ spec fn is_any_too_small(held: [Grip], all_water: Water) -> Bool {
   held.any(grip => water.vapor_inside(all_water.puffs, grip.noose) > grip.noose.room)
 }
 
-fn World.turn_water(edit self, seconds: F64) {
-  surface = @surface()
-  @splashes.append(weather.fall(edit @water, edit @rng, surface, seconds))
-  easing.approach(edit @level, F64(@water.river), seconds, 0.4)
-
-  @mist_due += weather.mist_rate(@water.river) * seconds
-  if @mist_due >= 1.0 {
-    @mist_due = 0
-    weather.raise_mist(edit @water, edit @rng, @sky, surface)
-  }
+fn free_puffs(all_water: Water, held: [Grip]) -> List<Int> {
+  List
+    .filled_by(all_water.puffs.size, index => index)
+    .filter(index => not held.any(grip => grip.caught.has(index)))
 }
 
-fn World.is_caught(self, puff: Int) -> Bool { @grips.any(grip => grip.caught.has(puff)) }
-
-fn World.free_puffs(self) -> List<Int> {
-  List.filled_by(@water.puffs.size, index => index).filter(index => not @is_caught(index))
-}
-
-fn World.move_puffs(edit self, seconds: F64) {
-  before = copy @water.puffs
-  for index in @free_puffs() {
-    @water.reshape_puff(index, puffs.drift(before[index], before, @dragon, @sky, @time, seconds))
+fn move_puffs(
+  edit all_water: Water,
+  held: [Grip],
+  dragon: Dragon,
+  sky: Sky,
+  time: F64,
+  seconds: F64,
+) {
+  before = copy all_water.puffs
+  for index in free_puffs(all_water, held) {
+    all_water.reshape_puff(index, puffs.drift(before[index], before, dragon, sky, time, seconds))
   }
 
-  for grip in @grips {
-    fullness = @fullness(grip)
+  for grip in held {
+    fullness = all_water.fullness(grip.noose)
     for index in grip.caught {
-      @water.reshape_puff(index, puffs.gather(before[index], before, grip, fullness, seconds))
+      all_water.reshape_puff(index, puffs.gather(before[index], before, grip, fullness, seconds))
     }
   }
 }

@@ -153,6 +153,26 @@ test "turning a phone on its side keeps the clouds and the dragon in view" {
   }
 }
 
+test "a loop, its cloud and its rain all keep their places in a window of a new shape" {
+  var world = new_world()
+  world.circle_target(1)
+  world.pull_away()
+  before = copy world
+  world.resize(Sky { width: 1584, height: 810 })
+
+  stretch = point(1.1, 0.9)
+  expect world.pearl == before.pearl * stretch
+  expect world.water.spots() == before.water.spots().map(spot => spot * stretch)
+  expect world.water.rain.size > 30
+  for i, drop in world.water.rain {
+    expect drop.position == before.water.rain[i].position * stretch
+  }
+
+  [grip] = world.grips else panic("expected one grip")
+  expect grip.caught == before.grips[0].caught
+  expect distance(grip.noose.center(), before.grips[0].noose.center() * stretch) < 8.0
+}
+
 test "whirling on and on lays the coils side by side, and doesn't roll the dragon into a ball" {
   var world = new_world()
   world.circle_target(8, radius: 130, speed: 1200)

@@ -55,6 +55,9 @@ pub fn Water.vapor_in(self, noose: Loop) -> Int {
   @puffs.sum(puff => if noose.winds_around(puff.form.position) { puff.drops } else { 0 })
 }
 
+// This is 1 when the vapor in a loop just fits, and more when it doesn't.
+pub fn Water.fullness(self, noose: Loop) -> F64 { F64(@vapor_in(noose)) / F64(max(noose.room, 1)) }
+
 pub spec fn vapor_inside(puffs: [Puff], noose: Loop) -> Int {
   puffs.sum(puff => drops_inside(puff, noose))
 }
@@ -74,7 +77,7 @@ pub fn Water.wring(edit self, noose: Loop, coils: Coils) {
   // Vapor that fits is never wrung out, and a puff outside the loop is left alone.
   claim vapor_inside(@puffs, noose) >= min(vapor, noose.room)
   claim vapor > noose.room or identical(self, old self)
-  claim @puffs.size == old @puffs.size
+  claim @puffs.size == old @puffs.size and identical(@spots(), old @spots())
   claim every i, puff in old @puffs {
     noose.winds_around(puff.form.position) or @puffs[i].drops == puff.drops
   }
