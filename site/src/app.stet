@@ -5,8 +5,13 @@ import widgets/shortcuts { Command }
 import widgets/tooltips
 import ./help { HowToPlay }
 import ./ledger { Ledger }
+import ./motion/world { World }
 import ./play
+import ./rules/water { Water }
 import ./sound
+
+// No handler or task can make rain except by a step of the world, whose claims say when it may.
+claim never uses Water.wring except [World.step]
 
 type Control = pilot | pause | sound | help
 

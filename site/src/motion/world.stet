@@ -4,6 +4,7 @@ import ../rules/grips { Grip }
 import ../rules/loops { Loop }
 import ../rules/outline
 import ../rules/plane { Point, direction, point }
+import ../rules/squeeze
 import ../rules/water { Form, Raindrop, Water }
 import ./cinches
 import ./dragon { Dragon }
@@ -110,6 +111,16 @@ pub fn World.surface(self) -> F64 { @sky.surface(@level) }
 
 // Lets `seconds` pass, while the pearl goes in a straight line to `pearl`.
 pub fn World.advance(edit self, seconds: F64, pearl: Point) {
+  // Each drop that's falling or has just landed was falling before, or has just been wrung out.
+  claim @water.rain.size + @splashes.size == old @water.rain.size + @wrung - old @wrung
+  claim @wrung >= old @wrung
+
+  // It's wrung out only by steps, which are short enough for the dragon's springs.
+  claim never uses Water.wring except [World.step]
+  claim before World.step(_, length) {
+    if 0.0 <= seconds <= 3600.0 { length <= 1.001 * longest_step }
+  }
+
   @splashes.clear()
   steps = (seconds / longest_step).ceil().to_int_clamped()
   for steps_left in reverse 1..=steps {
@@ -119,17 +130,63 @@ pub fn World.advance(edit self, seconds: F64, pearl: Point) {
 }
 
 fn World.step(edit self, seconds: F64) {
-  // No rain begins while the body has nothing in its grip.
-  claim @water.rain.size <= old @water.rain.size or not @grips.is_empty()
+  // The old rain is still falling or has landed, and `wrung` counts all the rest.
+  claim @keeps_count_since(old self)
+  claim @wrung - old @wrung <= @water.rain.size
 
-  is_beat = ((@time + seconds) / beat).floor() > (@time / beat).floor()
+  // Each fresh drop begins inside a grip that was too small for its vapor.
+  claim every drop in @rain_since(old self) {
+    any grip in @grips {
+      grip.noose.winds_around(drop.position) and @vapor_before(old self, grip) > grip.noose.room
+    }
+  }
+
+  // No rain begins while the body has nothing in its grip, and clouds lose nothing but that rain.
+  claim @water.rain.size <= old @water.rain.size or not @grips.is_empty()
+  claim old @water.cloud() - @water.cloud() <= @wrung - old @wrung
+
+  // On a beat, a grip that's too small does make rain, and a lone one makes what its coils should.
+  claim if has_beat(old @time, seconds) and @wrung == old @wrung {
+    not is_any_too_small(@grips, @water)
+  }
+
+  claim if has_beat(old @time, seconds) and @grips is [grip] {
+    vapor = @vapor_before(old self, grip)
+    0 <= vapor <= water.total_drops
+      and @wrung - old @wrung == squeeze.drops_wrung(vapor, grip.noose.room, grip.coils)
+  }
+
+  is_beat = has_beat(@time, seconds)
   @stir(seconds, is_beat)
   if is_beat { @wring() }
+}
+
+fn has_beat(time: F64, seconds: F64) -> Bool {
+  ((time + seconds) / beat).floor() > (time / beat).floor()
+}
+
+spec fn World.keeps_count_since(self, earlier: World) -> Bool {
+  (fresh, landed) = (@wrung - earlier.wrung, @splashes.size - earlier.splashes.size)
+  fresh >= 0 and landed >= 0 and @water.rain.size == earlier.water.rain.size + fresh - landed
+}
+
+// Fresh rain is at the end of the list.
+spec fn World.rain_since(self, earlier: World) -> [Raindrop] {
+  @water.rain[(@water.rain.size - (@wrung - earlier.wrung)).clamp(0, @water.rain.size)..]
+}
+
+// A step ends with its wringing, so a grip held what it has left and the fresh rain inside it.
+spec fn World.vapor_before(self, earlier: World, grip: Grip) -> Int {
+  water.vapor_inside(@water.puffs, grip.noose) + water.rain_inside(@rain_since(earlier), grip.noose)
 }
 
 // Moves everything, and then finds what the body has caught. The loops and grips are out of date
 // until then, so its helpers are given fields and not the whole World.
 fn World.stir(edit self, seconds: F64, is_beat: Bool) {
+  // It makes no rain, and the river gains only what lands.
+  claim @keeps_count_since(old self) and @wrung == old @wrung
+  claim @water.river - old @water.river <= @splashes.size - old @splashes.size
+
   surface = @surface()
   @time += seconds
   @dragon.advance(seconds, @pearl, cinches.find(@loops, @grips, @water), surface)
@@ -150,10 +207,50 @@ fn World.stir(edit self, seconds: F64, is_beat: Bool) {
 fn World.wring(edit self) {
   claim identical(@grips, old @grips)
   claim (@water.rain.size > old @water.rain.size) == is_any_too_small(@grips, old @water)
+  claim identical(@splashes, old @splashes) and @water.river == old @water.river
+  claim @keeps_count_since(old self)
+
+  // What `step` claims of the fresh rain, in terms of the vapor before the squeeze.
+  claim every drop in @rain_since(old self) { is_wrung_by(@grips, old @water, drop) }
+  claim every grip in @grips {
+    @vapor_before(old self, grip) == water.vapor_inside(old @water.puffs, grip.noose)
+  }
+
+  claim if @grips is [grip] {
+    @wrung - old @wrung == squeeze.drops_wrung(
+      water.vapor_inside(old @water.puffs, grip.noose),
+      grip.noose.room,
+      grip.coils,
+    )
+  }
+
+  // Each squeeze is that of a grip, with all of its coils.
+  claim before Water.wring(_, noose, coils) {
+    any grip in old @grips { identical(grip.noose, noose) and grip.coils == coils }
+  }
+
+  // A puff that no loop winds around keeps all its drops.
+  claim @water.puffs.size == old @water.puffs.size
+  claim every i, puff in old @water.puffs {
+    @water.puffs[i].drops == puff.drops
+      or any noose in @loops { noose.winds_around(puff.form.position) }
+  }
 
   var most_coils = 0
   for done, grip in @grips {
     invariant identical(@water.spots(), old @water.spots())
+    invariant @wrung >= old @wrung
+      and @water.rain.size == old @water.rain.size + @wrung - old @wrung
+    invariant every drop in @water.rain[old @water.rain.size..] {
+      is_wrung_by(@grips, old @water, drop)
+    }
+
+    invariant every other in @grips {
+      water.vapor_inside(@water.puffs, other.noose)
+          + water.rain_inside(@water.rain[old @water.rain.size..], other.noose)
+        == water.vapor_inside(old @water.puffs, other.noose)
+    }
+
     invariant if is_any_too_small(@grips[..done], old @water) {
       @water.rain.size > old @water.rain.size
     } else {
@@ -169,14 +266,20 @@ fn World.wring(edit self) {
   if most_coils > 0 { @shower = Shower { time: @time, coils: most_coils } }
 }
 
+spec fn is_wrung_by(held: [Grip], all_water: Water, drop: Raindrop) -> Bool {
+  any grip in held {
+    grip.noose.winds_around(drop.position)
+      and water.vapor_inside(all_water.puffs, grip.noose) > grip.noose.room
+  }
+}
+
 spec fn is_any_too_small(held: [Grip], all_water: Water) -> Bool {
   held.any(grip => water.vapor_inside(all_water.puffs, grip.noose) > grip.noose.room)
 }
 
 fn free_puffs(all_water: Water, held: [Grip]) -> List<Int> {
-  List
-    .filled_by(all_water.puffs.size, index => index)
-    .filter(index => not held.any(grip => grip.caught.has(index)))
+  indexes = List.filled_by(all_water.puffs.size, index => index)
+  indexes.filter(index => not held.any(grip => grip.caught.has(index)))
 }
 
 fn move_puffs(

@@ -59,7 +59,13 @@ pub fn Water.vapor_in(self, noose: Loop) -> Int {
 pub fn Water.fullness(self, noose: Loop) -> F64 { F64(@vapor_in(noose)) / F64(max(noose.room, 1)) }
 
 pub spec fn vapor_inside(puffs: [Puff], noose: Loop) -> Int {
+  claim 0 <= result <= puffs.sum(puff => puff.drops)
+
   puffs.sum(puff => drops_inside(puff, noose))
+}
+
+pub spec fn rain_inside(rain: [Raindrop], noose: Loop) -> Int {
+  rain.count(drop => noose.winds_around(drop.position))
 }
 
 spec fn drops_inside(puff: Puff, noose: Loop) -> Int {
@@ -80,6 +86,14 @@ pub fn Water.wring(edit self, noose: Loop, coils: Coils) {
   claim @puffs.size == old @puffs.size and identical(@spots(), old @spots())
   claim every i, puff in old @puffs {
     noose.winds_around(puff.form.position) or @puffs[i].drops == puff.drops
+  }
+
+  // Each new drop comes out of a puff in the loop, and the rest of the water stays where it is.
+  claim identical(@rain[..old @rain.size], old @rain[..]) and @river == old @river
+  claim every drop in @rain[old @rain.size..] { noose.winds_around(drop.position) }
+  claim every other: Loop {
+    vapor_inside(@puffs, other) + rain_inside(@rain[old @rain.size..], other)
+      == vapor_inside(old @puffs, other)
   }
 
   for wrung in 0..squeeze.drops_wrung(@vapor_in(noose), noose.room, coils) {
