@@ -3,8 +3,9 @@
 import math { pi }
 import ../rules/grips { Grip }
 import ../rules/loops { Loop, area_per_drop }
-import ../rules/water { Water }
-import ./dragon { Cinch }
+import ../rules/squeeze { Coils }
+import ../rules/water { Water, total_drops }
+import ./dragon { Cinch, joint_count }
 
 // Each coil can press vapor into this many times less room than it needs.
 const strength = 2.4
@@ -20,6 +21,8 @@ fn through(noose: Loop) -> Cinch {
 
 // This takes in every coil around the grip, so that they tighten together.
 fn around(grip: Grip, loops: [Loop], water: Water) -> Cinch {
+  claim identical(result.radius, radius_around(water.vapor_in(grip.noose), grip.coils))
+
   var cinch = through(grip.noose)
   for noose in loops {
     if not noose.winds_around(cinch.center) { continue }
@@ -27,17 +30,26 @@ fn around(grip: Grip, loops: [Loop], water: Water) -> Cinch {
     cinch.last = max(cinch.last, noose.last)
   }
 
-  area = vapor_area(grip, water) / (strength * F64(grip.coils))
-  Cinch { ..cinch, radius: max((area / pi).sqrt(), tightest_radius(grip)) }
+  Cinch { ..cinch, radius: radius_around(water.vapor_in(grip.noose), grip.coils) }
+}
+
+fn radius_around(vapor: Int, coils: Coils) -> F64 {
+  area = F64(vapor) * area_per_drop / (strength * F64(coils))
+  max((area / pi).sqrt(), tightest_radius(coils))
+}
+
+// Around the same vapor, several coils can be drawn at least a quarter tighter than one.
+pub proof fn more_coils_draw_tighter(vapor: Int, coils: Coils) {
+  require 0 <= vapor <= total_drops and 2 <= coils <= joint_count
+
+  claim radius_around(vapor, coils) <= 0.75 * radius_around(vapor, 1)
 }
 
 // Whether a grip holds clearly more than would fit in it at its tightest.
 pub fn has_more_to_give(grip: Grip, water: Water) -> Bool {
-  vapor_area(grip, water) > 1.15 * pi * tightest_radius(grip).pow(2)
+  F64(water.vapor_in(grip.noose)) * area_per_drop > 1.15 * pi * tightest_radius(grip.coils).pow(2)
 }
 
-fn vapor_area(grip: Grip, water: Water) -> F64 { F64(water.vapor_in(grip.noose)) * area_per_drop }
-
-fn tightest_radius(grip: Grip) -> F64 {
-  if grip.coils == 1 { 62 } else { 41 }
+fn tightest_radius(coils: Coils) -> F64 {
+  if coils == 1 { 62 } else { 41 }
 }

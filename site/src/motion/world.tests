@@ -13,9 +13,9 @@ fn World.rest(edit self, seconds: Int) {
   for _ in 0..seconds * 50 { @advance(0.02, @pearl) }
 }
 
-fn World.lead_to(edit self, goal: Point) {
+fn World.lead_to(edit self, goal: Point, speed: F64 = hand_speed) {
   while distance(@pearl, goal) > 12.0 {
-    @advance(frame, @pearl + (goal - @pearl).normalize_or_zero() * (hand_speed * frame))
+    @advance(frame, @pearl + (goal - @pearl).normalize_or_zero() * (speed * frame))
   }
 }
 
@@ -83,6 +83,43 @@ test "pulling a loop tight makes rain, and a double coil makes more" {
   single = wrung_by(1)
   expect single > 80
   expect wrung_by(2) > single + 40
+}
+
+// `spin` is 1 for clockwise, and -1 for counterclockwise.
+data Gesture { sky: Sky, cloud: Int, spin: F64, radius: F64, speed: F64 }
+
+// Circles the cloud, pulls away across the middle of the sky, and waits for the rain.
+fn Gesture.wrung_by(self, turns: Int) -> Int {
+  var world = World(@sky, 1)
+  center = @sky.home(@cloud, 1)
+  away = (@sky.at(0.5, 0.45) - center).normalize_or_zero()
+  start = plane.angle_of(away) - @spin * tau / 4.0
+  entry = center + direction(start) * @radius
+  world.lead_to(@sky.nearest_to(entry - away * 200.0), speed: @speed)
+  world.lead_to(@sky.nearest_to(entry), speed: @speed)
+
+  var angle = 0.0
+  while angle < F64(turns) * tau {
+    angle += @speed * frame / @radius
+    world.advance(frame, center + direction(start + @spin * angle) * @radius)
+  }
+
+  world.lead_to(@sky.nearest_to(world.pearl + away * 650.0), speed: @speed)
+  world.rest(2)
+  world.wrung
+}
+
+test "circling twice gets more rain than once, for each cloud, direction, size and speed" {
+  set_time_limit(5m)
+  gesture = Gesture {
+    sky: each(Sky.for_window(1440, 900), Sky.for_window(390, 800)),
+    cloud: each(0..cloud_count),
+    spin: each(1.0, -1.0),
+    radius: each(110.0, 155.0, 200.0),
+    speed: each(350.0, 700.0, 1200.0),
+  }
+
+  expect gesture.wrung_by(2) > gesture.wrung_by(1)
 }
 
 test "each squeeze of a double coil wrings out what two coils should" {
