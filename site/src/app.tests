@@ -40,12 +40,13 @@ test "the pearl comes to the mouse after a click, and then follows it" {
   expect shows_pearl(tab, 1100, 600)
 }
 
-// Moves the pointer along a line, in ten steps.
-fn sweep(tab: BrowserTab, from: (F64, F64), to: (F64, F64)) {
+// Moves the pointer along a line in ten steps, and calls `look` after each.
+fn sweep(tab: BrowserTab, from: (F64, F64), to: (F64, F64), look: fn()) {
   for step in 1..=10 {
     part = F64(step) / 10.0
     tab.point_at(css("#sky"), from.0 + (to.0 - from.0) * part, from.1 + (to.1 - from.1) * part)
     wait(80ms)
+    look()
   }
 }
 
@@ -54,7 +55,7 @@ fn circle_cloud(tab: BrowserTab, turns: Int) {
   tab.point_at(css("#sky"), 800, 550)
   tab.pointer_down()
   tab.pointer_up()
-  sweep(tab, (1100, 560), (660, 360))
+  sweep(tab, (1100, 560), (660, 360), () => {})
   for step in 1..=20 * turns {
     angle = F64(step) * tau / 20.0
     tab.point_at(css("#sky"), 660.0 - angle.sin() * 170.0, 210.0 + angle.cos() * 150.0)
@@ -62,7 +63,7 @@ fn circle_cloud(tab: BrowserTab, turns: Int) {
   }
 }
 
-fn pull_away(tab: BrowserTab) { sweep(tab, (660, 360), (120, 520)) }
+fn pull_away(tab: BrowserTab, look: fn()) { sweep(tab, (660, 360), (120, 520), look) }
 
 // How many of every third pixel along a level line have a color that's wanted.
 fn count_along(
@@ -86,6 +87,11 @@ fn is_storm(color: TestColor) -> Bool {
 
 fn is_rain(color: TestColor) -> Bool { color == TestColor { r: 174, g: 224, b: 255, a: 255 } }
 fn is_dragon(color: TestColor) -> Bool { color == TestColor { r: 226, g: 67, b: 46, a: 255 } }
+
+fn is_bolt(color: TestColor) -> Bool {
+  color.a > 150 and color.r > 235 and color.g > 230 and color.b > 220
+}
+
 fn is_petal(color: TestColor) -> Bool { color.r > 235 and color.b > color.g + 10 }
 
 // An empty river is 712 pixels down this window, and it rises by 96 with all 2,000 drops.
@@ -107,7 +113,7 @@ test "a loop darkens its cloud and rains once it's pulled, and the rain ends in 
   expect count_along(tab, 560, 760, 250, is_storm) == 0
   expect count_along(tab, 720, 790, 680, is_petal) == 0
 
-  pull_away(tab)
+  pull_away(tab, () => {})
   wait(1s)
   raining = ledger(tab)
   expect raining[1] > 30 and raining[0] < before[0] - 30
@@ -122,12 +128,16 @@ test "a loop darkens its cloud and rains once it's pulled, and the rain ends in 
   expect count_along(tab, 720, 790, 680, is_petal) > 5
 }
 
-test "going around twice makes a double coil, which pours" {
+test "going around twice makes a double coil, which pours and flashes" {
   set_time_limit(3m)
   tab = open_tab("/")
   tab.set_frame_rate(15)
   circle_cloud(tab, 2)
-  pull_away(tab)
+
+  // Lightning strikes under the cloud, and is soon gone.
+  var flashes = List<Bool>()
+  pull_away(tab, () => flashes.push(count_along(tab, 560, 760, 310, is_bolt) > 0))
+  expect flashes.has(true) and flashes.last() == false
   expect hint_in(tab) == "A double coil. It’s pouring!"
   expect ledger(tab)[1] > 90
 

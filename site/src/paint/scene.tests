@@ -1,0 +1,146 @@
+// These read the picture back from the page. In the usual window, a pixel is 9/8 of the sky's unit.
+import test_tabs { BrowserTab, TestColor, css, becomes_true, open_blank_tab, wait }
+import ../rules/plane { direction, point }
+
+with test_tabs
+
+// With less motion the dragon hovers where it starts, and wrings nothing.
+fn open_calm_sky() -> BrowserTab {
+  tab = open_blank_tab()
+  tab.set_reduced_motion(true)
+  tab.set_frame_rate(10)
+  tab.visit("/")
+  tab
+}
+
+fn pixel(tab: BrowserTab, x: Int, y: Int) -> TestColor { tab.color_at(css("#sky"), F64(x), F64(y)) }
+
+fn is_hide(color: TestColor) -> Bool { color.a == 255 and color.r > 160 and color.g < 80 }
+fn is_fin(color: TestColor) -> Bool { color.a > 127 and color.r < 90 and color.g > 100 }
+
+// How far the tallest fin on the hump at x = 235 stands above the back under its tip. The body
+// ripples too, so it isn't enough to see that a fin has moved.
+fn fin_height(tab: BrowserTab) -> Int {
+  var back = 490, height = 0
+  for x in reverse 205..255 {
+    back -= 2
+    while not is_hide(pixel(tab, x, back)) and back < 560 { back += 1 }
+    for above in height + 1..=(if height == 0 { 12 } else { height + 3 }) {
+      if is_fin(pixel(tab, x, back - above)) { height = above }
+    }
+  }
+
+  height
+}
+
+test "the fins rise and fall on the back of a dragon that's hovering" {
+  set_time_limit(3m)
+  tab = open_calm_sky()
+  var lowest = 100, highest = 0
+  for _ in 0..9 {
+    wait(200ms)
+    height = fin_height(tab)
+    (lowest, highest) = (min(lowest, height), max(highest, height))
+  }
+
+  // A fin of 30 pixels that swings by 0.16 each way rises by 7. A stiff one seems to by 2.
+  expect lowest > 12 and highest >= lowest + 5
+}
+
+fn is_mist(color: TestColor) -> Bool {
+  40 < color.a < 230 and color.r > 245 and color.g > 240 and 228 < color.b < 248
+}
+
+// How far down the window the mist is, between the leftmost cloud and the river.
+fn mist_depth(tab: BrowserTab) -> Int? {
+  var rows = List<Int>()
+  for x in 60..340 by 20 {
+    for y in 370..680 by 10 {
+      if is_mist(pixel(tab, x, y)) { rows.push(y) }
+    }
+  }
+
+  if rows.size < 4 { none } else { rows.sum() / rows.size }
+}
+
+test "mist appears on the river, and rises slowly toward a cloud" {
+  set_time_limit(3m)
+  tab = open_calm_sky()
+  wait(300ms)
+  expect mist_depth(tab) is none
+
+  // The river is at 684. On its way up, the mist passes behind the dragon.
+  wait(1500ms)
+  expect mist_depth(tab) is some(630..=680)
+  wait(4500ms)
+  expect mist_depth(tab) is some(480..=560)
+  wait(1500ms)
+  expect mist_depth(tab) is some(400..=479)
+}
+
+// The color at this angle and distance from the rainbow's center, in a window of 320 by 200.
+fn along_rainbow(tab: BrowserTab, degrees: Int, radius: F64) -> TestColor {
+  spot = point(166.4, 178) + direction(F64(degrees).to_radians()) * radius
+  tab.color_at(css("#sky"), spot.x, spot.y)
+}
+
+// At how many of 19 places along the top of its arc the rainbow's bands show, in their order.
+fn rainbow_places(tab: BrowserTab) -> Int {
+  var places = 0
+  for degrees in 225..=315 by 5 {
+    blue = along_rainbow(tab, degrees, 119.2)
+    green = along_rainbow(tab, degrees, 122.4)
+    red = along_rainbow(tab, degrees, 131.9)
+    is_sheer = [blue, green, red].all(band => 60 < band.a < 170)
+    if is_sheer
+        and blue.b > 200
+        and blue.r < 140
+        and green.g > 200
+        and red.r > 230
+        and red.g < 150 {
+      places += 1
+    }
+  }
+
+  places
+}
+
+fn river_drops(tab: BrowserTab) -> Int {
+  tab.texts(css(".river dd"))[0].replace(",", "").to_int() else panic("not a number")
+}
+
+test "a rainbow appears once the dragon has wrung out enough to open the last lotus" {
+  set_time_limit(3m)
+
+  // A small window is quicker to paint.
+  tab = open_blank_tab()
+  tab.resize(320, 200)
+  tab.set_frame_rate(10)
+  tab.visit("/")
+  expect becomes_true(1m, () => river_drops(tab) >= 1100)
+  expect river_drops(tab) < 1170 and rainbow_places(tab) == 0
+
+  expect becomes_true(1m, () => river_drops(tab) >= 1200)
+  wait(2s)
+
+  // Clouds and the dragon hide some of it.
+  expect rainbow_places(tab) >= 5
+}
+
+test "in a window of a new shape, the pearl is still round" {
+  set_time_limit(60s)
+  tab = open_calm_sky()
+  tab.resize(400, 810)
+  wait(200ms)
+
+  // It's at (231, 534) and its white is 9.5 pixels wide, since a pixel is now two units.
+  var across = 0, down = 0
+  for offset in -12..=12 {
+    across += Int(is_pearl(pixel(tab, 231 + offset, 534)))
+    down += Int(is_pearl(pixel(tab, 231, 534 + offset)))
+  }
+
+  expect 8 <= across <= 10 and 8 <= down <= 10
+}
+
+fn is_pearl(color: TestColor) -> Bool { color.r == 255 and color.g >= 244 and color.b >= 236 }
