@@ -3,7 +3,7 @@
 import math { tau }
 import random { Rng }
 import ../rules/plane { direction, distance, point }
-import ../rules/water { Form, Puff, Raindrop, Water }
+import ../rules/water { Form, Puff, Raindrop, Water, has_landed_at }
 import ./easing { mix, ramp }
 import ./sky { Sky, cloud_count }
 
@@ -20,6 +20,9 @@ const plump = 26
 
 // Moves the rain, and returns the drops that have joined the river.
 pub fn fall(edit water: Water, edit rng: Rng, surface: F64, seconds: F64) -> List<Raindrop> {
+  // A drop joins the river when it reaches the surface, and not before.
+  claim has_landed_at(surface, result, water.rain)
+
   for index in 0..water.rain.size {
     var drop = water.rain[index]
     if drop.velocity == plane.origin { squirt(edit drop, edit rng) }

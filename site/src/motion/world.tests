@@ -58,6 +58,71 @@ test "a loop gathers its cloud as it tightens, and darkens no other" {
   }
 }
 
+// Whether a puff, as it's drawn, reaches out past the loop that holds it.
+fn bulges_from(noose: Loop, form: Form) -> Bool {
+  not noose.winds_around(form.position + form.bulge + form.bulge.normalize_or_zero() * form.radius)
+}
+
+test "a squeezed cloud bulges out under the coils, and a loosely held one doesn't" {
+  var world = new_world()
+  world.circle_target(1, radius: 200)
+  for index in world.grips[0].caught {
+    form = world.water.puffs[index].form
+    expect form.pressure < 0.05 and form.bulge.length() < 1.0
+  }
+
+  world.pull_away()
+  grip = world.grips[0]
+  forms = grip.caught.map(index => world.water.puffs[index].form)
+  expect forms.all(
+    form => form.pressure > 0.4 and form.bulge.dot(form.position - grip.noose.center()) > 0.0
+  )
+  expect forms.count(form => form.bulge.length() > 15.0 and bulges_from(grip.noose, form)) >= 7
+}
+
+test "a wrung cloud shrinks, keeps its wisps apart while it's held, and pales when it's let go" {
+  var world = new_world()
+  world.circle_target(2)
+  world.pull_away()
+  world.rest(2)
+  held = world.grips[0].caught.map(index => world.water.puffs[index])
+  expect held.size == 14
+  expect held.all(puff => puff.drops < 6 and puff.form.radius < 22.0 and puff.form.gloom > 0.5)
+
+  world.lead_to(point(1400, 700))
+  world.lead_to(point(0, 700))
+  world.rest(6)
+  expect world.grips.is_empty() and world.water.puffs.all(puff => puff.form.gloom < 0.1)
+}
+
+test "rain lands on the river's surface" {
+  var world = new_world(), landed = 0
+  world.circle_target(2)
+  for _ in 0..150 {
+    world.advance(0.02, world.pearl)
+    expect world.splashes.all(drop => drop.position.y.is_near(world.surface() + 5.0, 6))
+    landed += world.splashes.size
+  }
+
+  expect landed > 30
+}
+
+test "mist climbs from the river for several seconds, and then thickens into cloud" {
+  var world = new_world()
+  world.rest(1)
+  mist = 5 * first_puffs.size
+  for _ in 0..6 {
+    before = world.water.puffs[mist].form
+    world.rest(1)
+    expect before.haze == 1.0
+    expect 10.0 < before.position.y - world.water.puffs[mist].form.position.y < 45.0
+  }
+
+  world.rest(10)
+  form = world.water.puffs[mist].form
+  expect form.haze == 0.0 and distance(form.position, world.sky.home(form.home, world.time)) < 150.0
+}
+
 test "a loose loop makes no rain" {
   var world = new_world()
   world.circle_target(1, radius: 200)

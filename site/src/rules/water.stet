@@ -136,11 +136,17 @@ pub fn Water.evaporate(edit self, drops: Size, form: Form) {
 // The rain that has reached the height `surface` joins the river. This returns those drops.
 pub fn Water.land_rain(edit self, surface: F64) -> List<Raindrop> {
   claim @river == old @river + result.size and @rain.size == old @rain.size - result.size
+  claim has_landed_at(surface, result, @rain)
 
   landed = @rain.filter(drop => drop.position.y >= surface)
   @rain.retain(drop => not (drop.position.y >= surface))
   @river += landed.size
   landed
+}
+
+pub spec fn has_landed_at(surface: F64, landed: [Raindrop], falling: [Raindrop]) -> Bool {
+  landed.all(drop => drop.position.y >= surface)
+    and not falling.any(drop => drop.position.y >= surface)
 }
 
 // Passes a drop from one puff to another, if the first has any.
