@@ -46,6 +46,15 @@ pub fn find(joints: [Point]) -> List<Loop> {
   claim are_loops_of(result, joints)
   claim is_tightest_first(result)
 
+  // `meet_at` doesn't say where a crossing is if it's far outside the sky, so this does.
+  claim every found in result {
+    (i, j) = (found.first, found.last)
+    identical(
+      found.corners.first(),
+      strands.crossing(joints[i - 1], joints[i], joints[j], joints[j + 1]),
+    )
+  }
+
   var loops = List<Loop>()
   for first in 1..joints.size {
     invariant every found in loops { is_stretch_of(joints, found) }
