@@ -241,6 +241,8 @@ fn World.wring(edit self) {
     invariant identical(@water.spots(), old @water.spots())
     invariant @wrung >= old @wrung
       and @water.rain.size == old @water.rain.size + @wrung - old @wrung
+
+    // A grip that's too small now was so at the start, since a squeeze only takes vapor away.
     invariant every drop in @water.rain[old @water.rain.size..] {
       is_wrung_by(@grips, old @water, drop)
     }

@@ -16,7 +16,6 @@ pub fn find(nooses: [Loop], spots: [Point]) -> List<Grip> {
   var grips = List<Grip>()
   var is_taken = List.filled(spots.size, false)
   for done, noose in nooses {
-    invariant is_taken.size == spots.size
     invariant every grip in grips { is_grip_of(grip, nooses, spots) }
     invariant every index, spot in spots {
       is_taken[index] == is_wound_by(nooses[..done], spot)
@@ -63,8 +62,7 @@ fn coils_around(caught: [Int], nooses: [Loop], spots: [Point]) -> Coils {
   claim is_most_turns(result, caught, nooses, spots)
 
   var coils: Coils = 1
-  for done, index in caught {
-    invariant every i in caught[..done] { most_turns(nooses, spots[i]) <= coils }
+  for index in caught {
     invariant coils == 1 or any i in caught { most_turns(nooses, spots[i]) == coils }
 
     coils = max(coils, most_turns(nooses, spots[index]))
