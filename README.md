@@ -17,23 +17,30 @@ The buttons at the top hand the pearl back to the dragon (D), pause (P), turn th
 
 ## The rules that it keeps
 
+The proofs are about the world as plain values, and say nothing of a call that panics. That the page shows that world is only tested.
+
 **Cloud, rain and river always total 2,000 drops.**
-- Proved: this holds after every change to the water, and none of the three goes below zero.
+- Proved: this holds after every change to the water, and none of the three goes below zero. Resizing the window moves no drop between them.
 - Only tested: that the page shows those numbers, and draws the river at that height.
 
 **A puff is caught only if the body winds around it.** A puff counts as being where its middle is.
-- Proved: each loop is a stretch of the body between the two strands of a crossing that was found. A puff is caught only by a loop whose winding number around it isn't zero, and such a loop passes it on all four sides.
-- Only tested: that the crossings and the winding numbers are the right ones, and that every puff in a loop does get caught. Winding is compared with a second method, on generated tangles.
+- Proved: wherever the body crosses itself there's one loop, which is the stretch between the two strands, and there are no other loops. A puff that any loop winds around is caught once, by the tightest such loop, and no other puff is caught. This is true of the body and the puffs as they are now: at the start, after every frame and after a resize.
+- Proved: a loop that winds around a puff passes it on all four sides, and the winding number is the count of turns that it makes around the puff.
+- Where the proofs stop: whether two strands cross is decided in floating point. The crossing is shown to be on both strands, to within rounding, only if they're within 10,000 units of the sky's corner, and an ordinary sky is 1,440 wide. The count of turns leaves out a puff whose middle is right under the body.
+- Only tested: that last case, against a second method, on generated tangles. Crossings are compared with a second method too.
 
 **Rain falls only when a loop is too small for the vapor inside.** Each drop needs a fixed area, however many coils there are.
-- Proved: a squeeze makes rain if the loop has more drops than room, and otherwise doesn't. It never wrings out vapor that fits, or takes from a puff outside the loop. The count of raindrops never grows while nothing is caught.
-- Only tested: the area that gives a loop its room, which is measured in thin strips and so is approximate.
+- Proved: each new raindrop begins inside a loop of the body that had more drops than room, and clouds lose water in no other way. The page can make rain only by those steps of the world. A loop's room is its measured area in drops, rounded up.
+- Proved: when the loops squeeze, it does rain if any that holds a puff is too small. A squeeze never wrings out vapor that fits in its loop, or takes from a puff outside it.
+- Only tested: the measuring of the area, which is done in thin strips and so is approximate, and that the loops squeeze about 12 times a second.
 
 **Double coils squeeze harder.**
-- Proved: from the same loop and vapor, two coils wring out twice as much in a squeeze as one, and more coils wring out more, up to all that doesn't fit.
-- Only tested: the counting of coils, and that circling a cloud twice gets more rain from it than circling once.
+- Proved: a catch has as many coils as the most turns that any one loop makes around one of its puffs, and it's squeezed with that many. From the same loop and vapor, two coils wring out twice as much in a squeeze as one, and more coils wring out more, up to all that doesn't fit. Around the same vapor, the radius at which several coils stop tightening is at least a quarter less than for one.
+- Only tested: that pulling does draw a loop in, and that circling a cloud twice gets more rain than circling once. That's compared in 180 gestures: each cloud, both directions, three sizes, three speeds, and a wide window and a tall one.
 
-The motion, the pilot, the advice and the controls are only tested. Page tests read pixels of the pearl, the clouds, the rain, the river and a lotus, and the rest of the drawing was checked by eye. The sound runs in the tests, but nobody has listened to it.
+The motion, the pilot, the advice and the controls are only tested. That includes the body's weight and spring, the flutter of its fins, how a squeezed cloud gathers, darkens and bulges, and the rising of mist.
+
+Page tests read pixels of the pearl, the body, the fins, the clouds, the rain, the mist, the river, a lotus, the rainbow and the lightning. The rest of the drawing, such as the head, the ripples, the carp and the cloud that spills over the coils, was checked by eye. The sound runs in the tests, but nobody has listened to it.
 
 ## The code
 
@@ -41,8 +48,8 @@ It's all in site/src.
 
 | | |
 |-|-|
-| rules/ | Loops, grips and water, with most of the claims |
-| motion/ | The dragon, the weather and who leads the pearl, as plain values. Start at world.stet |
+| rules/ | Crossings, loops, grips and water, with their claims |
+| motion/ | The dragon, the weather and who leads the pearl, as plain values. Start at world.stet, whose claims tie the rules together |
 | paint/ | The drawing. Start at scene.stet |
 | play.stet, sound.stet | The page's state, its frames and its sound |
 | app.stet, ledger.stet, help.stet | The views |
