@@ -260,7 +260,12 @@ fn World.wring(edit self) {
     }
 
     before = @water.rain.size
+    spec earlier = @water.rain[old @water.rain.size..]
     @water.wring(grip.noose, grip.coils)
+
+    // The fresh rain is that of the earlier grips, and then this one's.
+    prove identical(@water.rain[old @water.rain.size..], earlier + @water.rain[before..])
+
     @wrung += @water.rain.size - before
     if @water.rain.size > before { most_coils = max(most_coils, grip.coils) }
   }
