@@ -130,6 +130,27 @@ test "a loose loop makes no rain" {
   expect world.wrung == 0 and world.water.rain.is_empty()
 }
 
+test "a loop that nobody pulls stays as it was left, and stops raining" {
+  var world = new_world()
+  world.circle_target(1, radius: 200, speed: 350)
+  world.rest(3)
+  (room, wrung) = (world.grips[0].noose.room, world.wrung)
+
+  // This ends before fresh mist rises into the loop.
+  world.rest(7)
+  expect F64(world.grips[0].noose.room).is_near(F64(room), 5)
+  expect world.wrung <= wrung + 5
+}
+
+test "a dragon that's waiting to be led ties no knots" {
+  set_time_limit(60s)
+  var world = new_world()
+  for _ in 0..45 {
+    world.rest(1)
+    expect world.loops.is_empty()
+  }
+}
+
 test "flying straight through every cloud makes no rain" {
   var world = new_world()
   for cloud in [3, 4, 2, 0, 1] { world.lead_to(world.sky.home(cloud, world.time)) }
