@@ -151,6 +151,45 @@ test "a dragon that's waiting to be led ties no knots" {
   }
 }
 
+// Makes up to three swirls among the clouds, and waits for the pull to die away.
+fn left_after_scribble(seed: Int) -> World {
+  var world = new_world(), rng = random.new(seed), angle = 0.0
+  for _ in 0..seed % 4 {
+    center = world.sky.home(rng.below(cloud_count), 0) + point(rng.normal(), rng.normal()) * 40.0
+    radius = 40.0 + rng.float() * 180.0
+    for _ in 0..70 {
+      angle += 0.12
+      world.advance(0.02, center + direction(angle) * radius)
+    }
+  }
+
+  world.rest(3)
+  world
+}
+
+// How far the body gets from the line that it lies along now, while the pearl is held still. It may
+// slide along that line as its ripples take up length, which takes the tail's tip past the end.
+fn World.wandering(edit self, seconds: Int, frame_rate: Int) -> F64 {
+  line = @dragon.body()
+  var farthest = 0.0
+  for _ in 0..seconds * 2 {
+    for _ in 0..frame_rate / 2 { @advance(1.0 / F64(frame_rate), @pearl) }
+    for joint in @dragon.body()[..140] {
+      gap = line.map(spot => distance(spot, joint)).min() else panic("there's no body")
+      farthest = max(farthest, gap)
+    }
+  }
+
+  farthest
+}
+
+test "however the dragon is left, it ripples there and strays by less than its own width" {
+  set_time_limit(2m)
+  seed = each(0..24)
+  var world = left_after_scribble(seed)
+  expect 8.0 < world.wandering(15, [24, 60, 144][seed % 3]) < 33.0
+}
+
 test "flying straight through every cloud makes no rain" {
   var world = new_world()
   for cloud in [3, 4, 2, 0, 1] { world.lead_to(world.sky.home(cloud, world.time)) }
