@@ -26,6 +26,10 @@ const fling = 6.0
 const lurch = 0.12
 const swimming = 170.0
 const vapor_pressure = 110.0
+const poise = 30.0
+
+// With less pull than this, the dragon hovers.
+const least_pull = 1.0
 
 // A stretch of the body that's drawn in toward `center` by pulling, and can't get nearer than
 // `radius`.
@@ -39,6 +43,10 @@ pub type Dragon {
   // The speed of the last moment, which lingers as the strain in a rope does.
   pub readonly pull: F64 = 0.0,
   heading: F64 = 0.0,
+  // The curve that the forces act on, and that the joints are then laid along.
+  track: List<Joint>,
+  // The track as it was when the dragon was last pulled.
+  perch: List<Joint>,
   // How much longer the body is than at rest, as a share of that length, and how fast that's
   // growing.
   stretch: F64 = 0.0,
@@ -50,14 +58,12 @@ pub type Dragon {
 
 // A dragon that's flying to the right, with its body in waves behind it.
 pub fn Dragon.new(snout: Point) -> Dragon {
-  track = List.filled_by(joint_count, i => {
+  waves = List.filled_by(joint_count, i => {
     Joint { position: snout + point(F64(-i) * joint_spacing, 60.0 - (F64(i) * 0.16).cos() * 60.0) }
   })
 
-  Dragon {
-    joints: spine.thread(track, joint_count, joint_spacing),
-    rolls: List.filled(joint_count, 1.0),
-  }
+  joints = spine.thread(waves, joint_count, joint_spacing)
+  Dragon { joints, rolls: List.filled(joint_count, 1.0), track: joints, perch: joints }
 }
 
 pub fn Dragon.snout(self) -> Point { @joints[0].position }
@@ -74,6 +80,7 @@ pub fn Dragon.body(self) -> List<Point> {
 pub fn Dragon.rescale(edit self, stretch: Point) {
   for edit joint in @joints { joint.position *= stretch }
   @joints = spine.thread(@joints, joint_count, joint_spacing)
+  @renew_track()
 }
 
 // The springs are stable for steps of up to a fiftieth of a second. The body floats on `surface`.
@@ -86,8 +93,18 @@ pub fn Dragon.advance(edit self, seconds: F64, pearl: Point, cinches: [Cinch], s
   @sway(seconds, jolt, cinches, surface)
   @spring(seconds)
   @roll_upright(seconds)
-  if distance(snout, @snout()) > 0.001 { @joints.insert(0, Joint { position: snout }) }
-  @joints = spine.thread(@joints, joint_count, joint_spacing * (1.0 + @stretch))
+
+  // A hovering dragon keeps its track. If that were renewed too, each step's small change would be
+  // kept for good: the ripples would carry the body off, and its stiffness would shrink each loop.
+  is_flying = @pull >= least_pull
+  if is_flying and distance(snout, @snout()) > 0.001 { @track.insert(0, Joint { position: snout }) }
+  @joints = spine.thread(@track, joint_count, joint_spacing * (1.0 + @stretch))
+  if is_flying { @renew_track() }
+}
+
+fn Dragon.renew_track(edit self) {
+  @track = @joints
+  @perch = @joints
 }
 
 // Turns and speeds the head toward the pearl, and returns where the snout gets to.
@@ -108,7 +125,7 @@ fn Dragon.chase(edit self, seconds: F64, pearl: Point) -> Point {
 fn Dragon.sway(edit self, seconds: F64, jolt: Point, cinches: [Cinch], surface: F64) {
   pushes = List.filled_by(joint_count, index => @push_on(index, cinches, surface))
   for index, push in pushes {
-    edit joint = @joints[index]
+    edit joint = @track[index]
     joint.sway += push * seconds + jolt * (lurch * tailward(index))
     joint.sway *= 1.0 - air_drag * seconds
 
@@ -121,13 +138,14 @@ fn tailward(index: Int) -> F64 { F64(index) / F64(joint_count - 1) }
 
 // The sum of the forces on a joint.
 fn Dragon.push_on(self, index: Int, cinches: [Cinch], surface: F64) -> Point {
-  position = @joints[index].position
-  bend = spine.bend(@joints, index)
-  kink = bend * 2.0 - spine.bend(@joints, index - 1) - spine.bend(@joints, index + 1)
+  position = @track[index].position
+  bend = spine.bend(@track, index)
+  kink = bend * 2.0 - spine.bend(@track, index - 1) - spine.bend(@track, index + 1)
 
   // A dragon at rest hovers, so that a loop stays where it was left.
   weight = gravity * ramp(@pull, 0, 40) - max(0.0, position.y - surface) * 12.0
-  push = kink * stiffness + point(0, weight)
+  to_perch = @perch[index].position - position
+  push = kink * stiffness + point(0, weight) + to_perch * poise
 
   match cinches.first_where(cinch => cinch.first <= index <= cinch.last) {
     some(cinch) => push + cinch.push_on(index, position, @pull)
@@ -138,8 +156,8 @@ fn Dragon.push_on(self, index: Int, cinches: [Cinch], surface: F64) -> Point {
 // A stretch that's free ripples as it swims, and toward the tail it swings wide of each turn.
 fn Dragon.play(self, index: Int) -> Point {
   ripple = (F64(index) * 0.26 - @age * 3.2).sin() * swimming * (0.5 + tailward(index))
-  outward = -spine.bend(@joints, index, reach: 4) * (fling * tailward(index) * ramp(@speed, 0, 700))
-  spine.tangent(@joints, index).perpendicular() * ripple + outward
+  outward = -spine.bend(@track, index, reach: 4) * (fling * tailward(index) * ramp(@speed, 0, 700))
+  spine.tangent(@track, index).perpendicular() * ripple + outward
 }
 
 fn Cinch.push_on(self, index: Int, position: Point, pull: F64) -> Point {

@@ -55,3 +55,15 @@ test "no shaking tears the body or bunches it up" (pearls: [(i8, i8); 6]) {
     expect dragon.length().is_near(rest_length, rest_length * 0.12)
   }
 }
+
+test "a hovering dragon follows the slightest lead, and its tail doesn't jump as it wakes" {
+  var dragon = Dragon(origin)
+  dragon.follow(point(reach, 0), each(100, 130, 160, 190))
+  for _ in 0..60 {
+    tail = dragon.body()[joint_count - 1]
+    dragon.follow(point(reach + 1.0, 0), 1)
+    expect distance(dragon.body()[joint_count - 1], tail) < 5.0
+  }
+
+  expect dragon.snout().x.is_near(1, 0.1)
+}

@@ -190,6 +190,12 @@ test "however the dragon is left, it ripples there and strays by less than its o
   expect 8.0 < world.wandering(15, [24, 60, 144][seed % 3]) < 33.0
 }
 
+test "a hovering dragon stays in its new place when the window changes shape" {
+  var world = left_after_scribble(0)
+  world.resize(Sky { width: 1296, height: 1000 })
+  expect world.wandering(3, 60) < 33.0
+}
+
 test "flying straight through every cloud makes no rain" {
   var world = new_world()
   for cloud in [3, 4, 2, 0, 1] { world.lead_to(world.sky.home(cloud, world.time)) }
