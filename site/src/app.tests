@@ -244,6 +244,13 @@ test "the help opens and closes" {
   expect not tab.is_visible(css("dialog"))
 }
 
+test "on a phone that's on its side, the help opens at its heading" {
+  tab = open_tab("/")
+  tab.resize(844, 390)
+  tab.click("How to play")
+  expect tab.bounding_box(css("dialog h2")).y > tab.bounding_box(css("dialog")).y
+}
+
 test "an arrow that's held when the help opens stops steering" {
   tab = open_tab("/")
   tab.set_frame_rate(10)
