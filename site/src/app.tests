@@ -244,11 +244,15 @@ test "the help opens and closes" {
   expect not tab.is_visible(css("dialog"))
 }
 
-test "on a phone that's on its side, the help opens at its heading" {
+test "in a short window the help opens at its heading, and the keyboard still reaches its button" {
+  (width, height) = each((844, 390), (320, 568), (1280, 600))
   tab = open_tab("/")
-  tab.resize(844, 390)
+  tab.resize(width, height)
   tab.click("How to play")
   expect tab.bounding_box(css("dialog h2")).y > tab.bounding_box(css("dialog")).y
+  tab.press("tab")
+  tab.press("enter")
+  expect not tab.is_visible(css("dialog"))
 }
 
 test "an arrow that's held when the help opens stops steering" {

@@ -1,7 +1,9 @@
 // The words of the help dialog.
 
 pub view HowToPlay() {
-  <h2>"How to wring a cloud"</h2>
+  // Otherwise the focus would start on the button at the end, and a short window would scroll
+  // there.
+  <h2 tabindex="-1" autofocus>"How to wring a cloud"</h2>
   <ol>
     <li><strong>"Lead"</strong> " the pearl with your mouse, a finger or the arrow keys."</li>
     <li><strong>"Circle"</strong> " a cloud, until the dragon crosses its own body."</li>
