@@ -219,8 +219,8 @@ test "pulling a loop tight makes rain, and a double coil makes more" {
 // `spin` is 1 for clockwise, and -1 for counterclockwise.
 data Gesture { sky: Sky, cloud: Int, spin: F64, radius: F64, speed: F64 }
 
-// Circles the cloud, pulls away across the middle of the sky, and waits for the rain.
-fn Gesture.wrung_by(self, turns: Int) -> Int {
+// Circles the cloud, and pulls away across the middle of the sky.
+fn Gesture.make(self, turns: Int) -> World {
   var world = World(@sky, 1)
   center = @sky.home(@cloud, 1)
   away = (@sky.at(0.5, 0.45) - center).normalize_or_zero()
@@ -236,8 +236,22 @@ fn Gesture.wrung_by(self, turns: Int) -> Int {
   }
 
   world.lead_to(@sky.nearest_to(world.pearl + away * 650.0), speed: @speed)
+  world
+}
+
+fn Gesture.wrung_by(self, turns: Int) -> Int {
+  var world = @make(turns)
   world.rest(2)
   world.wrung
+}
+
+// One coil stops at a radius of 62, where it has room for this many drops.
+const tightest_single_coil = 93
+
+test "a second coil that closes across the tail end tightens the catch" {
+  gesture = Gesture { sky: Sky.for_window(1440, 900), cloud: 2, spin: 1, radius: 155, speed: 350 }
+  grip = gesture.make(2).grips[0]
+  expect grip.coils == 2 and grip.noose.room < tightest_single_coil
 }
 
 test "circling twice gets more rain than once, for each cloud, direction, size and speed" {
