@@ -239,12 +239,6 @@ fn Gesture.make(self, turns: Int) -> World {
   world
 }
 
-fn Gesture.wrung_by(self, turns: Int) -> Int {
-  var world = @make(turns)
-  world.rest(2)
-  world.wrung
-}
-
 // One coil stops at a radius of 62, where it has room for this many drops.
 const tightest_single_coil = 93
 
@@ -254,7 +248,7 @@ test "a second coil that closes across the tail end tightens the catch" {
   expect grip.coils == 2 and grip.noose.room < tightest_single_coil
 }
 
-test "circling twice gets more rain than once, for each cloud, direction, size and speed" {
+test "circling twice draws tighter and gets more rain, for each cloud, direction, size and speed" {
   set_time_limit(5m)
   gesture = Gesture {
     sky: each(Sky.for_window(1440, 900), Sky.for_window(390, 800)),
@@ -264,7 +258,14 @@ test "circling twice gets more rain than once, for each cloud, direction, size a
     speed: each(350.0, 700.0, 1200.0),
   }
 
-  expect gesture.wrung_by(2) > gesture.wrung_by(1)
+  var once = gesture.make(1), twice = gesture.make(2)
+  if twice.grips.first() is some(grip) and grip.coils > 1 {
+    expect grip.noose.room < tightest_single_coil
+  }
+
+  once.rest(2)
+  twice.rest(2)
+  expect twice.wrung > once.wrung
 }
 
 test "each squeeze of a double coil wrings out what two coils should" {
