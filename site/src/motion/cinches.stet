@@ -16,10 +16,17 @@ pub fn find(loops: [Loop], grips: [Grip], water: Water) -> List<Cinch> {
 }
 
 fn through(noose: Loop) -> Cinch {
-  Cinch { first: noose.first, last: noose.last, center: noose.center(), radius: 1 }
+  Cinch {
+    first: noose.first,
+    last: noose.last,
+    core: noose.last,
+    center: noose.center(),
+    radius: 1,
+  }
 }
 
-// This takes in every coil around the grip, so that they tighten together.
+// This takes in every coil around the grip, so that they tighten together. The grip's own loop
+// stays the innermost.
 fn around(grip: Grip, loops: [Loop], water: Water) -> Cinch {
   claim identical(result.radius, radius_around(water.vapor_in(grip.noose), grip.coils))
 

@@ -32,8 +32,8 @@ const poise = 30.0
 const least_pull = 1.0
 
 // A stretch of the body that's drawn in toward `center` by pulling, and can't get nearer than
-// `radius`.
-pub data Cinch { first: Int, last: Int, center: Point, radius: F64 }
+// `radius`. Its innermost coil runs toward the head from the joint `core`.
+pub data Cinch { first: Int, last: Int, core: Int, center: Point, radius: F64 }
 
 pub type Dragon {
   pub readonly joints: List<Joint>,
@@ -165,8 +165,9 @@ fn Cinch.push_on(self, index: Int, position: Point, pull: F64) -> Point {
   inward = (@center - position).normalize_or_zero()
   if away < @radius { return inward * ((away - @radius) * vapor_pressure) }
 
-  // The coil nearest the tail was made first, and the rest of the body lies around it in a spiral.
-  wrapped = max(0.0, F64(@last - index) * joint_spacing - 0.8 * tau * @radius)
+  // The body on each side of the innermost coil lies around that in a spiral.
+  headward = F64(@core - index) * joint_spacing
+  wrapped = if index > @core { -headward } else { max(0.0, headward - 0.8 * tau * @radius) }
   slack = away - (@radius * @radius + wrapped * coil_gap / pi).sqrt()
 
   // The loop gives up its length faster than the head takes it away, to make up for its inertia.
