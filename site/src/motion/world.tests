@@ -336,6 +336,25 @@ test "turning a phone on its side keeps the clouds and the dragon in view" {
   }
 }
 
+fn World.middle_of(self, cloud: Int) -> Point {
+  own = @water.puffs.filter(puff => puff.form.home == cloud and puff.form.haze == 0.0)
+  plane.middle(own.map(puff => puff.form.position))
+}
+
+test "turning a phone doesn't send the clouds through each other" {
+  (width, height) = each((390, 800), (800, 390))
+  var world = World(Sky.for_window(width, height), 1)
+  world.resize(Sky.for_window(height, width))
+  for _ in 0..12 {
+    world.rest(1)
+    for one in 0..cloud_count {
+      for other in 0..one {
+        expect distance(world.middle_of(one), world.middle_of(other)) > 150.0
+      }
+    }
+  }
+}
+
 test "a loop, its cloud and its rain all keep their places in a window of a new shape" {
   var world = new_world()
   world.circle_target(1)
