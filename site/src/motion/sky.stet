@@ -7,9 +7,10 @@ const area = 1440.0 * 900.0
 
 pub const cloud_count = 5
 
-// These are the places where clouds gather, as shares of the width and height.
+// These are the places where clouds gather, as shares of the width and height. A cloud's two places
+// are near each other, so that it hasn't far to drift when a phone is turned.
 const wide_homes = [(0.16, 0.33), (0.34, 0.53), (0.5, 0.26), (0.67, 0.51), (0.85, 0.3)]
-const tall_homes = [(0.3, 0.22), (0.7, 0.32), (0.29, 0.43), (0.71, 0.54), (0.32, 0.64)]
+const tall_homes = [(0.29, 0.43), (0.32, 0.64), (0.3, 0.22), (0.71, 0.54), (0.7, 0.32)]
 
 pub data Sky { width: F64, height: F64 }
 
