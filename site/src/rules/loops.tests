@@ -24,6 +24,12 @@ test "a crossing that falls exactly on two joints makes one loop" {
   expect find(body).size == 1
 }
 
+test "a kink of only two joints is a loop too" {
+  body = [point(-7, -4), point(4, 4), point(-4, 4), point(7, -4)]
+  [kink] = find(body) else panic("expected one loop")
+  expect kink.corners.size == 3 and kink.winds_around(point(0, 3))
+}
+
 test "a double coil is a tight loop inside one that goes around twice" {
   expect find(lasso(origin, 60, turns: 2)).map(found => found.turns_around(origin)) == [1, 2]
 }
