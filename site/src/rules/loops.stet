@@ -78,7 +78,7 @@ pub fn find(joints: [Point]) -> List<Loop> {
 // Each loop is a stretch of the body itself, closed at a crossing, and each crossing has one loop.
 pub spec fn are_loops_of(loops: [Loop], joints: [Point]) -> Bool {
   (every found in loops { is_stretch_of(joints, found) }) and every first in 1..joints.size {
-    every last in first + 2..joints.size - 1 {
+    every last in 0..joints.size {
       count_between(loops, first, last) == Int(crosses_itself(joints, first, last))
     }
   }
@@ -97,7 +97,7 @@ spec fn count_between(loops: [Loop], first: Int, last: Int) -> Int {
 // The search has got as far as this pair of joints, and has a loop for each crossing before it.
 spec fn is_found_before(loops: [Loop], joints: [Point], first: Int, last: Int) -> Bool {
   every i in 1..joints.size {
-    every j in i + 2..joints.size - 1 {
+    every j in 0..joints.size {
       is_done = i < first or (i == first and j < last)
       count_between(loops, i, j) == Int(is_done and crosses_itself(joints, i, j))
     }
@@ -112,10 +112,10 @@ pub spec fn is_stretch_of(joints: [Point], found: Loop) -> Bool {
     and identical(found.corners[1..], joints[first..last + 1])
 }
 
-// Whether the strand that leads into joint `first` crosses the one that leads out of `last`. It
-// takes at least three joints to enclose anything.
+// Whether the strand that leads into joint `first` crosses the one that leads out of `last`. That's
+// any two strands that don't share a joint.
 spec fn crosses_itself(joints: [Point], first: Int, last: Int) -> Bool {
   1 <= first
-    and first + 2 <= last < joints.size - 1
+    and first < last < joints.size - 1
     and strands.cross(joints[first - 1], joints[first], joints[last], joints[last + 1])
 }
