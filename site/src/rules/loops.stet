@@ -59,7 +59,7 @@ pub fn find(joints: [Point]) -> List<Loop> {
   for first in 1..joints.size {
     invariant every found in loops { is_stretch_of(joints, found) }
 
-    for last in first + 2..joints.size - 1 {
+    for last in first + 1..joints.size - 1 {
       invariant is_found_before(loops, joints, first, last)
 
       at = strands.crossing(joints[first - 1], joints[first], joints[last], joints[last + 1])
