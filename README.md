@@ -7,9 +7,20 @@ A toy for anyone who enjoys twirling a ribbon. Whirl a river dragon through the 
     stet prove          # proves the claims
     stet release        # writes the site to site/dist
 
+## Open questions for the owner
+
+The spec doesn't settle these. Each gives what the toy does now, and then the alternative.
+
+- **Should a turn each way count as a double coil?** One clockwise and one counterclockwise squeeze as a single coil. They could be added up.
+- **Must circling twice always beat circling once?** In about one gesture in 60 it doesn't: a very wide circle runs off the end of the tail, and a very small one catches only part of the cloud. A longer dragon would help with the first.
+- **Should a loop stop tightening the moment that the pearl stops?** The strain lingers for a second or so, which after a quick circle is enough to start rain with no pull away. It could be cut off sooner.
+- **Should "There's little to wring in this loop" wait for the rain to end?** It can show while the last 40 or so drops fall. It could say "Rain!" until then, but would come back with each drip.
+- **Should a held arrow undo the Pause button?** Its next repeat does. Only a fresh press could.
+- **Should the picture sharpen when its window moves to a finer screen?** It does at the next resize or pause. It could check on every frame.
+
 ## How to play
 
-The dragon flies itself until you press the sky. Then lead its pearl with a mouse, a finger or the arrow keys. Circle a cloud until the body crosses itself, and pull away. Go around twice for a downpour, with lightning.
+The dragon flies itself until you press the sky. Then lead its pearl with a mouse, a finger or the arrow keys. Circle a cloud until the body crosses itself, and pull away. Go around twice for a downpour, with lightning. If you hold the pearl still, the dragon hovers and its loops stay as they are.
 
 As the river rises its lotuses open, and all eight bring a rainbow. Meanwhile mist rises from it, and mends the clouds.
 
@@ -31,14 +42,14 @@ The proofs are about the world as plain values, and say nothing of a call that p
 
 **Rain falls only when a loop is too small for the vapor inside.** Each drop needs a fixed area, however many coils there are.
 - Proved: each new raindrop begins inside a loop of the body that had more drops than room, and clouds lose water in no other way. The page can make rain only by those steps of the world. A loop's room is its measured area in drops, rounded up.
-- Proved: when the loops squeeze, it does rain if any that holds a puff is too small. A squeeze never wrings out vapor that fits in its loop, or takes from a puff outside it.
-- Only tested: the measuring of the area, which is done in thin strips and so is approximate, and that the loops squeeze about 12 times a second.
+- Proved: when the loops squeeze, it does rain if any that has caught a puff is too small. One whose puffs are all caught by tighter loops doesn't squeeze. A squeeze never wrings out vapor that fits in its loop, or takes from a puff outside it.
+- Only tested: the measuring of the area, which is done in thin strips and can be off by a few drops, and that the loops squeeze about 12 times a second.
 
 **Double coils squeeze harder.**
-- Proved: a catch has as many coils as the most turns that any one loop makes around one of its puffs, and it's squeezed with that many. From the same loop and vapor, two coils wring out twice as much in a squeeze as one, and more coils wring out more, up to all that doesn't fit. Around the same vapor, the radius at which several coils stop tightening is at least a quarter less than for one.
-- Only tested: that pulling does draw a loop in, and that circling a cloud twice gets more rain than circling once. That's compared in 180 gestures: each cloud, both directions, three sizes, three speeds, and a wide window and a tall one.
+- Proved: a catch has as many coils as the most turns that any one loop makes around one of its puffs, and it's squeezed with that many. From the same loop and vapor, two coils wring out twice as much in a squeeze as one, and more coils wring out more, up to all that doesn't fit. Around the same vapor, the radius that several coils aim for is at least a quarter less than for one.
+- Only tested: that pulling does draw a loop in, that a double coil ends up tighter than a single one can, and that circling a cloud twice gets more rain than circling once. Those are compared in 180 gestures: each cloud, both directions, three sizes, three speeds, and a wide window and a tall one.
 
-The motion, the pilot, the advice and the controls are only tested. That includes the body's weight and spring, the flutter of its fins, how a squeezed cloud gathers, darkens and bulges, and the rising of mist.
+The motion, the pilot, the advice and the controls are only tested. That includes the body's weight and spring, its hovering, the flutter of its fins, how a squeezed cloud gathers, darkens and bulges, and the rising of mist.
 
 Page tests read pixels of the pearl, the body, the fins, the clouds, the rain, the mist, the river, a lotus, the rainbow and the lightning. The rest of the drawing, such as the head, the ripples, the carp and the cloud that spills over the coils, was checked by eye. The sound runs in the tests, but nobody has listened to it.
 
