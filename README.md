@@ -7,20 +7,14 @@ A toy for anyone who enjoys twirling a ribbon. Whirl a river dragon through the 
     stet prove          # proves the claims
     stet release        # writes the site to site/dist
 
-## Open questions for the owner
-
-The spec doesn't settle these. Each gives what the toy does now, and then the alternative.
-
-- **Should a turn each way count as a double coil?** One clockwise and one counterclockwise squeeze as a single coil. They could be added up.
-- **Must circling twice always beat circling once?** In about one gesture in 60 it doesn't: a very wide circle runs off the end of the tail, and a very small one catches only part of the cloud. A longer dragon would help with the first.
-- **Should a loop stop tightening the moment that the pearl stops?** The strain lingers for a second or so, which after a quick circle is enough to start rain with no pull away. It could be cut off sooner.
-- **Should "There's little to wring in this loop" wait for the rain to end?** It can show while the last 40 or so drops fall. It could say "Rain!" until then, but would come back with each drip.
-- **Should a held arrow undo the Pause button?** Its next repeat does. Only a fresh press could.
-- **Should the picture sharpen when its window moves to a finer screen?** It does at the next resize or pause. It could check on every frame.
-
 ## How to play
 
 The dragon flies itself until you press the sky. Then lead its pearl with a mouse, a finger or the arrow keys. Circle a cloud until the body crosses itself, and pull away. Go around twice for a downpour, with lightning. If you hold the pearl still, the dragon hovers and its loops stay as they are.
+
+- A turn each way squeezes as a single coil.
+- Circling twice needn't always beat circling once, since the dragon keeps its length. A circle that's too wide runs off the end of the tail, and one that's too small catches only part of the cloud. Laps that are too slow, such as six seconds each, can leave a single coil.
+- The strain lingers for a moment after the pearl stops. After a quick circle, that's enough to start rain with no pull away.
+- "There's little to wring in this loop" may show while the last drops fall.
 
 As the river rises its lotuses open, and all eight bring a rainbow. Meanwhile mist rises from it, and mends the clouds.
 
