@@ -122,3 +122,43 @@ test "an oval around the two lower clouds stays round, and makes them one before
   expect hand.world.wrung > 100
   expect hand.first_waist is some(waist) and waist < deepest_dent
 }
+
+// The clouds that have no other between them, in a wide window and then a tall one.
+const neighbors = [
+  (1280, 0, 1), (1280, 1, 2), (1280, 2, 3), (1280, 3, 4), (1280, 1, 3), (1280, 0, 2), (1280, 2, 4),
+  (390, 0, 1), (390, 0, 2), (390, 0, 3), (390, 0, 4), (390, 1, 3), (390, 2, 4), (390, 3, 4),
+]
+
+test "a loop around any two neighbors gathers them, in each window, direction, shape and speed" {
+  set_time_limit(5m)
+  (width, one, other) = neighbors[each(0..neighbors.size)]
+  (spin, speed) = (each(1.0, -1.0), each(500.0, 1200.0))
+
+  // With a pinch, the hand follows the clouds' outline in between them.
+  pinch = each(0.0, 0.3)
+
+  sky = Sky.for_window(width, 800)
+  (from, to) = (sky.home(one, 3), sky.home(other, 3))
+  (center, axis) = (from.mix(to, 0.5), (to - from).normalize_or_zero())
+  size = point(distance(from, to) / 2.0 + 155.0, 150)
+
+  // It comes from a corner, so that its turn there isn't part of the loop, and joins on a tangent.
+  world = World(sky, 1)
+  var hand = Hand { at: world.pearl, world, clouds: (one, other) }
+  hand.move_to(1, sky.at(0.98, 0.85))
+  seen = (hand.at - center).rotate(axis * point(1, -1)) / size
+  start = plane.angle_of(seen) + spin * (1.0 / seen.length()).acos()
+  entry = center + (direction(start) * size).rotate(axis)
+  hand.move_to(distance(hand.at, entry) / speed, entry)
+  hand.move(1.2 * tau * size.length() / 1.5 / speed, part => {
+    angle = start + spin * part * 1.2 * tau
+    swell = point(1, 1.0 + pinch * (0.5 + (2.0 * angle).cos()))
+    center + (direction(angle) * size * swell).rotate(axis)
+  })
+
+  // It pulls straight on.
+  onward = (direction(start + spin * 1.45 * tau) * size).rotate(axis).normalize_or_zero()
+  hand.move_to(800.0 / speed, hand.at + onward * 800.0)
+  hand.move_to(0.5, hand.at)
+  expect hand.world.wrung > 0
+}
