@@ -11,6 +11,7 @@ A toy for anyone who enjoys twirling a ribbon. Whirl a river dragon through the 
 
 The dragon flies itself until you press the sky. Then lead its pearl with a mouse, a finger or the arrow keys. Circle a cloud until the body crosses itself, and pull away. Go around twice for a downpour, with lightning. If you hold the pearl still, the dragon hovers and its loops stay as they are.
 
+- A loop around two clouds stays smooth and rounded as you pull. It sweeps them together, so that they touch by the time that rain starts.
 - A turn each way squeezes as a single coil.
 - Circling twice needn't always beat circling once, since the dragon keeps its length. A circle that's too wide runs off the end of the tail, and one that's too small catches only part of the cloud. Laps that are too slow, such as six seconds each, can leave a single coil.
 - The strain lingers for a moment after the pearl stops. After a quick circle, that's enough to start rain with no pull away.
@@ -42,6 +43,8 @@ The proofs are about the world as plain values, and say nothing of a call that p
 **Double coils squeeze harder.**
 - Proved: a catch has as many coils as the most turns that any one loop makes around one of its puffs, and it's squeezed with that many. From the same loop and vapor, two coils wring out twice as much in a squeeze as one, and more coils wring out more, up to all that doesn't fit. Around the same vapor, the radius that several coils aim for is at least a quarter less than for one.
 - Only tested: that pulling does draw a loop in, that a double coil ends up tighter than a single one can, and that circling a cloud twice gets more rain than circling once. Those are compared in 180 gestures: each cloud, both directions, three sizes, three speeds, and a wide window and a tall one.
+
+That a loop around two clouds has no waist or kink, and makes them one mass before it rains, is only tested. That's in 112 gestures: each pair of neighbors in a wide window and a tall one, both directions, two speeds and two shapes.
 
 The motion, the pilot, the advice and the controls are only tested. That includes the body's weight and spring, its hovering, the flutter of its fins, how a squeezed cloud gathers, darkens and bulges, and the rising of mist.
 

@@ -148,6 +148,31 @@ test "going around twice makes a double coil, which pours and flashes" {
   }
 }
 
+test "two clouds in one loop are drawn as one mass from the first drop" {
+  set_time_limit(3m)
+  side = each(1.0, -1.0)
+  tab = open_tab("/")
+  tab.set_frame_rate(15)
+  tab.point_at(css("#sky"), 800, 550)
+  tab.pointer_down()
+  tab.pointer_up()
+  sweep(tab, (800, 550), (650.0 + 50.0 * side, 540), () => {})
+  for step in 0..=30 {
+    angle = F64(step) * 1.2 * tau / 30.0
+    tab.point_at(css("#sky"), 650.0 - angle.sin() * 390.0 * side, 410.0 + angle.cos() * 130.0)
+    wait(66ms)
+  }
+
+  // The clouds began on each side of this line.
+  sweep(tab, (650.0 - 371.0 * side, 450), (650.0 + 550.0 * side, 100), () => {
+    if ledger(tab)[1] > 0 {
+      expect count_along(tab, 590, 710, 415, color => color.a < 255) == 0
+    }
+  })
+
+  expect ledger(tab)[1] > 10
+}
+
 test "the world waits while its tab is hidden" {
   tab = open_tab("/")
   wait(50ms)

@@ -6,6 +6,7 @@ import ../rules/loops { Loop, area_per_drop }
 import ../rules/squeeze { Coils }
 import ../rules/water { Water, total_drops }
 import ./dragon { Cinch, joint_count }
+import ./oval { Oval }
 
 // Each coil can press vapor into this many times less room than it needs.
 const strength = 2.4
@@ -37,7 +38,11 @@ fn around(grip: Grip, loops: [Loop], water: Water) -> Cinch {
     cinch.last = max(cinch.last, noose.last)
   }
 
-  Cinch { ..cinch, radius: radius_around(water.vapor_in(grip.noose), grip.coils) }
+  Cinch {
+    ..cinch,
+    radius: radius_around(water.vapor_in(grip.noose), grip.coils),
+    shape: Oval.fitting(grip.noose.corners),
+  }
 }
 
 fn radius_around(vapor: Int, coils: Coils) -> F64 {

@@ -3,6 +3,7 @@
 import math { pi, tau }
 import ../rules/plane { Point, direction, distance, origin, point, turn_between }
 import ./easing { approach, ramp }
+import ./oval { Oval }
 import ./spine { Joint }
 
 pub const joint_count = 150
@@ -27,13 +28,18 @@ const lurch = 0.12
 const swimming = 170.0
 const vapor_pressure = 110.0
 const poise = 30.0
+const rounding = 3.0
+
+// A loop that holds cloud drags along this many joints on each side of its crossing.
+const knot_joints = 20.0
 
 // With less pull than this, the dragon hovers.
 const least_pull = 1.0
 
 // A stretch of the body that's drawn in toward `center` by pulling, and can't get nearer than
-// `radius`. Its innermost coil runs toward the head from the joint `core`.
-pub data Cinch { first: Int, last: Int, core: Int, center: Point, radius: F64 }
+// `radius`. Its innermost coil runs toward the head from the joint `core`. If it holds cloud,
+// it has a `shape`, and is rounded as it's drawn in.
+pub data Cinch { first: Int, last: Int, core: Int, center: Point, radius: F64, shape: Oval? = none }
 
 pub type Dragon {
   pub readonly joints: List<Joint>,
@@ -149,9 +155,25 @@ fn Dragon.push_on(self, index: Int, cinches: [Cinch], surface: F64) -> Point {
 
   match cinches.first_where(cinch => cinch.first <= index <= cinch.last) {
     some(cinch) => push + cinch.push_on(index, position, @pull)
-    none => push + bend * (tension * @pull) + @play(index)
+    none => push + bend * (tension * @pull) + @play(index) + @dragging(index, cinches)
   }
 }
+
+// A wide loop takes its crossing along as it shrinks, or it would be drawn out into a neck there.
+fn Dragon.dragging(self, index: Int, cinches: [Cinch]) -> Point {
+  var push = origin
+  for cinch in cinches {
+    shape = cinch.shape else continue
+    beyond = max(cinch.first - index, index - cinch.last)
+    share = ramp(F64(beyond), knot_joints, 4) * wideness(shape)
+    push += cinch.push_on(index, @track[index].position, @pull) * share
+  }
+
+  push
+}
+
+// This is 0 for a loop that's snug around one cloud, and 1 for one with far to go.
+fn wideness(shape: Oval) -> F64 { ramp(shape.length, 110, 160) }
 
 // A stretch that's free ripples as it swims, and toward the tail it swings wide of each turn.
 fn Dragon.play(self, index: Int) -> Point {
@@ -172,7 +194,19 @@ fn Cinch.push_on(self, index: Int, position: Point, pull: F64) -> Point {
 
   // The loop gives up its length faster than the head takes it away, to make up for its inertia.
   // A coil that has slipped inside its place is eased back out.
-  inward * (1.9 * pull / tau * air_drag * (slack / 30.0).clamp(-0.5, 1))
+  hauling = 1.9 * pull * air_drag
+  all_round = inward * (hauling / tau * (slack / 30.0).clamp(-0.5, 1))
+  shape = @shape else return all_round
+
+  // A long loop comes in by its ends until it's round, since its sides would meet and pinch it.
+  // Each step that both ends take gives up four of the body.
+  place = shape.place_of(position)
+  endwise = shape.axis * (-hauling / 4.0 * place.x.clamp(-1.3, 1.3))
+  oblong = ramp(shape.length / shape.width, 1.15, 1.7)
+
+  // A waist fills out toward the oval.
+  dent = (1.0 - place.length()).clamp(0, 0.5)
+  all_round.mix(endwise, oblong) - inward * (dent * rounding * pull * wideness(shape))
 }
 
 // Speed stretches the body, and it bounces a little when it's let go.

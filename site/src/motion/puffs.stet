@@ -43,9 +43,10 @@ pub fn gather(puff: Puff, others: [Puff], grip: Grip, fullness: F64, seconds: F6
   var form = puff.form
   outward = form.position - grip.noose.center()
   huddle = outward * (-16.0 * ramp(fullness, 0.35, 2))
+  sweep = sweeping(form, others, grip, fullness)
   move(
     edit form,
-    huddle + herding(form, grip.noose.corners) + jostling(form, others) * 1.6,
+    huddle + sweep + herding(form, grip.noose.corners) + jostling(form, others) * 1.6,
     9,
     seconds,
   )
@@ -57,6 +58,14 @@ pub fn gather(puff: Puff, others: [Puff], grip: Grip, fullness: F64, seconds: F6
   form.bulge = form.bulge.mix(at_most(outward * 1.5, 46) * squeezed, easing.share(seconds, 0.15))
   form.haze = max(0.0, form.haze - seconds * squeezed * 4.0)
   form
+}
+
+// Each cloud moves as a whole to the middle of its loop, so that two have met by the time that it's
+// full. This is weaker than `herding`, or a cloud in a bent loop would cut across the body.
+fn sweeping(form: Form, puffs: [Puff], grip: Grip, fullness: F64) -> Point {
+  cloud = grip.caught.filter(index => puffs[index].form.home == form.home)
+  to_center = grip.noose.center() - plane.middle(cloud.map(index => puffs[index].form.position))
+  at_most(to_center * (36.0 * ramp(fullness, 0.25, 0.7)), 4000)
 }
 
 fn move(edit form: Form, push: Point, drag: F64, seconds: F64) {
