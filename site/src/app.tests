@@ -248,6 +248,49 @@ test "the pearl can be handed back to the dragon, by button or key" {
   expect tab.attribute(button, "aria-pressed") == "false"
 }
 
+test "a held arrow doesn't undo Pause, and a fresh press does" {
+  tab = open_tab("/")
+  tab.set_frame_rate(10)
+  tab.click(css("#sky"))
+  tab.key_down("left")
+  tab.click("Pause")
+  for _ in 0..3 {
+    tab.key_repeat("left")
+    wait(500ms)
+  }
+
+  expect hint_in(tab) == "Paused. Press the sky to go on."
+  expect shows_pearl(tab, 742, 528) and ledger(tab) == [1400, 0, 600, 2000]
+
+  tab.key_up("left")
+  tab.key_down("left")
+  wait(1200ms)
+  expect not shows_pearl(tab, 742, 528) and ledger(tab) == [1418, 0, 582, 2000]
+}
+
+test "a held arrow doesn't take the pearl back from the dragon, and a fresh press does" {
+  tab = open_tab("/")
+  button = "Let the dragon fly itself"
+  tab.click(css("#sky"))
+  tab.key_down("left")
+  tab.click(button)
+  tab.key_repeat("left")
+  expect tab.attribute(button, "aria-pressed") == "true"
+  tab.key_down("up")
+  expect tab.attribute(button, "aria-pressed") == "false"
+}
+
+test "a held arrow goes on steering after the mouse is nudged" {
+  set_time_limit(60s)
+  tab = open_tab("/")
+  tab.set_frame_rate(10)
+  tab.key_down("left")
+  tab.point_at(css("#sky"), 742, 528)
+  tab.key_repeat("left")
+  wait(2500ms)
+  expect shows_pearl(tab, 1, 528)
+}
+
 test "sound is off until it's asked for" {
   tab = open_tab("/")
   for is_on in ["false", "true", "false", "true"] {
