@@ -280,6 +280,28 @@ test "a held arrow doesn't take the pearl back from the dragon, and a fresh pres
   expect tab.attribute(button, "aria-pressed") == "false"
 }
 
+fn buttons_down(tab: BrowserTab) -> List<Text?> {
+  ["Let the dragon fly itself", "Pause", "Sound"][..].map(
+    name => tab.attribute(name, "aria-pressed")
+  )
+}
+
+test "whichever key is held and whichever buttons are clicked, its repeat changes none of them" {
+  set_time_limit(3m)
+  held = each("left", "right", "up", "down", "d", "p", "s")
+  tab = open_tab("/")
+  tab.set_frame_rate(1)
+  tab.key_down(held)
+
+  // These clicks go through all four ways that the first two buttons can be.
+  for button in ["Pause", "Pause", "Let the dragon fly itself", "Pause", "Pause", "Sound"] {
+    tab.click(button)
+    before = buttons_down(tab)
+    tab.key_repeat(held)
+    expect buttons_down(tab) == before
+  }
+}
+
 test "a held arrow goes on steering after the mouse is nudged" {
   set_time_limit(60s)
   tab = open_tab("/")
