@@ -64,6 +64,9 @@ pub fn press_key(event: KeyEvent) {
   if event.alt or event.ctrl or event.meta { return }
   arrow = arrow_of(event) else return
   event.prevent_default()
+
+  // The key was already down when the button was pressed, so the button is the later wish.
+  if event.repeat and (@is_paused or @is_piloted) { return }
   @is_paused = false
   @reins.hold(arrow)
 }
