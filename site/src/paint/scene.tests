@@ -143,4 +143,26 @@ test "in a window of a new shape, the pearl is still round" {
   expect 8 <= across <= 10 and 8 <= down <= 10
 }
 
+// The width and height of the sky's canvas in its own pixels, and then those of the landscape's.
+fn canvas_sizes(tab: BrowserTab) -> List<Int> {
+  [
+    ("#sky", "width"), ("#sky", "height"), ("#landscape", "width"), ("#landscape", "height"),
+  ][..].map(
+    ((canvas, side)) => tab.attribute(css(canvas), side)?.to_int() else panic("it has no size")
+  )
+}
+
+test "on a finer screen the picture sharpens within a second, and everything keeps its place" {
+  set_time_limit(2m)
+  tab = open_calm_sky()
+  wait(200ms)
+  expect canvas_sizes(tab) == [1280, 800, 1280, 800]
+
+  tab.resize(1280, 800, pixel_ratio: 2)
+  wait(1s)
+  expect canvas_sizes(tab) == [2560, 1600, 2560, 1600]
+  expect is_pearl(pixel(tab, 742, 528)) and pixel(tab, 660, 210).a == 255
+  expect tab.color_at(css("#landscape"), 666, 520) == TestColor { r: 255, g: 240, b: 207, a: 255 }
+}
+
 fn is_pearl(color: TestColor) -> Bool { color.r == 255 and color.g >= 244 and color.b >= 236 }
