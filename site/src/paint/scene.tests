@@ -165,4 +165,19 @@ test "on a finer screen the picture sharpens within a second, and everything kee
   expect tab.color_at(css("#landscape"), 666, 520) == TestColor { r: 255, g: 240, b: 207, a: 255 }
 }
 
+test "after any change of window or screen, paused or not, the canvases have the screen's pixels" {
+  set_time_limit(3m)
+  tab = open_calm_sky()
+  if each(false, true) { tab.click("Pause") }
+  for (width, ratio) in [(400, 1.0), (400, 3.0), (400, 1.5), (600, 2.0), (300, 2.0), (300, 1.0)] {
+    tab.resize(width, 200, pixel_ratio: ratio)
+    wait(1s)
+    (across, down) = (F64(width) * ratio, 200.0 * ratio)
+    expect canvas_sizes(tab).map(size => F64(size)) == [across, down, across, down]
+
+    // A new size wipes a canvas, so this shows that the river was painted again.
+    expect pixel(tab, 5, 195).a == 255
+  }
+}
+
 fn is_pearl(color: TestColor) -> Bool { color.r == 255 and color.g >= 244 and color.b >= 236 }
