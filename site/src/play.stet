@@ -1,4 +1,5 @@
 // The page's state, and the loop that moves and paints it.
+import browser
 import viewport
 import ./motion/advice { Advice }
 import ./motion/reins { Arrow, Reins }
@@ -14,6 +15,7 @@ const longest_frame = 0.1
 var world = World(Sky.for_window(viewport.width, viewport.height), Random.below(1_000_000))
 var scenery = Scenery()
 var reins = Reins()
+var pixel_ratio = window.device_pixel_ratio
 pub var is_paused = false
 pub var advice = Advice.no_catch
 
@@ -85,13 +87,21 @@ task release_on_blur {
   }
 }
 
+// A window that moves to another screen may keep its size, and then there's no resize to hear.
+task watch_screen {
+  loop {
+    await sleep(250ms)
+    @pixel_ratio = window.device_pixel_ratio
+  }
+}
+
 task animate {
-  restart on viewport.width, viewport.height, @is_paused
+  restart on viewport.width, viewport.height, @pixel_ratio, @is_paused
 
   await next_draw()
   canvases = Canvases.find() else return
   @world.resize(Sky.for_window(viewport.width, viewport.height))
-  canvases.fit(@world.sky, F64(max(viewport.width, 1)), F64(max(viewport.height, 1)))
+  canvases.fit(@world.sky, F64(max(viewport.width, 1)), F64(max(viewport.height, 1)), @pixel_ratio)
   canvases.draw(@world, @scenery)
 
   var last_frame = await Window.next_frame()

@@ -14,7 +14,7 @@ import ./wonders
 // More pixels than this would slow the frames for little gain.
 const most_pixels = 4_200_000.0
 
-// `back` is painted when the window changes size, and `front` on every frame.
+// `back` is painted when the window or its screen changes, and `front` on every frame.
 pub data Canvases { back: Pen, front: Pen }
 
 pub fn Canvases.find() -> Canvases? {
@@ -24,8 +24,8 @@ pub fn Canvases.find() -> Canvases? {
 }
 
 // Sizes the canvases for a window, and scales their pens so that they draw in the sky's units.
-pub fn Canvases.fit(self, sky: Sky, width: F64, height: F64) {
-  sharpness = min(window.device_pixel_ratio, (most_pixels / (width * height)).sqrt())
+pub fn Canvases.fit(self, sky: Sky, width: F64, height: F64, pixel_ratio: F64) {
+  sharpness = min(pixel_ratio, (most_pixels / (width * height)).sqrt())
   for pen in [@back, @front] {
     pen.canvas.width = (width * sharpness).ceil()
     pen.canvas.height = (height * sharpness).ceil()
