@@ -181,3 +181,37 @@ test "after any change of window or screen, paused or not, the canvases have the
 }
 
 fn is_pearl(color: TestColor) -> Bool { color.r == 255 and color.g >= 244 and color.b >= 236 }
+
+fn take_pearl(tab: BrowserTab) {
+  tab.point_at(css("#sky"), 800, 550)
+  tab.pointer_down()
+  tab.pointer_up()
+}
+
+fn rest_at(tab: BrowserTab, x: F64, y: F64) {
+  tab.point_at(css("#sky"), x, y)
+  wait(1500ms)
+}
+
+// test/words.mjs checks the words over the pearl itself, which takes a screenshot.
+test "the dragon is dimmed where it passes behind the counts and the advice, and the pearl isn't" {
+  set_time_limit(2m)
+  (words, from, to, y) = each(("footer dl", 1000.0, 520, 765), ("#hint", 700.0, 20, 75))
+  tab = open_calm_sky()
+  take_pearl(tab)
+  rest_at(tab, from, F64(y))
+  rest_at(tab, F64(to), F64(y))
+  expect is_pearl(pixel(tab, to, y))
+
+  // This starts outside the pearl's glow.
+  box = tab.bounding_box(css(words))
+  var behind = List<TestColor>()
+  for x in to + 55..to + 295 by 6 {
+    for down in [0.1, 0.5, 0.9] {
+      behind.push(tab.color_at(css("#sky"), F64(x), box.y + box.height * down))
+    }
+  }
+
+  expect behind.all(color => color.r < 80 and color.g < 100 and color.b < 120)
+  expect behind.any(color => color.r > color.g)
+}
