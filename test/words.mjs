@@ -1,0 +1,166 @@
+#!/usr/bin/env node
+// Puts the pearl and the head behind each of the page's words, in three windows, and checks that
+// the words can be read and the pearl seen. A page test can read only a canvas's own pixels, so
+// this takes screenshots of the built site.
+import { spawn } from "node:child_process";
+import { once } from "node:events";
+import { existsSync, mkdtempSync, readFileSync, rmSync, writeFileSync } from "node:fs";
+import { createServer } from "node:http";
+import { tmpdir } from "node:os";
+import { delimiter, extname, join } from "node:path";
+
+const windows = [[1280, 800], [390, 800], [844, 390]];
+const words = "#hint, footer dd, footer dt";
+
+// This is WCAG's least contrast for ordinary text.
+const leastContrast = 4.5;
+
+// This is half of the pearl's pixels on a phone, when nothing covers it.
+const leastPearlPixels = 50;
+
+const { CHROME, CHROME_PATH, PATH, PORT, SITE, SKIP_FILE } = process.env;
+const onPath = ["chromium", "chromium-browser", "google-chrome", "chrome-headless-shell"]
+  .flatMap(name => PATH.split(delimiter).map(folder => join(folder, name)));
+const chromium = [CHROME, CHROME_PATH, ...onPath].find(file => file && existsSync(file));
+if (!chromium) {
+  writeFileSync(SKIP_FILE, "Chromium wasn't found.");
+  process.exit(0);
+}
+
+const types = { ".html": "text/html", ".js": "text/javascript", ".css": "text/css" };
+const server = createServer((request, response) => {
+  const file = join(SITE, request.url === "/" ? "index.html" : request.url);
+  if (!existsSync(file)) return response.writeHead(404).end();
+  response.writeHead(200, { "content-type": types[extname(file)] ?? "" }).end(readFileSync(file));
+}).listen(PORT, "127.0.0.1");
+
+// Chromium won't start its sandbox as root.
+const profile = mkdtempSync(join(tmpdir(), "words-"));
+const flags = ["--headless", "--remote-debugging-pipe", `--user-data-dir=${profile}`];
+if (process.getuid() === 0) flags.push("--no-sandbox");
+const browser = spawn(chromium, flags, { stdio: ["ignore", "ignore", "ignore", "pipe", "pipe"] });
+
+const waiting = new Map();
+let lastId = 0, unread = "", sessionId;
+browser.stdio[4].setEncoding("utf8").on("data", text => {
+  const messages = (unread + text).split("\0");
+  unread = messages.pop();
+  for (const reply of messages.map(JSON.parse)) waiting.get(reply.id)?.(reply);
+});
+
+async function send(method, params) {
+  const id = ++lastId;
+  browser.stdio[3].write(JSON.stringify({ id, sessionId, method, params }) + "\0");
+  const { result, error } = await new Promise(resolve => waiting.set(id, resolve));
+  const failure = error ?? result.exceptionDetails;
+  if (failure) throw new Error(`${method}: ${JSON.stringify(failure)}`);
+  return result;
+}
+
+async function inPage(code, ...args) {
+  const expression = `(${code})(...${JSON.stringify(args)})`;
+  const reply = await send("Runtime.evaluate", { expression, awaitPromise: true, returnByValue: true });
+  return reply.result.value;
+}
+
+async function until(code, ...args) {
+  const deadline = Date.now() + 60_000;
+  while (!(await inPage(code, ...args))) {
+    if (Date.now() > deadline) throw new Error(`never true of ${args}: ${code}`);
+    await new Promise(resolve => setTimeout(resolve, 50));
+  }
+}
+
+// Presses the sky, gives the head time to follow the pearl there, and pauses.
+async function leadTo([x, y]) {
+  for (const type of ["mousePressed", "mouseReleased"]) {
+    await send("Input.dispatchMouseEvent", { type, x, y, button: "left", clickCount: 1 });
+  }
+
+  await until((x, y) => {
+    const [red, green, blue] = document.querySelector("#sky").getContext("2d").getImageData(x, y, 1, 1).data;
+    return red === 255 && green > 240 && blue > 230;
+  }, x, y);
+  await new Promise(resolve => setTimeout(resolve, 400));
+  await inPage(() => document.querySelector("[aria-label=Pause]").click());
+  await until(() => document.querySelector("#hint").textContent.startsWith("Paused"));
+}
+
+async function screenshotWithLetters(color) {
+  await inPage(async (words, color) => {
+    for (const word of document.querySelectorAll(words)) word.style.webkitTextFillColor = color;
+    for (const _ of [1, 2]) await new Promise(requestAnimationFrame);
+  }, words, color);
+  return (await send("Page.captureScreenshot")).data;
+}
+
+// This runs in the page. One picture has the letters in magenta, to show where they are, and the
+// other shows what's behind them.
+async function measure(words, pictures, [pearlX, pearlY]) {
+  const [marked, behind] = await Promise.all(pictures.map(async png => {
+    const image = await createImageBitmap(new Blob([Uint8Array.from(atob(png), c => c.charCodeAt())]));
+    const pen = new OffscreenCanvas(image.width, image.height).getContext("2d");
+    pen.drawImage(image, 0, 0);
+    const { data } = pen.getImageData(0, 0, image.width, image.height);
+    return (x, y) => [0, 1, 2].map(part => data[4 * (y * image.width + x) + part]);
+  }));
+
+  const light = color => color.reduce((sum, part, i) => {
+    return sum + [0.2126, 0.7152, 0.0722][i] * ((part / 255 + 0.055) / 1.055) ** 2.4;
+  }, 0);
+  const isLetter = (x, y) => marked(x, y).some((part, i) => Math.abs(part - behind(x, y)[i]) > 80);
+  const spotsIn = (left, top, width, height) => Array.from({ length: width * height }, (_, i) => {
+    return [left + i % width, top + Math.floor(i / width)];
+  });
+
+  // A word's contrast is its worst with the pixels under and next to its letters. That leaves out
+  // one in 50, since an outline has a pinhole at the dot of an i.
+  const contrasts = [...document.querySelectorAll(words)].map(word => {
+    const { x, y, width, height } = word.getBoundingClientRect();
+    const ink = light(getComputedStyle(word).color.match(/\d+/g).slice(0, 3));
+    const letters = spotsIn(...[x, y, width, height].map(Math.round)).filter(spot => isLetter(...spot));
+    const around = letters.flatMap(([x, y]) => spotsIn(x - 1, y - 1, 3, 3));
+    const lights = around.map(spot => light(behind(...spot))).sort((a, b) => b - a);
+    const lightest = lights[Math.floor(lights.length / 50)];
+    return [word.textContent, letters.length === 0 ? 0 : (ink + 0.05) / (lightest + 0.05)];
+  });
+
+  // The pearl is white, and its flames and its ring are gold.
+  const isPearl = ([red, green, blue]) => red > 245 && (blue > 235 || (green < 210 && blue < 110));
+  const shining = spotsIn(pearlX - 32, pearlY - 32, 65, 65).filter(spot => isPearl(behind(...spot)));
+  return { contrasts, pearlPixels: shining.length };
+}
+
+async function check(width, height) {
+  await send("Emulation.setDeviceMetricsOverride", { width, height, deviceScaleFactor: 1, mobile: false });
+  await send("Page.navigate", { url: `http://127.0.0.1:${PORT}/` });
+  await until(width => document.querySelector("#sky")?.width === width, width);
+  const spots = await inPage(words => [...document.querySelectorAll(words)].map(word => {
+    const box = word.getBoundingClientRect();
+    return [box.x + Math.min(box.width / 2, 100), box.y + box.height / 2].map(Math.round);
+  }), words);
+
+  for (const spot of spots) {
+    await leadTo(spot);
+    const pictures = [await screenshotWithLetters("magenta"), await screenshotWithLetters("transparent")];
+    const { contrasts, pearlPixels } = await inPage(measure, words, pictures, spot);
+    const faults = contrasts.filter(([, contrast]) => !(contrast >= leastContrast))
+      .map(([text, contrast]) => `"${text}" has a contrast of ${contrast.toFixed(1)}`);
+    if (pearlPixels < leastPearlPixels) faults.push(`only ${pearlPixels} pixels of the pearl show`);
+    for (const fault of faults) {
+      console.log(`In ${width} by ${height}, with the pearl at (${spot.join(", ")}), ${fault}.`);
+      process.exitCode = 1;
+    }
+  }
+}
+
+try {
+  const { targetId } = await send("Target.createTarget", { url: "about:blank" });
+  ({ sessionId } = await send("Target.attachToTarget", { targetId, flatten: true }));
+  for (const [width, height] of windows) await check(width, height);
+} finally {
+  server.close();
+  browser.kill();
+  await once(browser, "exit");
+  rmSync(profile, { recursive: true, force: true, maxRetries: 10 });
+}
