@@ -3,7 +3,7 @@
 A toy for anyone who enjoys twirling a ribbon. Whirl a river dragon through the sky, loop its body around a cloud, and pull tight to wring out rain. It's a web page that draws on a 2D canvas, written in Stet. Stet's pages are experimental, and this one has only been tried in Chromium.
 
     stet run --watch    # serves it at http://127.0.0.1:8080, and needs Node 22.15 or later
-    stet test           # runs the tests, some of which need Chromium
+    stet test           # runs the tests, some of which need Chromium; --scripts adds test/words.mjs
     stet prove          # proves the claims
     stet release        # writes the site to site/dist
 
@@ -18,6 +18,8 @@ The dragon flies itself until you press the sky. Then lead its pearl with a mous
 - "There's little to wring in this loop" may show while the last drops fall.
 
 As the river rises its lotuses open, and all eight bring a rainbow. Meanwhile mist rises from it, and mends the clouds.
+
+The counts, their labels and the advice can be read whatever is behind them. The pearl still follows you there, and wears a ring so that you can find it.
 
 The buttons at the top hand the pearl back to the dragon (D), pause (P), turn the sound on (S) and show the help (?). A fresh press of an arrow ends a pause and takes the pearl back, but one that's still held does neither. If your device asks for less motion, the dragon hovers and waits for you. On a finer screen the picture sharpens within a second, up to about four million pixels. Nothing is saved, so a reload starts afresh.
 

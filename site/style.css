@@ -46,13 +46,17 @@ h1 { margin: 0; font-size: clamp(1rem, 4.8vmin, 2.2rem); font-weight: 500; lette
 
 #hint {
   grid-column: 1 / -1;
+  justify-self: start;
   margin: 0;
   color: var(--gold);
   font-size: clamp(1rem, 2.6vmin, 1.3rem);
   font-style: italic;
   line-height: 1.25;
-  text-shadow: 0 1px 6px var(--night);
 }
+
+/* The canvas dims what passes behind the advice and the ledger, all but the pearl. So that they can
+   be read over that too, each letter has a dark edge. */
+#hint, main > footer { -webkit-text-stroke: 6px var(--night); paint-order: stroke }
 
 .buttons { display: flex; gap: clamp(0.2rem, 1vw, 0.5rem); pointer-events: auto }
 

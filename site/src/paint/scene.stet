@@ -9,6 +9,7 @@ import ./clouds
 import ./head
 import ./landscape
 import ./river
+import ./veils
 import ./wonders
 
 // More pixels than this would slow the frames for little gain.
@@ -64,5 +65,6 @@ fn Canvases.draw_air(self, world: World, scenery: Scenery) {
   clouds.draw_spill(pen, world.water.puffs, time)
   if scenery.bolt is some(bolt) { wonders.draw_bolt(pen, bolt, time) }
   head.draw(pen, world.dragon, flutter)
+  veils.draw(pen, world.sky, world.pearl)
   head.draw_pearl(pen, world.pearl, time)
 }

@@ -213,5 +213,7 @@ test "the dragon is dimmed where it passes behind the counts and the advice, and
   }
 
   expect behind.all(color => color.r < 80 and color.g < 100 and color.b < 120)
-  expect behind.any(color => color.r > color.g)
+
+  // The river and the sky have less red than this, so some of the dragon was there.
+  expect behind.any(color => color.r > 45)
 }
