@@ -95,8 +95,10 @@ fn is_bolt(color: TestColor) -> Bool {
 fn is_petal(color: TestColor) -> Bool { color.r > 235 and color.b > color.g + 10 }
 
 // An empty river is 712 pixels down this window, and it rises by 96 with all 2,000 drops.
+fn surface_of(drops: Int) -> F64 { 712.0 - 96.0 * F64(drops) / 2000.0 }
+
 fn shows_river_of(tab: BrowserTab, drops: Int) -> Bool {
-  surface = 712.0 - 96.0 * F64(drops) / 2000.0
+  surface = surface_of(drops)
   above = tab.color_at(css("#sky"), 5, surface - 3.0)
   above.a == 0 and tab.color_at(css("#sky"), 5, surface + 3.0).a == 255
 }
@@ -146,6 +148,59 @@ test "going around twice makes a double coil, which pours and flashes" {
     width = tab.bounding_box(css(".gauge .{part}")).width
     expect width.is_near(384.0 * F64(ledger(tab)[index]) / 2000.0, 1)
   }
+}
+
+fn surface_in(tab: BrowserTab) -> F64 { surface_of(ledger(tab)[2]) }
+
+// Lets a frame pass, and returns how many drops landed. Mist may take 18 in the same frame.
+fn landing_in_frame(tab: BrowserTab) -> Int {
+  before = ledger(tab)[2]
+  wait(67ms)
+  gain = ledger(tab)[2] - before
+  if gain < 0 { gain + 18 } else { gain }
+}
+
+// Mist may pale it a little.
+fn is_carp(color: TestColor) -> Bool { color.r > 250 and 130 < color.g < 180 and color.b < 140 }
+
+// Where a carp is, if it's near the top of its leap. The dragon's scales are orange too, but thin.
+fn carp_in(tab: BrowserTab) -> Int? {
+  y = surface_in(tab) - 62.0
+  for x in 300..1000 by 6 {
+    if is_carp(tab.color_at(css("#sky"), F64(x), y))
+        and count_along(tab, x, x + 9, y, is_carp) == 3 {
+      return x
+    }
+  }
+
+  none
+}
+
+test "once 70 drops have landed a carp leaps, beside the shower" {
+  set_time_limit(3m)
+  tab = open_tab("/")
+  tab.set_frame_rate(15)
+  circle_cloud(tab, 2)
+  tab.point_at(css("#sky"), 120, 520)
+
+  // None has landed yet, since the river has only lost mist.
+  expect ledger(tab)[2] == 582
+  var landed = 0
+  for _ in 0..45 {
+    if landed < 70 { landed += landing_in_frame(tab) }
+  }
+
+  expect landed >= 70 and carp_in(tab) is none
+
+  // The top of its leap is 0.6 seconds after the start.
+  wait(600ms)
+  x = carp_in(tab) else panic("no carp is leaping")
+  surface = surface_in(tab)
+  for above in 30..=100 by 7 {
+    expect count_along(tab, x - 45, x + 45, surface - F64(above), is_rain) == 0
+  }
+
+  expect count_along(tab, x - 300, x + 300, surface - 64.0, is_rain) > 0
 }
 
 test "two clouds in one loop are drawn as one mass from the first drop" {
