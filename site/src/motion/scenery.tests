@@ -31,3 +31,29 @@ test "every drop that lands makes one splash, and only a double coil makes thund
   expect news.count(one => one is :splash(_)) == world.wrung - world.water.rain.size
   expect scenery.ripples.size < scenery.splashes / 2
 }
+
+test "in any window, each carp tops its leap in view, near the shower and clear of its rain" {
+  set_time_limit(2m)
+  (width, height) = each((1280, 800), (390, 800), (844, 390), (700, 700))
+  var world = World(Sky.for_window(width, height), each(1, 2)), pilot = Pilot(), scenery = Scenery()
+  var leaps = 0
+  for _ in 0..1500 {
+    world.advance(0.02, pilot.fly(world, 0.02))
+    _ = scenery.follow(world, 0.02)
+    for leap in scenery.leaps {
+      if leap.start == world.time {
+        expect world.splashes.any(drop => (drop.position.x - leap.x).abs() < 400.0)
+        leaps += 1
+      }
+
+      // For a third of its leap it's within 25 of the top. It's 44 long, and a drop is 20.
+      if (world.time - leap.start - leap_life / 2.0).abs() > leap_life / 6.0 { continue }
+      expect 47.0 < leap.x < world.sky.width - 47.0
+      expect not world.water.rain.any(drop => {
+        (drop.position.x - leap.x).abs() < 55.0 and drop.position.y > world.surface() - 110.0
+      })
+    }
+  }
+
+  expect leaps >= 5
+}
