@@ -17,7 +17,7 @@ The dragon flies itself until you press the sky. Then lead its pearl with a mous
 - The strain lingers for a moment after the pearl stops. After a quick circle, that's enough to start rain with no pull away.
 - "There's little to wring in this loop" may show while the last drops fall.
 
-As the river rises its lotuses open, and all eight bring a rainbow. Meanwhile mist rises from it, and mends the clouds.
+Rain that lands makes ripples, and with every 70 drops a carp leaps beside the shower. As the river rises its lotuses open, and all eight bring a rainbow. Meanwhile mist rises from it, and mends the clouds.
 
 The counts, their labels and the advice can be read whatever is behind them. The pearl still follows you there, and wears a ring so that you can find it.
 

@@ -1,7 +1,7 @@
 // What the rain brings about: ripples, leaping carp, lotuses, lightning and a rainbow. These only
 // watch the world, and hold none of its water.
 import random { Rng }
-import ../rules/plane { Point, direction }
+import ../rules/plane { Point, direction, distance, point }
 import ./easing { approach, mix }
 import ./world { World }
 
@@ -13,13 +13,18 @@ pub const ripple_life = 1.1
 pub const leap_life = 1.2
 pub const bolt_life = 0.45
 
+pub const leap_height = 75.0
+
+// With this much room on each side of its top, the whole of a leap is clear.
+const leap_room = 110.0
+
 const splashes_per_leap = 70
 const seconds_between_bolts = 1.6
 
 // `nearness` is from 0 at the far bank to 1, and `start` is the world's time when it began.
 pub data Ripple { x: F64, nearness: F64, start: F64 }
 
-// A carp leaps to the right if `way` is 1, and to the left if it's -1.
+// A carp leaps to the right if `way` is 1, and to the left if it's -1. `x` is where it's highest.
 pub data Leap { x: F64, way: F64, start: F64 }
 pub data Bolt { path: List<Point>, start: F64 }
 
@@ -46,7 +51,7 @@ pub fn Scenery.follow(edit self, world: World, seconds: F64) -> List<Happening> 
   @ripples.retain(ripple => world.time - ripple.start < ripple_life)
   @leaps.retain(leap => world.time - leap.start < leap_life)
   for drop in world.splashes {
-    @splash(drop.position.x, world.time)
+    @splash(drop.position.x, world)
     news.push(:splash(drop.position.x / world.sky.width))
   }
 
@@ -54,12 +59,28 @@ pub fn Scenery.follow(edit self, world: World, seconds: F64) -> List<Happening> 
   news + @flower(world.water.river, seconds)
 }
 
-fn Scenery.splash(edit self, x: F64, time: F64) {
-  @ripples.push(Ripple { x, nearness: @rng.float().pow(2), start: time })
+fn Scenery.splash(edit self, x: F64, world: World) {
+  @ripples.push(Ripple { x, nearness: @rng.float().pow(2), start: world.time })
   @splashes += 1
   if @splashes % splashes_per_leap == 0 {
-    @leaps.push(Leap { x, way: if @rng.chance(0.5) { 1 } else { -1 }, start: time })
+    way = if @rng.chance(0.5) { 1.0 } else { -1.0 }
+    @leaps.push(Leap { x: open_water_near(x, world), way, start: world.time })
   }
+}
+
+// Where a carp can be seen: clear of the rain above all, then of the dragon, and then near a
+// splash.
+fn open_water_near(splash: F64, world: World) -> F64 {
+  body = world.dragon.body()
+  places = List.filled_by(101, i => mix(leap_room, world.sky.width - leap_room, F64(i) / 100.0))
+  best = places.max_by(x => {
+    top = point(x, world.surface() - leap_height)
+    to_rain = world.water.rain.map(drop => (drop.position.x - x).abs()).min() else leap_room
+    to_dragon = body.map(joint => distance(joint, top)).min() else leap_room
+    10.0 * min(to_rain, leap_room) + 4.0 * min(to_dragon, 50.0) - (x - splash).abs()
+  })
+
+  best else panic("there are no places")
 }
 
 // Lightning needs at least a double coil, around a cloud that's far too large for it.
