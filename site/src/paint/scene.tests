@@ -217,3 +217,34 @@ test "the dragon is dimmed where it passes behind the counts and the advice, and
   // The river and the sky have less red than this, so some of the dragon was there.
   expect behind.any(color => color.r > 45)
 }
+
+// How many of every other pixel within 12 of this place have a color that's wanted.
+fn count_around(tab: BrowserTab, x: Int, y: Int, is_wanted: fn(TestColor) -> Bool) -> Int {
+  var count = 0
+  for across in -12..=12 by 2 {
+    for down in -12..=12 by 2 { count += Int(is_wanted(pixel(tab, x + across, y + down))) }
+  }
+
+  count
+}
+
+test "the head is just behind the pearl, and faces the way that it flew" {
+  set_time_limit(2m)
+  tab = open_calm_sky()
+  take_pearl(tab)
+  for (x, behind) in [(1000, -1), (300, 1)] {
+    rest_at(tab, F64(x), 550)
+
+    // The eye has a white and a pupil, and the red snout is ahead of it, in the pearl's glow.
+    eye = x + behind * 60
+    expect count_around(
+      tab,
+      eye,
+      533,
+      color => color == TestColor { r: 255, g: 251, b: 232, a: 255 },
+    ) >= 4
+    expect count_around(tab, eye, 533, color => color == TestColor { r: 39, g: 16, b: 15, a: 255 })
+      >= 4
+    expect count_around(tab, x + behind * 30, 540, color => color.r > 200 and color.g < 130) >= 20
+  }
+}
