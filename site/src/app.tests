@@ -50,13 +50,14 @@ fn sweep(tab: BrowserTab, from: (F64, F64), to: (F64, F64), look: fn()) {
   }
 }
 
-// Takes the pearl clockwise around the cloud at (660, 210), and ends below it, heading left.
-fn circle_cloud(tab: BrowserTab, turns: Int) {
+// Takes the pearl clockwise around the cloud at (660, 210). A whole turn ends below it, heading
+// left.
+fn circle_cloud(tab: BrowserTab, turns: F64) {
   tab.point_at(css("#sky"), 800, 550)
   tab.pointer_down()
   tab.pointer_up()
   sweep(tab, (1100, 560), (660, 360), () => {})
-  for step in 1..=20 * turns {
+  for step in 1..=(20.0 * turns).to_int_clamped() {
     angle = F64(step) * tau / 20.0
     tab.point_at(css("#sky"), 660.0 - angle.sin() * 170.0, 210.0 + angle.cos() * 150.0)
     wait(66ms)
@@ -148,6 +149,70 @@ test "going around twice makes a double coil, which pours and flashes" {
     width = tab.bounding_box(css(".gauge .{part}")).width
     expect width.is_near(384.0 * F64(ledger(tab)[index]) / 2000.0, 1)
   }
+}
+
+// Whether this is the red of the dragon's side or back, or the cream of its belly.
+fn is_hide(color: TestColor) -> Bool {
+  is_dragon(color) or (color.r, color.g, color.b) is (185, 42, 39) | (255, 233, 184)
+}
+
+fn is_ink(color: TestColor) -> Bool { color.b < color.r < 150 }
+
+// How often, along a row of pixels, a stretch of cloud gives way to hide with no outline between
+// them. Wherever the body is in front, it has one.
+fn overlaps_in(row: [TestColor], is_cloud: fn(TestColor) -> Bool) -> Int {
+  overlaps_rightward(row, is_cloud) + overlaps_rightward(row.reversed(), is_cloud)
+}
+
+fn overlaps_rightward(row: [TestColor], is_cloud: fn(TestColor) -> Bool) -> Int {
+  var count = 0
+  for edge in 5..row.size - 4 {
+    if is_cloud(row[edge]) or not row[edge - 5..edge].all(color => is_cloud(color)) { continue }
+    next = row[edge..edge + 4].first_where(color => is_ink(color) or is_hide(color))
+    if next is some(color) and is_hide(color) { count += 1 }
+  }
+
+  count
+}
+
+fn row_of(tab: BrowserTab, from: Int, to: Int, y: Int) -> List<TestColor> {
+  List.filled_by(to - from, i => tab.color_at(css("#sky"), F64(from + i), F64(y)))
+}
+
+fn is_white_cloud(color: TestColor) -> Bool { color.a == 255 and color.r > 225 and color.b > 195 }
+
+// This takes in its pale edges, and leaves out rain, which is greener.
+fn is_dark_cloud(color: TestColor) -> Bool {
+  color.a == 255 and color.b > color.r + 25 and (color.g - color.r).abs() < 12
+}
+
+test "before the body has crossed itself, no cloud covers its hide" {
+  set_time_limit(3m)
+  tab = open_tab("/")
+  tab.set_frame_rate(15)
+  circle_cloud(tab, 0.75)
+
+  // It has flown through the cloud at (860, 410) on its way.
+  for y in 420..=450 by 15 {
+    row = row_of(tab, 730, 930, y)
+    expect row.count(is_hide) > 10 and row.count(is_white_cloud) > 30
+    expect overlaps_in(row, is_white_cloud) + overlaps_in(row, is_dark_cloud) == 0
+  }
+}
+
+test "while it pours, dark cloud covers some of the coils' hide" {
+  set_time_limit(3m)
+  tab = open_tab("/")
+  tab.set_frame_rate(15)
+  circle_cloud(tab, 2)
+  pull_away(tab, () => {})
+  expect hint_in(tab) == "A double coil. It’s pouring!"
+  var overlaps = 0
+  for y in 260..=320 by 6 {
+    overlaps += overlaps_in(row_of(tab, 580, 700, y), is_dark_cloud)
+  }
+
+  expect overlaps >= 4
 }
 
 fn surface_in(tab: BrowserTab) -> F64 { surface_of(ledger(tab)[2]) }
