@@ -50,7 +50,7 @@ That a loop around two clouds has no waist or kink, and makes them one mass befo
 
 The motion, the pilot, the advice and the controls are only tested. That includes the body's weight and spring, its hovering, the flutter of its fins, how a squeezed cloud gathers, darkens and bulges, and the rising of mist.
 
-Page tests read pixels of the pearl, the body, the fins, the clouds, the rain, the mist, the river, a lotus, the rainbow and the lightning. The rest of the drawing, such as the head, the ripples, the carp and the cloud that spills over the coils, was checked by eye. The sound runs in the tests, but nobody has listened to it.
+Page tests read pixels of the pearl, the head, the body, the fins, the clouds, the cloud that spills over the coils, the rain, the mist, the river, its ripples, the carp, a lotus, the rainbow and the lightning. test/words.mjs measures the words' contrast in screenshots, with the pearl behind each. The rest of the drawing, such as the legs, the tail and the mountains, was checked by eye. The sound runs in the tests, but nobody has listened to it.
 
 ## The code
 

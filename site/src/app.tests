@@ -215,6 +215,28 @@ test "while it pours, dark cloud covers some of the coils' hide" {
   expect overlaps >= 4
 }
 
+fn is_ripple(color: TestColor) -> Bool { color.b > 190 and color.b > color.r + 10 }
+
+// This looks between two lotuses, and too deep for a raindrop to reach.
+fn ripples_under_cloud(tab: BrowserTab) -> Int {
+  surface = surface_in(tab)
+  [8.0, 11.0, 14.0][..].sum(depth => count_along(tab, 590, 710, surface + depth, is_ripple))
+}
+
+test "there are ripples under the cloud once its rain lands, and none before" {
+  set_time_limit(3m)
+  tab = open_tab("/")
+  tab.set_frame_rate(15)
+  circle_cloud(tab, 2)
+  expect ledger(tab)[1] > 0 and ledger(tab)[2] == 582
+  expect ripples_under_cloud(tab) == 0
+
+  pull_away(tab, () => {})
+  wait(1s)
+  expect ledger(tab)[2] > 600
+  expect ripples_under_cloud(tab) > 20
+}
+
 fn surface_in(tab: BrowserTab) -> F64 { surface_of(ledger(tab)[2]) }
 
 // Lets a frame pass, and returns how many drops landed. Mist may take 18 in the same frame.
