@@ -78,9 +78,9 @@ test "mist appears on the river, and rises slowly toward a cloud" {
   expect mist_depth(tab) is some(400..=479)
 }
 
-// The color at this angle and distance from the rainbow's center, in a window of 320 by 200.
+// The color at this angle and distance from the rainbow's center, in a window of 640 by 400.
 fn along_rainbow(tab: BrowserTab, degrees: Int, radius: F64) -> TestColor {
-  spot = point(166.4, 178) + direction(F64(degrees).to_radians()) * radius
+  spot = point(332.8, 356) + direction(F64(degrees).to_radians()) * radius
   tab.color_at(css("#sky"), spot.x, spot.y)
 }
 
@@ -88,9 +88,9 @@ fn along_rainbow(tab: BrowserTab, degrees: Int, radius: F64) -> TestColor {
 fn rainbow_places(tab: BrowserTab) -> Int {
   var places = 0
   for degrees in 225..=315 by 5 {
-    blue = along_rainbow(tab, degrees, 119.2)
-    green = along_rainbow(tab, degrees, 122.4)
-    red = along_rainbow(tab, degrees, 131.9)
+    blue = along_rainbow(tab, degrees, 238.4)
+    green = along_rainbow(tab, degrees, 244.8)
+    red = along_rainbow(tab, degrees, 263.8)
     is_sheer = [blue, green, red].all(band => 60 < band.a < 170)
     if is_sheer
         and blue.b > 200
@@ -112,9 +112,9 @@ fn river_drops(tab: BrowserTab) -> Int {
 test "a rainbow appears once the dragon has wrung out enough to open the last lotus" {
   set_time_limit(3m)
 
-  // A small window is quicker to paint.
+  // A small window is quicker to paint. In a smaller one, the advice's veil covers the rainbow.
   tab = open_blank_tab()
-  tab.resize(320, 200)
+  tab.resize(640, 400)
   tab.set_frame_rate(10)
   tab.visit("/")
   expect becomes_true(1m, () => river_drops(tab) >= 1100)
