@@ -55,7 +55,10 @@ const carp_patch = "M10-5Q1-8-5-5Q-2 3 7 2Z"
 // Draw this before the river, which hides each end of the leap.
 pub fn draw_leap(pen: Pen, leap: Leap, surface: F64, time: F64) {
   along = ramp(time - leap.start, 0, scenery.leap_life) * 2.0 - 1.0
-  at = point(leap.x + leap.way * along * 70.0, surface - scenery.leap_height + along * along * 105.0)
+  at = point(
+    leap.x + leap.way * along * 70.0,
+    surface - scenery.leap_height + along * along * 105.0,
+  )
   brush.placed(pen, at, point(leap.way * 70.0, along * 210.0), point(1, leap.way), () => {
     brush.fill_shape(pen, carp, "#ff8a3c")
     brush.fill_shape(pen, carp_patch, "#fff3e0")
