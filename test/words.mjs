@@ -38,7 +38,10 @@ const server = createServer((request, response) => {
 const profile = mkdtempSync(join(tmpdir(), "words-"));
 const flags = ["--headless", "--remote-debugging-pipe", `--user-data-dir=${profile}`];
 if (process.getuid() === 0) flags.push("--no-sandbox");
-const browser = spawn(chromium, flags, { stdio: ["ignore", "ignore", "ignore", "pipe", "pipe"] });
+
+// It gets a process group, so that its helpers end with it and don't go on writing to the profile.
+const stdio = ["ignore", "ignore", "ignore", "pipe", "pipe"];
+const browser = spawn(chromium, flags, { stdio, detached: true });
 
 const waiting = new Map();
 let lastId = 0, unread = "", sessionId;
@@ -160,7 +163,7 @@ try {
   for (const [width, height] of windows) await check(width, height);
 } finally {
   server.close();
-  browser.kill();
+  process.kill(-browser.pid, "SIGKILL");
   await once(browser, "exit");
   rmSync(profile, { recursive: true, force: true, maxRetries: 10 });
 }
