@@ -46,7 +46,7 @@ The proofs are about the world as plain values, and say nothing of a call that p
 - Proved: a catch has as many coils as the most turns that any one loop makes around one of its puffs, and it's squeezed with that many. From the same loop and vapor, two coils wring out twice as much in a squeeze as one, and more coils wring out more, up to all that doesn't fit. Around the same vapor, the radius that several coils aim for is at least a quarter less than for one.
 - Only tested: that pulling does draw a loop in, that a double coil ends up tighter than a single one can, and that circling a cloud twice gets more rain than circling once. Those are compared in 180 gestures: each cloud, both directions, three sizes, three speeds, and a wide window and a tall one.
 
-That a loop around two clouds has no waist or kink, and makes them one mass before it rains, is only tested. That's in 112 gestures: each pair of neighbors in a wide window and a tall one, both directions, two speeds and two shapes.
+That a loop around two clouds has no waist or kink, and makes them one mass before it rains, is only tested. That's in 112 gestures: each pair of neighbors in a wide window and a tall one, both directions, two speeds and two shapes. A sharp turn that you draw yourself stays in the loop until it's pulled out, and if the head cuts across the loop, that makes two.
 
 The motion, the pilot, the advice and the controls are only tested. That includes the body's weight and spring, its hovering, the flutter of its fins, how a squeezed cloud gathers, darkens and bulges, and the rising of mist.
 
