@@ -18,7 +18,7 @@ const leastContrast = 4.5;
 // This is half of the pearl's pixels on a phone, when nothing covers it.
 const leastPearlPixels = 50;
 
-const { CHROME, CHROME_PATH, PATH, PORT, SITE, SKIP_FILE } = process.env;
+const { CHROME, CHROME_PATH, PATH, SITE, SKIP_FILE } = process.env;
 const onPath = ["chromium", "chromium-browser", "google-chrome", "chrome-headless-shell"]
   .flatMap(name => PATH.split(delimiter).map(folder => join(folder, name)));
 const chromium = [CHROME, CHROME_PATH, ...onPath].find(file => file && existsSync(file));
@@ -32,7 +32,8 @@ const server = createServer((request, response) => {
   const file = join(SITE, request.url === "/" ? "index.html" : request.url);
   if (!existsSync(file)) return response.writeHead(404).end();
   response.writeHead(200, { "content-type": types[extname(file)] ?? "" }).end(readFileSync(file));
-}).listen(PORT, "127.0.0.1");
+}).listen(0, "127.0.0.1");
+await once(server, "listening");
 
 // Chromium won't start its sandbox as root.
 const profile = mkdtempSync(join(tmpdir(), "words-"));
@@ -136,7 +137,7 @@ async function measure(words, pictures, [pearlX, pearlY]) {
 
 async function check(width, height) {
   await send("Emulation.setDeviceMetricsOverride", { width, height, deviceScaleFactor: 1, mobile: false });
-  await send("Page.navigate", { url: `http://127.0.0.1:${PORT}/` });
+  await send("Page.navigate", { url: `http://127.0.0.1:${server.address().port}/` });
   await until(width => document.querySelector("#sky")?.width === width, width);
   const spots = await inPage(words => [...document.querySelectorAll(words)].map(word => {
     const box = word.getBoundingClientRect();
