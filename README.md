@@ -1,6 +1,6 @@
 # The Cloud Wringer
 
-A toy for anyone who enjoys twirling a ribbon. Whirl a river dragon through the sky, loop its body around a cloud, and pull tight to wring out rain. It's a web page that draws on a 2D canvas, written in Stet. Stet's pages are experimental, and this one has only been tried in Chromium.
+A toy for anyone who enjoys twirling a ribbon. Whirl a river dragon through the sky, loop its body around a cloud, and pull tight to wring out rain. Tie a knot to carry the cloud, and water the rice terraces. It's a web page that draws on a 2D canvas, written in Stet. Stet's pages are experimental, and this one has only been tried in Chromium.
 
     stet run --watch    # serves it at http://127.0.0.1:8080, and needs Node 22.15 or later
     stet test           # runs the tests, some of which need Chromium; --scripts adds test/words.mjs
@@ -19,7 +19,29 @@ The dragon flies itself until you press the sky. Then lead its pearl with a mous
 
 Rain that lands makes ripples, and with every 70 drops a carp leaps beside the shower. As the river rises its lotuses open, and all eight bring a rainbow. Meanwhile mist rises from it, and mends the clouds.
 
-The counts, their labels and the advice can be read whatever is behind them. The pearl still follows you there, and wears a ring so that you can find it.
+### Carrying
+
+While the body holds cloud, click or tap the pearl, or press C, to tie a knot. Do it again to untie it. A drag, a key's repeat, and a press that takes the pearl or ends a pause do neither, and nothing ties or unties during a pause.
+
+- While it's tied, pulling doesn't tighten the loops that hold cloud. They keep their coils, and their room to within a tenth. The dragon tows them at any speed, and they swing with their weight. They can reach any terrace, and the cloud stays in the window and above the river.
+- You can see the knot on the body, and a mark on the bank shows where the rain would land.
+- Puffs that a towed loop sweeps up are caught too. If it's too small for its vapor, it rains as it travels.
+- Once it's untied, a pull wrings the cloud where it now is. Freed puffs drift home.
+- The knot comes undone when no cloud is left in it, or when you hand the pearl to the dragon.
+- When the dragon flies itself it carries clouds too, doing only what you can, and its rain counts.
+
+### Terraces
+
+Three rice terraces stand on the far bank, at first at a quarter, a half and three quarters of the width. Each is as wide as an eighth of the window's longer side, or a fifth of its width if that's less. The river and the counts never hide them.
+
+- A raindrop waters a terrace if it reaches the river between that terrace's edges, or on one. It joins the river all the same.
+- A terrace grows from bare earth through green to gold, and is ripe at 300 drops. Further drops count for nothing.
+- When all three are ripe there's a harvest, and lanterns rise. After five seconds of play, three bare terraces replace them in new places. Terraces never overlap or leave the window.
+- A resize keeps the knot, the counts, and each terrace's share of the way across.
+
+### The page
+
+The title, the counts, their labels and the advice can be read whatever is behind them. The pearl still follows you there, and wears a ring so that you can find it.
 
 The buttons at the top hand the pearl back to the dragon (D), pause (P), turn the sound on (S) and show the help (?). A fresh press of an arrow ends a pause and takes the pearl back, but one that's still held does neither. If your device asks for less motion, the dragon hovers and waits for you. On a finer screen the picture sharpens within a second, up to about four million pixels. Nothing is saved, so a reload starts afresh.
 
