@@ -38,11 +38,12 @@ main > header {
   display: grid;
   grid-template-columns: 1fr auto;
   align-items: center;
-  gap: 0.2rem 0.5rem;
+  /* The dark patch behind some words reaches 5px past them, and this leaves air between patches. */
+  gap: 1.15rem 0.75rem;
   padding: clamp(0.6rem, 2.4vmin, 1.25rem) clamp(0.75rem, 3vw, 1.75rem);
 }
 
-h1 { margin: 0; font-size: clamp(1rem, 4.8vmin, 2.2rem); font-weight: 500; letter-spacing: 0.01em }
+h1 { justify-self: start; margin: 0; font-size: clamp(1rem, 4.8vmin, 2.2rem); font-weight: 500; letter-spacing: 0.01em }
 
 #hint {
   grid-column: 1 / -1;
@@ -54,9 +55,9 @@ h1 { margin: 0; font-size: clamp(1rem, 4.8vmin, 2.2rem); font-weight: 500; lette
   line-height: 1.25;
 }
 
-/* The canvas dims what passes behind the advice and the ledger, all but the pearl. So that they can
-   be read over that too, each letter has a dark edge. */
-#hint, main > footer { -webkit-text-stroke: 6px var(--night); paint-order: stroke }
+/* The canvas dims what passes behind the words, all but the pearl. So that they can be read over
+   that too, each letter has a dark edge. */
+h1, #hint, main > footer { -webkit-text-stroke: 6px var(--night); paint-order: stroke }
 
 .buttons { display: flex; gap: clamp(0.2rem, 1vw, 0.5rem); pointer-events: auto }
 

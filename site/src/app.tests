@@ -1,5 +1,5 @@
 import math { tau }
-import test_tabs { BrowserTab, TestColor, css, open_blank_tab, open_tab, wait }
+import test_tabs { BoundingBox, BrowserTab, TestColor, css, open_blank_tab, open_tab, wait }
 
 with test_tabs
 
@@ -517,4 +517,22 @@ test "on a phone that's on its side, the words keep clear of the clouds and stay
   words = tab.bounding_box(css("#hint"))
   expect words.y + words.height < 55.0
   expect tab.bounding_box(css("footer")).y > 355.0
+}
+
+// How far apart two boxes are, across or down.
+fn gap_between(a: BoundingBox, b: BoundingBox) -> F64 {
+  across = max(a.x - b.x - b.width, b.x - a.x - a.width)
+  max(across, max(a.y - b.y - b.height, b.y - a.y - a.height))
+}
+
+test "there's air between the advice's patch, the title's patch and the buttons" {
+  (width, height) = each((1280, 800), (390, 800), (320, 568), (844, 390))
+  tab = open_tab("/")
+  tab.resize(width, height)
+  (title, advice) = (tab.bounding_box(css("h1")), tab.bounding_box(css("#hint")))
+  buttons = tab.bounding_box(css(".buttons"))
+
+  // A patch reaches 5 pixels past its words.
+  expect gap_between(title, advice) >= 5.0 + 8.0 + 5.0
+  expect gap_between(advice, buttons) >= 5.0 + 8.0 and gap_between(title, buttons) >= 5.0 + 6.0
 }

@@ -194,9 +194,10 @@ fn rest_at(tab: BrowserTab, x: F64, y: F64) {
 }
 
 // test/words.mjs checks the words over the pearl itself, which takes a screenshot.
-test "the dragon is dimmed where it passes behind the counts and the advice, and the pearl isn't" {
+test "the dragon is dimmed where it passes behind the words, and the pearl isn't" {
   set_time_limit(2m)
-  (words, from, to, y) = each(("footer dl", 1000.0, 520, 765), ("#hint", 700.0, 20, 75))
+  (words, from, to, y) =
+    each(("footer dl", 1000.0, 520, 765), ("#hint", 700.0, 20, 90), ("h1", 700.0, 10, 38))
   tab = open_calm_sky()
   take_pearl(tab)
   rest_at(tab, from, F64(y))
