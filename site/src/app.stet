@@ -7,11 +7,16 @@ import ./help { HowToPlay }
 import ./ledger { Ledger }
 import ./motion/world { World }
 import ./play
+import ./rules/terraces { Bank }
 import ./rules/water { Water }
 import ./sound
 
 // No handler or task can make rain except by a step of the world, whose claims say when it may.
 claim never uses Water.wring except [World.step]
+
+// Nor can one water a terrace, or clear one.
+claim never uses Bank.water except [World.step]
+claim never uses Bank.wait except [World.step]
 
 type Control = pilot | pause | sound | help
 

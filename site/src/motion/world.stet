@@ -5,6 +5,7 @@ import ../rules/loops { Loop }
 import ../rules/outline
 import ../rules/plane { Point, direction, point }
 import ../rules/squeeze
+import ../rules/terraces { Bank }
 import ../rules/water { Form, Raindrop, Water }
 import ./cinches
 import ./dragon { Dragon }
@@ -31,6 +32,7 @@ pub type World {
   pub readonly water: Water,
   pub readonly loops: List<Loop>,
   pub readonly grips: List<Grip>,
+  pub readonly bank: Bank = Bank(),
   pub readonly time: F64 = 0.0,
   // The river's drops, smoothed so that its surface doesn't jump.
   pub readonly level: F64,
@@ -89,7 +91,7 @@ pub fn World.resize(edit self, sky: Sky) {
   claim @water.puffs.size == old @water.puffs.size
   claim every i, puff in old @water.puffs { @water.puffs[i].drops == puff.drops }
   claim @water.rain.size == old @water.rain.size and @water.river == old @water.river
-  claim @wrung == old @wrung
+  claim @wrung == old @wrung and identical(@bank, old @bank)
 
   if sky == @sky { return }
   stretch = point(sky.width / @sky.width, sky.height / @sky.height)
@@ -156,6 +158,9 @@ fn World.step(edit self, seconds: F64) {
       and @wrung - old @wrung == squeeze.drops_wrung(vapor, grip.noose.room, grip.coils)
   }
 
+  // The terraces grow by the rain that has just landed on them, and by nothing else.
+  claim @has_watered_since(old self)
+
   is_beat = has_beat(@time, seconds)
   @stir(seconds, is_beat)
   if is_beat { @wring() }
@@ -168,6 +173,15 @@ fn has_beat(time: F64, seconds: F64) -> Bool {
 spec fn World.keeps_count_since(self, earlier: World) -> Bool {
   (fresh, landed) = (@wrung - earlier.wrung, @splashes.size - earlier.splashes.size)
   fresh >= 0 and landed >= 0 and @water.rain.size == earlier.water.rain.size + fresh - landed
+}
+
+// Ripe terraces stay as they are, or give way to bare ones that this step's rain may reach.
+spec fn World.has_watered_since(self, earlier: World) -> Bool {
+  landings = @splashes[min(earlier.splashes.size, @splashes.size)..]
+    .map(drop => earlier.sky.percent_across(drop.position.x))
+  reach = earlier.sky.terrace_reach()
+  @bank.is_watered_from(earlier.bank, landings, reach)
+    or (earlier.bank.is_ripe() and @bank.is_sown_and_watered(landings, reach))
 }
 
 // Fresh rain is at the end of the list.
@@ -186,12 +200,16 @@ fn World.stir(edit self, seconds: F64, is_beat: Bool) {
   // It makes no rain, and the river gains only what lands.
   claim @keeps_count_since(old self) and @wrung == old @wrung
   claim @water.river - old @water.river <= @splashes.size - old @splashes.size
+  claim @has_watered_since(old self)
 
   surface = @surface()
   @time += seconds
   @dragon.advance(seconds, @pearl, cinches.find(@loops, @grips, @water), surface)
   move_puffs(edit @water, @grips, @dragon, @sky, @time, seconds)
-  @splashes.append(weather.fall(edit @water, edit @rng, surface, seconds))
+  landed = weather.fall(edit @water, edit @rng, surface, seconds)
+  @bank.wait(seconds)
+  @bank.water(landed.map(drop => @sky.percent_across(drop.position.x)), @sky.terrace_reach())
+  @splashes.append(landed)
   easing.approach(edit @level, F64(@water.river), seconds, 0.4)
 
   @mist_due += weather.mist_rate(@water.river) * seconds
@@ -205,7 +223,7 @@ fn World.stir(edit self, seconds: F64, is_beat: Bool) {
 }
 
 fn World.wring(edit self) {
-  claim identical(@grips, old @grips)
+  claim identical(@grips, old @grips) and identical(@bank, old @bank)
   claim (@water.rain.size > old @water.rain.size) == is_any_too_small(@grips, old @water)
   claim identical(@splashes, old @splashes) and @water.river == old @water.river
   claim @keeps_count_since(old self)

@@ -91,13 +91,22 @@ pub spec fn Bank.is_watered_from(self, earlier: Bank, landings: [F64], reach: Re
     and @harvests == earlier.harvests + Int(@is_ripe() and not earlier.is_ripe())
 }
 
+// The terraces are new, and have had only these drops.
+pub spec fn Bank.is_sown_and_watered(self, landings: [F64], reach: Reach) -> Bool {
+  every terrace in @terraces { terrace.drops == min(ripe_drops, drops_on(terrace, landings, reach)) }
+}
+
 // Each terrace is where it was, and has gained the drops that landed on it until it was ripe.
 spec fn has_grown(now: [Terrace; 3], earlier: [Terrace; 3], landings: [F64], reach: Reach) -> Bool {
   every i, was in earlier {
-    (left, right) = (F64(was.middle) - reach, F64(was.middle) + reach)
-    landed = landings.count(across => left <= across <= right)
-    now[i].middle == was.middle and now[i].drops == min(ripe_drops, was.drops + landed)
+    now[i].middle == was.middle
+      and now[i].drops == min(ripe_drops, was.drops + drops_on(was, landings, reach))
   }
+}
+
+spec fn drops_on(terrace: Terrace, landings: [F64], reach: Reach) -> Int {
+  (left, right) = (F64(terrace.middle) - reach, F64(terrace.middle) + reach)
+  landings.count(across => left <= across <= right)
 }
 
 // Lets `seconds` of play pass, which may bring new terraces.
