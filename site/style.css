@@ -26,7 +26,7 @@ main { color: var(--paper); font-family: var(--serif) }
 #sky.waiting { cursor: pointer }
 
 /* The pointer passes through the words, so the dragon can be led anywhere. */
-main > header, main > footer {
+main > header, #terraces, main > footer {
   position: absolute;
   pointer-events: none;
   user-select: none;
@@ -57,7 +57,7 @@ h1 { justify-self: start; margin: 0; font-size: clamp(1rem, 4.8vmin, 2.2rem); fo
 
 /* The canvas dims what passes behind the words, all but the pearl. So that they can be read over
    that too, each letter has a dark edge. */
-h1, #hint, main > footer { -webkit-text-stroke: 6px var(--night); paint-order: stroke }
+h1, #hint, .tally, main > footer { -webkit-text-stroke: 6px var(--night); paint-order: stroke }
 
 .buttons { display: flex; gap: clamp(0.2rem, 1vw, 0.5rem); pointer-events: auto }
 
@@ -79,6 +79,24 @@ dialog { background: var(--night); color: var(--paper); font-size: 1.05rem }
 dialog h2 { font-size: 1.5rem; font-weight: 500 }
 dialog strong { color: var(--gold) }
 dialog li + li { margin-top: 0.35rem }
+
+/* The terraces stand on this list's top edge, which is never lower than the ledger's patch. */
+
+#terraces { inset: auto 0 0; min-height: 4.9rem; margin: 0; padding: 0; list-style: none }
+#terraces li { position: absolute; bottom: 100%; margin: 0; aspect-ratio: 160 / 88; translate: -50% }
+
+.tally {
+  position: absolute;
+  bottom: calc(100% + 7px);
+  left: 50%;
+  translate: -50%;
+  font-size: clamp(0.7rem, 3.4vw, 0.95rem);
+  font-variant-numeric: lining-nums tabular-nums;
+  line-height: 1;
+  white-space: nowrap;
+}
+
+.tally.ripe { color: var(--gold) }
 
 /* The ledger */
 
@@ -112,6 +130,7 @@ main > footer dl div.total::before { content: "=" }
   main > header { grid-template-columns: auto 1fr auto; column-gap: 1.25rem }
   #hint { grid-area: 1 / 2 }
 
+  #terraces { min-height: 2.2rem }
   main > footer { bottom: 0.3rem }
   main > footer dl { margin-top: 0.15rem }
   main > footer dl div { flex-direction: row-reverse; align-items: baseline; justify-content: center; gap: 0.25rem }

@@ -10,6 +10,7 @@ import ./play
 import ./rules/terraces { Bank }
 import ./rules/water { Water }
 import ./sound
+import ./tallies { Tallies }
 
 // No handler or task can make rain except by a step of the world, whose claims say when it may.
 claim never uses Water.wring except [World.step]
@@ -73,6 +74,7 @@ view Page() {
       <Buttons/>
       <p id="hint" role="status">{@hint}</p>
     </header>
+    <Tallies/>
     <Ledger/>
     if @shows_help { <Help/> }
     <tooltips.Tooltips/>

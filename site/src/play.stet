@@ -23,6 +23,11 @@ pub live is_piloted = @reins.is_piloted()
 pub live cloud_drops = @world.water.cloud()
 pub live rain_drops = @world.water.rain.size
 pub live river_drops = @world.water.river
+pub live terraces = @world.bank.terraces
+pub live terrace_reach = @world.sky.terrace_reach()
+
+// How much of the window's height the river takes up.
+pub live river_percent = (100.0 - 100.0 * @world.surface() / @world.sky.height).round_to(2)
 
 // The page opens with a show, unless the person has asked for less motion.
 task begin_show {
@@ -98,9 +103,10 @@ task watch_screen {
 task animate {
   restart on viewport.width, viewport.height, @pixel_ratio, @is_paused
 
+  // The counts move with their terraces, and have to be in place before their veils are painted.
+  @world.resize(Sky.for_window(viewport.width, viewport.height))
   await next_draw()
   canvases = Canvases.find() else return
-  @world.resize(Sky.for_window(viewport.width, viewport.height))
   canvases.fit(@world.sky, F64(max(viewport.width, 1)), F64(max(viewport.height, 1)), @pixel_ratio)
   canvases.draw(@world, @scenery)
 

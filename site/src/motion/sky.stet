@@ -1,7 +1,7 @@
 // The size and layout of the world. Its area is the same in any window, so that a loop takes the
 // same share of the screen on a phone as on a desk.
 import ../rules/plane { Point, point }
-import ../rules/terraces { Reach }
+import ../rules/terraces { Reach, Terrace }
 import ../rules/water { total_drops }
 
 const area = 1440.0 * 900.0
@@ -24,6 +24,8 @@ pub fn Sky.for_window(width: Int, height: Int) -> Sky {
 pub fn Sky.at(self, across: F64, down: F64) -> Point { point(across * @width, down * @height) }
 
 pub fn Sky.percent_across(self, x: F64) -> F64 { 100.0 * x / @width }
+
+pub fn Sky.x_of(self, terrace: Terrace) -> F64 { F64(terrace.middle) * @width / 100.0 }
 
 pub fn Sky.terrace_reach(self) -> Reach { terraces.reach_in(@width, @height) }
 

@@ -177,8 +177,9 @@ spec fn World.keeps_count_since(self, earlier: World) -> Bool {
 
 // Ripe terraces stay as they are, or give way to bare ones that this step's rain may reach.
 spec fn World.has_watered_since(self, earlier: World) -> Bool {
-  landings = @splashes[min(earlier.splashes.size, @splashes.size)..]
-    .map(drop => earlier.sky.percent_across(drop.position.x))
+  landings = @splashes[min(earlier.splashes.size, @splashes.size)..].map(
+    drop => earlier.sky.percent_across(drop.position.x)
+  )
   reach = earlier.sky.terrace_reach()
   @bank.is_watered_from(earlier.bank, landings, reach)
     or (earlier.bank.is_ripe() and @bank.is_sown_and_watered(landings, reach))

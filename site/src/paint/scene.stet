@@ -8,6 +8,7 @@ import ./brush { Pen }
 import ./clouds
 import ./head
 import ./landscape
+import ./paddies
 import ./river
 import ./veils
 import ./wonders
@@ -47,8 +48,10 @@ pub fn Canvases.draw(self, world: World, scenery: Scenery) {
 
 fn Canvases.draw_river(self, world: World, scenery: Scenery) {
   (pen, surface, time) = (@front, world.surface(), world.time)
+  paddies.draw(pen, world)
   for leap in scenery.leaps { wonders.draw_leap(pen, leap, surface, time) }
   river.draw(pen, @back.canvas, world.sky, surface, time)
+  paddies.draw_reflections(pen, world)
   for ripple in scenery.ripples { wonders.draw_ripple(pen, ripple, surface, time) }
   for lotus, bloom in scenery.blooms {
     wonders.draw_lotus(pen, lotus, bloom, world.sky, surface, time)

@@ -93,7 +93,9 @@ pub spec fn Bank.is_watered_from(self, earlier: Bank, landings: [F64], reach: Re
 
 // The terraces are new, and have had only these drops.
 pub spec fn Bank.is_sown_and_watered(self, landings: [F64], reach: Reach) -> Bool {
-  every terrace in @terraces { terrace.drops == min(ripe_drops, drops_on(terrace, landings, reach)) }
+  every terrace in @terraces {
+    terrace.drops == min(ripe_drops, drops_on(terrace, landings, reach))
+  }
 }
 
 // Each terrace is where it was, and has gained the drops that landed on it until it was ripe.

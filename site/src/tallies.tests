@@ -1,0 +1,128 @@
+// These read the terraces back from the page.
+import math { tau }
+import test_tabs { BrowserTab, TestColor, css, open_blank_tab, wait }
+
+with test_tabs
+
+// With less motion the dragon waits where it starts.
+pub fn open_calm_sky(width: Int = 1280, height: Int = 800) -> BrowserTab {
+  tab = open_blank_tab()
+  tab.resize(width, height)
+  tab.set_reduced_motion(true)
+  tab.set_frame_rate(15)
+  tab.visit("/")
+  wait(100ms)
+  tab
+}
+
+pub fn click_at(tab: BrowserTab, x: F64, y: F64) {
+  tab.point_at(css("#sky"), x, y)
+  tab.pointer_down()
+  tab.pointer_up()
+}
+
+// Calls `move` with each place along a line, on each frame for this many seconds.
+pub fn glide(from: (F64, F64), to: (F64, F64), seconds: F64, move: fn(F64, F64)) {
+  frames = (seconds * 15.0).to_int_clamped()
+  for frame in 1..=frames {
+    part = F64(frame) / F64(frames)
+    move(from.0 + (to.0 - from.0) * part, from.1 + (to.1 - from.1) * part)
+    wait(67ms)
+  }
+}
+
+// Goes from (800, 550) to below the cloud at (650, 210), and clockwise around it. Returns the end.
+pub fn circle_top_cloud(laps: F64, move: fn(F64, F64)) -> (F64, F64) {
+  glide((800, 550), (650, 370), 0.4, move)
+  var at = (650.0, 370.0)
+  for frame in 1..=(24.0 * laps).round().to_int_clamped() {
+    angle = F64(frame) * tau / 24.0
+    at = (650.0 - angle.sin() * 160.0, 210.0 + angle.cos() * 160.0)
+    move(at.0, at.1)
+    wait(67ms)
+  }
+
+  at
+}
+
+pub fn tallies(tab: BrowserTab) -> List<Int> {
+  tab.texts(css(".tally")).map(text => {
+    text.strip_suffix(" / 300")?.to_int() else panic("not a count")
+  })
+}
+
+fn is_earth(color: TestColor) -> Bool { color == TestColor { r: 182, g: 136, b: 96, a: 255 } }
+
+fn is_green(color: TestColor) -> Bool {
+  color.a == 255 and color.g > color.r + 10 and color.b < 150
+}
+
+fn is_gold(color: TestColor) -> Bool { color.r > 240 and color.g > 195 and color.b < 130 }
+
+// How many of 60 places on a terrace have a color that's wanted.
+fn count_on(tab: BrowserTab, terrace: Int, is_wanted: fn(TestColor) -> Bool) -> Int {
+  box = tab.bounding_boxes(css("#terraces li"))[terrace]
+  var count = 0
+  for column in 0..5 {
+    for row in 0..12 {
+      (across, down) = (0.3 + 0.1 * F64(column), 0.4 + 0.045 * F64(row))
+      color = tab.color_at(css("#sky"), box.x + box.width * across, box.y + box.height * down)
+      count += Int(is_wanted(color))
+    }
+  }
+
+  count
+}
+
+test "three bare terraces stand at a quarter, a half and three quarters of the width" {
+  set_time_limit(2m)
+  (window, width) = each((1280, 160.0), (390, 78.0))
+  tab = open_calm_sky(window, 800)
+  expect tab.texts(css("#terraces li"))
+    == ["Left terrace: 0 / 300", "Middle terrace: 0 / 300", "Right terrace: 0 / 300"]
+
+  for index, box in tab.bounding_boxes(css("#terraces li")) {
+    left = F64(window * (index + 1)) / 4.0 - width / 2.0
+    expect box.x.is_near(left, 0.1) and box.width.is_near(width, 0.1)
+
+    // The painted foot has the same edges.
+    solid = [-2.0, 2.0, width - 2.0, width + 2.0][..].map(x => {
+      tab.color_at(css("#sky"), left + x, box.y + box.height - 3.0).a == 255
+    })
+
+    expect solid == [false, true, true, false]
+  }
+
+  expect count_on(tab, 2, is_earth) > 10 and count_on(tab, 2, is_green) == 0
+}
+
+test "rain turns the terrace under it green, and leaves the others bare" {
+  set_time_limit(3m)
+  tab = open_calm_sky()
+  click_at(tab, 800, 550)
+  at = circle_top_cloud(2.2, (x, y) => tab.point_at(css("#sky"), x, y))
+  glide(at, (120, 120), 1, (x, y) => tab.point_at(css("#sky"), x, y))
+  wait(5s)
+  expect tallies(tab) is [0, 151..=240, 0]
+  expect count_on(tab, 1, is_green) > 20 and count_on(tab, 1, is_earth) == 0
+  expect count_on(tab, 1, is_gold) == 0
+
+  // The tail lies across the left one.
+  expect count_on(tab, 2, is_earth) > 10
+
+  tab.reload()
+  expect tallies(tab) == [0, 0, 0]
+}
+
+test "in any window the terraces are above the river and the ledger, and their counts are apart" {
+  set_time_limit(2m)
+  (width, height) = each((1280, 800), (320, 568), (844, 390), (500, 400), (1280, 200))
+  tab = open_calm_sky(width, height)
+  counts = tab.bounding_boxes(css(".tally"))
+  for index, box in tab.bounding_boxes(css("#terraces li")) {
+    foot = box.y + box.height
+    expect foot <= 0.855 * F64(height) and foot <= tab.bounding_box(css("footer")).y - 5.0
+    expect counts[index].y + counts[index].height + 5.0 <= box.y
+    expect index == 0 or not counts[index].overlaps(counts[index - 1])
+  }
+}
