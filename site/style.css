@@ -45,19 +45,13 @@ main > header {
 
 h1 { justify-self: start; margin: 0; font-size: clamp(1rem, 4.8vmin, 2.2rem); font-weight: 500; letter-spacing: 0.01em }
 
-#hint {
-  grid-column: 1 / -1;
-  justify-self: start;
-  margin: 0;
-  color: var(--gold);
-  font-size: clamp(1rem, 2.6vmin, 1.3rem);
-  font-style: italic;
-  line-height: 1.25;
-}
+#hint, #harvests { margin: 0; font-size: clamp(1rem, 2.6vmin, 1.3rem); line-height: 1.25 }
+#hint { grid-area: 2 / 1 / auto / -1; justify-self: start; margin-right: 5.9em; color: var(--gold); font-style: italic }
+#harvests { grid-area: 2 / 2; place-self: start end; font-variant-numeric: lining-nums }
 
 /* The canvas dims what passes behind the words, all but the pearl. So that they can be read over
    that too, each letter has a dark edge. */
-h1, #hint, .tally, main > footer { -webkit-text-stroke: 6px var(--night); paint-order: stroke }
+h1, #hint, #harvests, .tally, main > footer { -webkit-text-stroke: 6px var(--night); paint-order: stroke }
 
 .buttons { display: flex; gap: clamp(0.2rem, 1vw, 0.5rem); pointer-events: auto }
 
@@ -128,7 +122,8 @@ main > footer dl div.total::before { content: "=" }
 /* In a short window, the header and the ledger each take one line, clear of the clouds and lotuses. */
 @media (max-height: 640px) and (min-width: 560px) {
   main > header { grid-template-columns: auto 1fr auto; column-gap: 1.25rem }
-  #hint { grid-area: 1 / 2 }
+  #hint { grid-area: 1 / 2; margin: 0 }
+  #harvests { position: fixed; inset: auto 0.7rem 0.5rem auto; place-self: auto; font-size: 0.85rem }
 
   #terraces { min-height: 2.2rem }
   main > footer { bottom: 0.3rem }

@@ -10,7 +10,7 @@ import { tmpdir } from "node:os";
 import { delimiter, extname, join } from "node:path";
 
 const windows = [[1280, 800], [390, 800], [844, 390]];
-const words = "h1, #hint, .tally, footer dd, footer dt";
+const words = "h1, #hint, #harvests, .tally, footer dd, footer dt";
 
 // This is WCAG's least contrast for ordinary text.
 const leastContrast = 4.5;

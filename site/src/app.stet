@@ -73,6 +73,7 @@ view Page() {
       <h1>"The Cloud Wringer"</h1>
       <Buttons/>
       <p id="hint" role="status">{@hint}</p>
+      <p id="harvests" role="status">{play.harvests.with_noun("harvest", "harvests")}</p>
     </header>
     <Tallies/>
     <Ledger/>

@@ -535,4 +535,8 @@ test "there's air between the advice's patch, the title's patch and the buttons"
   // A patch reaches 5 pixels past its words.
   expect gap_between(title, advice) >= 5.0 + 8.0 + 5.0
   expect gap_between(advice, buttons) >= 5.0 + 8.0 and gap_between(title, buttons) >= 5.0 + 6.0
+  harvests = tab.bounding_box(css("#harvests"))
+  for other in [advice, buttons, tab.bounding_box(css("footer"))] {
+    expect gap_between(harvests, other) >= 5.0 + 8.0 + 5.0
+  }
 }

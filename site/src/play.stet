@@ -24,6 +24,7 @@ pub live cloud_drops = @world.water.cloud()
 pub live rain_drops = @world.water.rain.size
 pub live river_drops = @world.water.river
 pub live terraces = @world.bank.terraces
+pub live harvests = @world.bank.harvests
 pub live terrace_reach = @world.sky.terrace_reach()
 
 // How much of the window's height the river takes up.

@@ -80,6 +80,7 @@ test "three bare terraces stand at a quarter, a half and three quarters of the w
   tab = open_calm_sky(window, 800)
   expect tab.texts(css("#terraces li"))
     == ["Left terrace: 0 / 300", "Middle terrace: 0 / 300", "Right terrace: 0 / 300"]
+  expect tab.texts(css("#harvests")) == ["0 harvests"]
 
   for index, box in tab.bounding_boxes(css("#terraces li")) {
     left = F64(window * (index + 1)) / 4.0 - width / 2.0

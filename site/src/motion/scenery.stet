@@ -1,5 +1,5 @@
-// What the rain brings about: ripples, leaping carp, lotuses, lightning and a rainbow. These only
-// watch the world, and hold none of its water.
+// What the rain brings about: ripples, leaping carp, lotuses, lightning, a rainbow and lanterns.
+// These only watch the world, and hold none of its water.
 import random { Rng }
 import ../rules/plane { Point, direction, distance, point }
 import ./easing { approach, mix }
@@ -12,6 +12,7 @@ pub const lotus_marks = [680, 750, 820, 890, 960, 1030, 1100, 1170]
 pub const ripple_life = 1.1
 pub const leap_life = 1.2
 pub const bolt_life = 0.45
+pub const lantern_life = 9.0
 
 pub const leap_height = 75.0
 
@@ -20,6 +21,7 @@ const leap_room = 110.0
 
 const splashes_per_leap = 70
 const seconds_between_bolts = 1.6
+const lanterns_per_terrace = 8
 
 // `nearness` is from 0 at the far bank to 1, and `start` is the world's time when it began.
 pub data Ripple { x: F64, nearness: F64, start: F64 }
@@ -28,6 +30,9 @@ pub data Ripple { x: F64, nearness: F64, start: F64 }
 pub data Leap { x: F64, way: F64, start: F64 }
 pub data Bolt { path: List<Point>, start: F64 }
 
+// A lantern waits on its terrace until `start`. `nearness` is from 0 to 1.
+pub data Lantern { across: F64, nearness: F64, start: F64 }
+
 // Something that has just happened, and could be heard.
 pub type Happening = splash(across: F64) | bloom(lotus: Int) | thunder
 
@@ -35,11 +40,13 @@ pub type Scenery {
   pub readonly ripples: List<Ripple> = [],
   pub readonly leaps: List<Leap> = [],
   pub readonly bolt: Bolt? = none,
+  pub readonly lanterns: List<Lantern> = [],
   // How far each lotus has opened, and how bright the rainbow is, from 0 to 1.
   pub readonly blooms: List<F64> = List.filled(lotus_marks.size, 0.0),
   pub readonly rainbow: F64 = 0.0,
   open_lotuses: Int = 0,
   splashes: Int = 0,
+  harvests: Int = 0,
   rng: Rng,
 }
 
@@ -55,6 +62,7 @@ pub fn Scenery.follow(edit self, world: World, seconds: F64) -> List<Happening> 
     news.push(:splash(drop.position.x / world.sky.width))
   }
 
+  @celebrate(world)
   if @strike(world) { news.push(:thunder) }
   news + @flower(world.water.river, seconds)
 }
@@ -81,6 +89,22 @@ fn open_water_near(splash: F64, world: World) -> F64 {
   })
 
   best else panic("there are no places")
+}
+
+fn Scenery.celebrate(edit self, world: World) {
+  @lanterns.retain(lantern => world.time - lantern.start < lantern_life)
+  if world.bank.harvests == @harvests { return }
+  @harvests = world.bank.harvests
+  for terrace in world.bank.terraces {
+    for index in 0..lanterns_per_terrace {
+      aside = mix(-1, 1, @rng.float()) * world.sky.terrace_reach()
+      @lanterns.push(Lantern {
+        across: (F64(terrace.middle) + aside) / 100.0,
+        nearness: @rng.float(),
+        start: world.time + F64(index) * 0.35,
+      })
+    }
+  }
 }
 
 // Lightning needs at least a double coil, around a cloud that's far too large for it.

@@ -1,5 +1,7 @@
 import math { tau }
 import ../rules/plane { distance }
+import ../rules/shapes
+import ./scenery { Scenery }
 
 const frame = 1.0 / 60.0
 const hand_speed = 700.0
@@ -381,4 +383,56 @@ test "whirling on and on lays the coils side by side, and doesn't roll the drago
   expect world.wrung > 150
   body = world.dragon.body()
   expect body.count(joint => distance(joint, plane.middle(body)) < 75.0) < body.size / 2
+}
+
+fn World.counts(self) -> List<Int> { @bank.terraces.map(terrace => terrace.drops) }
+
+// Makes this many raindrops at the foot of a terrace, out of a puff that keeps its last drop.
+fn World.sprinkle(edit self, terrace: Int, drops: Size) {
+  position = point(@sky.x_of(@bank.terraces[terrace]), @surface() + 60.0)
+  @water.evaporate(drops + 1, Form { position })
+  @water.wring(Loop(0, 0, shapes.circle(position, 5)), 1000)
+  expect @water.rain.size == drops
+  @water.reshape_puff(@water.puffs.size - 1, Form { position: @sky.home(0, 0) })
+}
+
+fn watered(counts: [Size]) -> World {
+  var world = new_world()
+  for terrace, drops in counts {
+    world.sprinkle(terrace, drops)
+    world.advance(0.02, world.pearl)
+  }
+
+  world
+}
+
+test "12 drops ripen a terrace that had 295, and the river gains them all" {
+  var world = watered([40, 295, 7])
+  world.sprinkle(1, 12)
+  river = world.water.river
+  world.advance(0.02, world.pearl)
+  expect world.counts() == [40, 300, 7] and world.water.river == river + 12
+}
+
+test "a harvest sends up lanterns once, and five seconds later there are new terraces" {
+  var world = watered([300, 300, 299]), scenery = Scenery()
+  _ = scenery.follow(world, 0.02)
+  expect world.bank.harvests == 0 and scenery.lanterns.is_empty()
+  for drops in [1, 30] {
+    world.sprinkle(2, drops)
+    world.advance(0.02, world.pearl)
+    _ = scenery.follow(world, 0.02)
+    expect world.bank.harvests == 1 and scenery.lanterns.size == 24
+  }
+
+  world.advance(4.95, world.pearl)
+  expect world.counts() == [300, 300, 300]
+  world.advance(0.05, world.pearl)
+  expect world.counts() == [0, 0, 0] and world.bank.harvests == 1
+  expect world.bank.terraces.map(terrace => terrace.middle) == [18, 40, 64]
+
+  // The last lantern leaves after two and a half seconds, and rises for nine.
+  world.rest(7)
+  _ = scenery.follow(world, 0.02)
+  expect scenery.lanterns.is_empty()
 }

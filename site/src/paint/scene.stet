@@ -63,6 +63,10 @@ fn Canvases.draw_air(self, world: World, scenery: Scenery) {
   flutter = Flutter(world.dragon, time)
   for grip in world.grips { clouds.draw_grip(pen, grip) }
   clouds.draw(pen, world.water.puffs, time)
+  for lantern in scenery.lanterns {
+    wonders.draw_lantern(pen, lantern, world.sky, world.surface(), time)
+  }
+
   body.draw(pen, world.dragon, flutter)
   clouds.draw_rain(pen, world.water.rain)
   clouds.draw_spill(pen, world.water.puffs, time)

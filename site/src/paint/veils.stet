@@ -15,7 +15,7 @@ pub fn draw(pen: Pen, sky: Sky, pearl: Point) {
   pixel = sky.width / F64(max(pen.canvas.client_width, 1))
   var covers_pearl = false
   pen.begin_path()
-  for words in document.query_selector_all("h1, #hint, .tally, footer") {
+  for words in document.query_selector_all("h1, #hint, #harvests, .tally, footer") {
     box = words.get_bounding_client_rect()
     corner = (point(box.x, box.y) - margin) * pixel
     size = (point(box.width, box.height) + 2.0 * margin) * pixel

@@ -2,7 +2,7 @@
 import browser
 import math { pi, tau }
 import ../motion/easing { mix, ramp }
-import ../motion/scenery { Bolt, Leap, Ripple }
+import ../motion/scenery { Bolt, Lantern, Leap, Ripple }
 import ../motion/sky { Sky }
 import ../rules/plane { direction, origin, point }
 import ./brush { Pen, rgb }
@@ -107,4 +107,23 @@ pub fn draw_bolt(pen: Pen, bolt: Bolt, time: F64) {
   brush.path(pen, bolt.path)
   brush.stroke(pen, rgb(190, 175, 255).css(0.45 * brightness), 13)
   brush.stroke(pen, rgb(255, 253, 230).css(brightness.sqrt()), 4)
+}
+
+const lantern_paper = "M-7 14C-11 4-15-6-13-12C-10-21 10-21 13-12C15-6 11 4 7 14Q0 17-7 14Z"
+const lantern_ribs = "M-3 15Q-8-8-4-18M3 15Q8-8 4-18M-7 14Q0 17 7 14"
+
+pub fn draw_lantern(pen: Pen, lantern: Lantern, sky: Sky, surface: F64, time: F64) {
+  age = ramp(time - lantern.start, 0, scenery.lantern_life)
+  if age == 0.0 { return }
+  phase = time * 1.1 + lantern.nearness * 40.0
+  rise = age * mix(0.75, 1.1, lantern.nearness) * surface
+  at = point(lantern.across * sky.width + phase.sin() * age * 50.0, surface - 50.0 - rise)
+  size = mix(0.8, 1.35, lantern.nearness)
+  brush.placed(pen, at, direction(phase.cos() * 0.12), point(size, size), () => {
+    pen.global_alpha = ramp(age, 0, 0.04) * ramp(age, 1, 0.8)
+    brush.glow(pen, origin, 46, rgb(255, 190, 100), 0.8)
+    brush.fill_shape(pen, lantern_paper, "#ff7a45")
+    brush.glow(pen, point(0, 6), 16.0 + (phase * 9.0).sin(), rgb(255, 246, 190), 1)
+    brush.stroke_shape(pen, lantern_ribs, "rgb(150 45 25 / 0.55)", 1.1)
+  })
 }
