@@ -19,9 +19,10 @@ claim never uses Water.wring except [World.step]
 claim never uses Bank.water except [World.step]
 claim never uses Bank.wait except [World.step]
 
-type Control = pilot | pause | sound | help
+type Control = knot | pilot | pause | sound | help
 
 const commands: List<Command<Control>> = [
+  Command { id: :knot, label: "Tie or untie the knot", keys: "c" },
   Command { id: :pilot, label: "Let the dragon fly itself", keys: "d" },
   Command { id: :pause, label: "Pause", keys: "p" },
   Command { id: :sound, label: "Sound", keys: "s" },
@@ -41,6 +42,7 @@ live hint = if play.is_paused {
 
 fn operate(control: Control) {
   match control {
+    :knot => play.toggle_knot()
     :pilot => play.toggle_pilot()
     :pause => play.toggle_pause()
     :sound => sound.toggle()

@@ -1,7 +1,7 @@
 // How the dragon moves. Its head chases the pearl, its body slides along the curve that the head
 // has drawn, and that curve sways, sags and tightens. Speeds are in units a second.
 import math { pi, tau }
-import ../rules/plane { Point, direction, distance, origin, point, turn_between }
+import ../rules/plane { Point, angle_of, direction, distance, origin, point, turn_between }
 import ./easing { approach, ramp }
 import ./oval { Oval }
 import ./spine { Joint }
@@ -59,7 +59,7 @@ pub type Dragon {
   stretching: F64 = 0.0,
   // This is positive if it has lately flown to the right.
   rightward: F64 = 1.0,
-  age: F64 = 0.0,
+  pub readonly age: F64 = 0.0,
 }
 
 // A dragon that's flying to the right, with its body in waves behind it.
@@ -113,12 +113,33 @@ fn Dragon.renew_track(edit self) {
   @perch = @joints
 }
 
+// While the dragon is tied, this takes the place of `advance`. It returns where the head would get
+// to, and leaves the body for the knot to `lay`. The head is a little slower, with its load.
+pub fn Dragon.haul(edit self, seconds: F64, pearl: Point) -> Point {
+  @age += seconds
+  @roll_upright(seconds)
+  to_go = pearl - direction(@heading) * reach - @snout()
+  @speed_up(seconds, to_go.length() * 12.0)
+  @snout() + plane.at_most(to_go, @speed * seconds)
+}
+
+// Puts each joint in a new place, at rest.
+pub fn Dragon.lay(edit self, body: [Point]) {
+  @joints = body.map(position => Joint { position })
+  @heading = angle_of(body[0] - body[2])
+  @renew_track()
+}
+
+fn Dragon.speed_up(edit self, seconds: F64, wanted: F64) {
+  approach(edit @speed, min(wanted, top_speed), seconds, 0.03)
+  approach(edit @pull, @speed, seconds, if @speed > @pull { 0.1 } else { 0.35 })
+}
+
 // Turns and speeds the head toward the pearl, and returns where the snout gets to.
 fn Dragon.chase(edit self, seconds: F64, pearl: Point) -> Point {
   to_pearl = pearl - @snout()
   gap = max(0.0, to_pearl.length() - reach)
-  approach(edit @speed, min(gap * 20.0, top_speed), seconds, 0.03)
-  approach(edit @pull, @speed, seconds, if @speed > @pull { 0.1 } else { 0.35 })
+  @speed_up(seconds, gap * 20.0)
 
   travel = min(@speed * seconds, gap)
   widest = travel / tightest_turn

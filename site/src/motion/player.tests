@@ -55,6 +55,13 @@ pub fn Player.circle_top_cloud(edit self, laps: F64, approach: F64 = 0.4) {
   @move(1.6 * laps, part => point(650, 210) + plane.direction((0.25 + part * laps) * tau) * 160.0)
 }
 
+pub fn Player.resize(edit self, width: Int, height: Int) {
+  window = point(F64(width), F64(height))
+  @at *= window / @window
+  @window = window
+  @world.resize(Sky.for_window(width, height))
+}
+
 pub fn Player.counts(self) -> List<Int> { @world.bank.terraces.map(terrace => terrace.drops) }
 
 test "the top cloud's rain waters the middle terrace, drop for drop" {
@@ -73,6 +80,6 @@ test "a resize keeps the counts, and each terrace's share of the way across" {
   player.circle_top_cloud(2.2)
   player.wait(2)
   before = copy player.world.bank
-  player.world.resize(Sky.for_window(390, 800))
+  player.resize(390, 800)
   expect player.counts()[1] > 0 and player.world.bank == before
 }

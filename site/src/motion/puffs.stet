@@ -60,6 +60,16 @@ pub fn gather(puff: Puff, others: [Puff], grip: Grip, fullness: F64, seconds: F6
   form
 }
 
+// A towed loop that's nearly full nudges free puffs aside, or it couldn't pass a cloud without
+// spilling. They're too slow for one that's swung hard, and one that's quite full has no push left.
+// This returns how fast the puff is moved.
+pub fn nudge(form: Form, coils: [Point], fullness: F64) -> Point {
+  firmness = ramp(fullness, 0.55, 0.75) * ramp(fullness, 0.98, 0.95)
+  nearest = coils.min_by(joint => distance(joint, form.position)) else panic("there are no coils")
+  away = form.position - nearest
+  away.normalize_or_zero() * (800.0 * firmness * ramp(away.length(), 60, 12))
+}
+
 // Each cloud moves as a whole to the middle of its loop, so that two have met by the time that it's
 // full. This is weaker than `herding`, or a cloud in a bent loop would cut across the body.
 fn sweeping(form: Form, puffs: [Puff], grip: Grip, fullness: F64) -> Point {

@@ -44,4 +44,7 @@ pub fn Sky.home(self, cloud: Int, time: F64) -> Point {
 // The height of the river's surface, when it has this many drops.
 pub fn Sky.surface(self, drops: F64) -> F64 { @height * (0.89 - 0.12 * drops / F64(total_drops)) }
 
+// The far corner of the part of the sky that's above the river.
+pub fn Sky.air(self, drops: F64) -> Point { point(@width, @surface(drops)) }
+
 expect Sky.for_window(720, 450) == Sky { width: 1440, height: 900 }

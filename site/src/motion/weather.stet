@@ -2,7 +2,7 @@
 // clouds.
 import math { tau }
 import random { Rng }
-import ../rules/plane { direction, distance, point }
+import ../rules/plane { Point, direction, distance, point }
 import ../rules/water { Form, Puff, Raindrop, Water, has_landed_at }
 import ./easing { mix, ramp }
 import ./sky { Sky, cloud_count }
@@ -18,6 +18,14 @@ const wisp = 11
 // A puff with this many takes in no more.
 const plump = 26
 
+// The wind and a drop's weight.
+const rain_push = point(-30, 1000)
+
+// How far across the rain from `spot` would land, since the wind carries it a little.
+pub fn landing_from(spot: Point, surface: F64) -> F64 {
+  spot.x + (surface - spot.y) * rain_push.x / rain_push.y
+}
+
 // Moves the rain, and returns the drops that have joined the river.
 pub fn fall(edit water: Water, edit rng: Rng, surface: F64, seconds: F64) -> List<Raindrop> {
   // A drop joins the river when it reaches the surface, and not before.
@@ -26,7 +34,7 @@ pub fn fall(edit water: Water, edit rng: Rng, surface: F64, seconds: F64) -> Lis
   for index in 0..water.rain.size {
     var drop = water.rain[index]
     if drop.velocity == plane.origin { squirt(edit drop, edit rng) }
-    drop.velocity += (point(-30, 1000) - drop.velocity * 2.2) * seconds
+    drop.velocity += (rain_push - drop.velocity * 2.2) * seconds
     drop.position += drop.velocity * seconds
     water.move_raindrop(index, drop)
   }

@@ -10,6 +10,7 @@ import ../rules/water { Form, Raindrop, Water }
 import ./cinches
 import ./dragon { Dragon }
 import ./easing
+import ./knot { Knot, Load }
 import ./puffs
 import ./sky { Sky, cloud_count }
 import ./weather
@@ -32,6 +33,7 @@ pub type World {
   pub readonly water: Water,
   pub readonly loops: List<Loop>,
   pub readonly grips: List<Grip>,
+  knot: Knot? = none,
   pub readonly bank: Bank = Bank(),
   pub readonly time: F64 = 0.0,
   // The river's drops, smoothed so that its surface doesn't jump.
@@ -47,6 +49,8 @@ pub type World {
   // The loops and grips are never out of date: they're those of the body and the puffs as they are.
   claim loops.are_loops_of(@loops, @dragon.body())
   claim grips.are_grips_of(@grips, @loops, @water.spots())
+  // There's a knot only while the body holds cloud.
+  claim @knot is none or not @grips.is_empty()
 
 // So in any World, a puff is caught only if a stretch of the dragon's body winds around it.
 pub proof fn catches_are_wound_around(world: World) {
@@ -95,7 +99,9 @@ pub fn World.resize(edit self, sky: Sky) {
 
   if sky == @sky { return }
   stretch = point(sky.width / @sky.width, sky.height / @sky.height)
+  load = @load()
   for index, puff in copy @water.puffs {
+    if load is some(tied) and tied.caught.has(index) { continue }
     @water.reshape_puff(index, Form { ..puff.form, position: puff.form.position * stretch })
   }
 
@@ -103,10 +109,41 @@ pub fn World.resize(edit self, sky: Sky) {
     @water.move_raindrop(index, Raindrop { ..drop, position: drop.position * stretch })
   }
 
-  @dragon.rescale(stretch)
+  match load {
+    some(tied) => knot.rescale(edit @dragon, edit @water, tied, stretch, sky.air(@level))
+    none => @dragon.rescale(stretch)
+  }
+
   @pearl *= stretch
   @sky = sky
   (@loops, @grips) = find_grips(@dragon, @water)
+  if @grips.is_empty() { @knot = none }
+}
+
+pub fn World.is_tied(self) -> Bool { @knot is not none }
+
+pub fn World.load(self) -> Load? {
+  if @is_tied() { Load.of(@loops, @grips, @water) } else { none }
+}
+
+// How far across the rain from each tied cloud would land. A loop around a tighter one is drawn in
+// to that, so it has no mark of its own.
+pub fn World.marks(self) -> List<F64> {
+  var centers = List<Point>()
+  for grip in @grips {
+    is_outer = centers.any(center => grip.noose.winds_around(center))
+    if @is_tied() and not is_outer { centers.push(grip.noose.center()) }
+  }
+
+  centers.map(center => weather.landing_from(center, @surface()))
+}
+
+// Unties the knot, or ties one if the body holds cloud.
+pub fn World.toggle_knot(edit self) {
+  claim @is_tied() == (not old @is_tied() and not @grips.is_empty())
+  claim identical(@dragon, old @dragon) and identical(@water, old @water)
+
+  @knot = if @is_tied() or @grips.is_empty() { none } else { Knot(@grips) }
 }
 
 pub fn World.surface(self) -> F64 { @sky.surface(@level) }
@@ -205,8 +242,18 @@ fn World.stir(edit self, seconds: F64, is_beat: Bool) {
 
   surface = @surface()
   @time += seconds
-  @dragon.advance(seconds, @pearl, cinches.find(@loops, @grips, @water), surface)
-  move_puffs(edit @water, @grips, @dragon, @sky, @time, seconds)
+  if edit @knot is some(tied) {
+    // The puffs find their places in the loops before all of that is carried off.
+    (load, spots, air) = (Load.of(@loops, @grips, @water), @water.spots(), @sky.air(@level))
+    move_puffs(edit @water, @grips, @dragon, @sky, @time, seconds)
+    knot.fence_in(edit @water, load, @loops, spots)
+    knot.make_way(edit @water, load, @dragon.body(), air, seconds)
+    tied.tow(edit @dragon, edit @water, load, @pearl, air, seconds)
+  } else {
+    @dragon.advance(seconds, @pearl, cinches.find(@loops, @grips, @water), surface)
+    move_puffs(edit @water, @grips, @dragon, @sky, @time, seconds)
+  }
+
   landed = weather.fall(edit @water, edit @rng, surface, seconds)
   @bank.wait(seconds)
   @bank.water(landed.map(drop => @sky.percent_across(drop.position.x)), @sky.terrace_reach())
@@ -221,6 +268,7 @@ fn World.stir(edit self, seconds: F64, is_beat: Bool) {
 
   if is_beat { weather.merge_wisps(edit @water, free_puffs(@water, @grips)) }
   (@loops, @grips) = find_grips(@dragon, @water)
+  if @grips.is_empty() { @knot = none }
 }
 
 fn World.wring(edit self) {

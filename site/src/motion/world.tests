@@ -436,3 +436,19 @@ test "a harvest sends up lanterns once, and five seconds later there are new ter
   _ = scenery.follow(world, 0.02)
   expect scenery.lanterns.is_empty()
 }
+
+test "the knot comes undone when no cloud is left in it" {
+  var world = new_world()
+  world.circle_target(1.2)
+  world.toggle_knot()
+  world.advance(0.02, world.pearl)
+  expect world.is_tied()
+
+  // Wringing always leaves a drop, so this drains the puffs by hand into the first cloud.
+  for index in copy world.grips[0].caught {
+    while world.water.puffs[index].drops > 0 { world.water.seep(index, 0) }
+  }
+
+  world.advance(0.1, world.pearl)
+  expect not world.is_tied()
+}

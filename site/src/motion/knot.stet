@@ -1,0 +1,294 @@
+// How the dragon moves while it's tied. The stretch of its body that holds cloud keeps its shape,
+// and swings from the head as a pendulum does. Only the neck and the tail bend.
+import ../rules/grips { Grip }
+import ../rules/loops { Loop }
+import ../rules/plane { Point, direction, distance, origin, point, turn_between }
+import ../rules/water { Form, Water }
+import ./dragon { Dragon, joint_count }
+import ./easing { ramp }
+import ./puffs
+
+// These set the feel of the load. The spin is in radians a second.
+const gravity = 1800.0
+const air_drag = 1.8
+const buoyancy = 18.0
+const fastest_spin = 6.0
+
+// The body slips through the knot until about this many joints are ahead of it, but leaves the
+// tail at least a few.
+const neck_joints = 13
+const least_tail_joints = 10
+const seconds_per_slip = 0.014
+
+// A loose end bends by up to this much at a joint, and the tail leans up to this far from pointing
+// straight away from the load.
+const sharpest_bend = 0.17
+const widest_lean = 1.4
+
+pub type Knot {
+  // How fast the load is moving.
+  sway: Point = origin,
+  // The room that each grip had when it was tied.
+  rooms: List<Int>,
+  since_slip: F64 = 0.0,
+}
+
+pub fn Knot.new(held: [Grip]) -> Knot { Knot { rooms: held.map(grip => Int(grip.noose.room)) } }
+
+// A turn about `from`, and a move from there to `to`. It changes no shape.
+data Swing { from: Point, to: Point, turn: Point = point(1, 0) }
+
+fn Swing.carry(self, spot: Point) -> Point { @to + (spot - @from).rotate(@turn) }
+
+// What's tied up: the joints from `first` to `last`, and the puffs in them. `cloud` is the middle
+// of their water, and `fullness` is that of the fullest loop.
+pub data Load { first: Int, last: Int, caught: List<Int>, cloud: Point, fullness: F64 }
+
+pub fn Load.of(nooses: [Loop], held: [Grip], water: Water) -> Load {
+  var load = Load { first: joint_count, last: 0, caught: [], cloud: origin, fullness: 0 }
+  var weight = 0.0
+  for grip in held {
+    spots = grip.caught.map(index => water.puffs[index].form.position)
+    all_coils = nooses.first_where(
+      noose => spots.any(spot => noose.turns_around(spot) == grip.coils)
+    ) else panic("a grip has the coils of some loop")
+    load.first = min(load.first, min(grip.noose.first, all_coils.first) - 1)
+    load.last = max(load.last, max(grip.noose.last, all_coils.last) + 1)
+    load.caught.extend(grip.caught)
+    load.fullness = max(load.fullness, water.fullness(grip.noose))
+  }
+
+  for index in load.caught {
+    share = F64(water.puffs[index].drops + 1)
+    weight += share
+    load.cloud = load.cloud.mix(water.puffs[index].form.position, share / weight)
+  }
+
+  load
+}
+
+// Moves the dragon and the cloud that it holds.
+pub fn Knot.tow(
+  edit self,
+  edit dragon: Dragon,
+  edit water: Water,
+  load: Load,
+  pearl: Point,
+  air: Point,
+  seconds: F64,
+) {
+  before = dragon.body()
+  snout = dragon.haul(seconds, pearl)
+  swing = @swing(before, snout, load, water, air, seconds)
+  carry(edit dragon, edit water, load, swing)
+  @loosen(edit dragon, water, before, pearl, air.y, seconds)
+}
+
+// Nothing slips through a tied coil. So this puts back each puff of the load that has crossed the
+// body since it was at its place in `spots`.
+pub fn fence_in(edit water: Water, load: Load, nooses: [Loop], spots: [Point]) {
+  for index in load.caught {
+    form = water.puffs[index].form
+    if nooses.any(noose => noose.turns_around(form.position) != noose.turns_around(spots[index])) {
+      water.reshape_puff(index, Form { ..form, position: spots[index], velocity: origin })
+    }
+  }
+}
+
+// Has the load nudge the free puffs aside, though never out of the air.
+pub fn make_way(edit water: Water, load: Load, body: [Point], air: Point, seconds: F64) {
+  for index in 0..water.puffs.size {
+    if load.caught.has(index) { continue }
+    form = water.puffs[index].form
+    spot = form.position + puffs.nudge(form, body[load.first..=load.last], load.fullness) * seconds
+    (low, high) = (form.position.min(origin + form.radius), form.position.max(air - form.radius))
+    water.reshape_puff(index, Form { ..form, position: spot.max(low).min(high) })
+  }
+}
+
+// Takes the load to its place in a sky of a new shape, as a whole.
+pub fn rescale(edit dragon: Dragon, edit water: Water, load: Load, stretch: Point, air: Point) {
+  var swing = Swing { from: load.cloud, to: load.cloud * stretch }
+  swing.to += way_back(load, water, swing, air)
+  carry(edit dragon, edit water, load, swing)
+}
+
+fn carry(edit dragon: Dragon, edit water: Water, load: Load, swing: Swing) {
+  dragon.lay(dragon.body().map(spot => swing.carry(spot)))
+  for index in load.caught {
+    form = water.puffs[index].form
+    water.reshape_puff(index, Form { ..form, position: swing.carry(form.position) })
+  }
+}
+
+// `air` is the far corner of the part of the sky that's above the river.
+fn Knot.swing(
+  edit self,
+  body: [Point],
+  snout: Point,
+  load: Load,
+  water: Water,
+  air: Point,
+  seconds: F64,
+) -> Swing {
+  lowest = body[load.first..=load.last].map(joint => joint.y).max() else panic("there's no load")
+  weight = gravity - max(0.0, lowest - air.y + 40.0) * buoyancy
+  @sway += (point(0, weight) - @sway * air_drag) * seconds
+
+  // A puff that's swept up at the edge of the air moves the load in, but mustn't set it swinging.
+  inward = way_back(load, water, Swing { from: origin, to: origin }, air)
+  start = load.cloud + inward
+  var swing = Swing { from: body[0], to: snout + inward }, goal = start + @sway * seconds
+
+  // The head gives way under a load that's high above it, or that could be wedged in a corner.
+  shortfall = distance(load.cloud, body[0]) - distance(goal, swing.to)
+  if goal.y < snout.y and shortfall > 0.0 {
+    swing.to += (snout - goal).normalize_or_zero() * (shortfall * ramp(air.y - goal.y, 150, 300))
+  }
+
+  // A load that meets the river or a side of the window slides along it, and then stops the head.
+  var back = origin
+  for _ in 0..4 {
+    turn = turn_between(load.cloud - body[0], goal - swing.to)
+    swing.turn = direction(turn.clamp(-fastest_spin * seconds, fastest_spin * seconds))
+    back = way_back(load, water, swing, air)
+    goal = swing.carry(load.cloud) + back
+  }
+
+  swing.to += back
+  @sway = (goal - start) / seconds
+  swing
+}
+
+// How far to move the cloud after a swing, for all of it to be in the air.
+fn way_back(load: Load, water: Water, swing: Swing, air: Point) -> Point {
+  var forward = origin, backward = origin
+  for index in load.caught {
+    form = water.puffs[index].form
+    spot = swing.carry(form.position)
+    forward = forward.max(origin + form.radius - spot)
+    backward = backward.min(air - form.radius - spot)
+  }
+
+  forward + backward
+}
+
+// The neck bends, the tail trails and the body slips, but none of them if that would change a
+// catch.
+fn Knot.loosen(
+  edit self,
+  edit dragon: Dragon,
+  water: Water,
+  before: [Point],
+  pearl: Point,
+  surface: F64,
+  seconds: F64,
+) {
+  spots = water.spots()
+  nooses = loops.find(dragon.body())
+  held = grips.find(nooses, spots)
+  if held.is_empty() { return }
+  load = Load.of(nooses, held, water)
+  center = plane.middle(dragon.body()[load.first..=load.last])
+
+  @try_pose(edit dragon, with_neck(dragon, load, center, pearl, seconds), held, spots)
+  @try_pose(edit dragon, with_tail(dragon, before, load, center, surface, seconds), held, spots)
+  @since_slip += seconds
+  if @since_slip >= seconds_per_slip and slipped(dragon.body(), load) is some(body) {
+    @since_slip = 0
+    @try_pose(edit dragon, body, held, spots)
+  }
+}
+
+fn Knot.try_pose(self, edit dragon: Dragon, body: [Point], held: [Grip], spots: [Point]) {
+  after = grips.find(loops.find(body), spots)
+  is_kept = held.all(grip => after.any(other => @keeps(grip, other)))
+  if is_kept and after.size == held.size { dragon.lay(body) }
+}
+
+// A small change of room is measured from when it was tied, so that they can't add up.
+fn Knot.keeps(self, before: Grip, after: Grip) -> Bool {
+  room = after.noose.room
+  after.caught == before.caught
+    and after.coils == before.coils
+    and (room == before.noose.room or @rooms.any(tied => 25 * (room - tied).abs() <= tied))
+}
+
+// Each joint takes the place of its neighbor, which leaves the loops just as they were. This is
+// none if the neck needs no more or less.
+fn slipped(body: [Point], load: Load) -> List<Point>? {
+  last = joint_count - 1
+  if load.first > neck_joints + 1 { return body[1..] + [body[last] * 2.0 - body[last - 1]] }
+  if load.first >= neck_joints or last - load.last <= least_tail_joints { return none }
+  [body[0] * 2.0 - body[1]] + body[..last]
+}
+
+// The neck reaches out from the load, and leans toward a pearl that's getting away.
+fn with_neck(dragon: Dragon, load: Load, center: Point, pearl: Point, seconds: F64) -> List<Point> {
+  body = dragon.body()
+  end = body[..=load.first + 1].reversed()
+  to_pearl = (pearl - dragon.snout()).normalize_or_zero()
+  eagerness = ramp(distance(pearl, dragon.snout()), 32, 70)
+  neck = bent(end, (index, root, way) => {
+    outward = (root - center).normalize_or_zero()
+    lean = outward.cross(to_pearl) * eagerness * ramp(F64(index), 3, F64(neck_joints))
+    wanted = outward.rotate(direction(lean))
+    way.rotate(direction(turn_between(way, wanted) * easing.share(seconds, 0.16)))
+  })
+
+  neck.reversed() + body[load.first + 2..]
+}
+
+// Each joint of the tail stays near where it was, but ripples, sinks and floats on the river.
+fn with_tail(
+  dragon: Dragon,
+  before: [Point],
+  load: Load,
+  center: Point,
+  surface: F64,
+  seconds: F64,
+) -> List<Point> {
+  body = dragon.body()
+  start = load.last - 1
+  side = 1.0.copysign((body[start] - center).cross(body[start + 1] - body[start]))
+  head = distance(body[0], center)
+  tail = bent(body[start..], (index, root, way) => {
+    was = before[start + index]
+    link = was - before[start + index - 1]
+    ripple = way.perpendicular() * ((F64(index) * 0.2 - dragon.age * 3.2).sin() * 45.0)
+    sinking = point(0, 50.0 - 250.0 * ramp(was.y, surface - 50.0, surface + 30.0))
+
+    // Aiming a few joints further on keeps it from zigzagging.
+    trailing = was + link * 3.0 + (ripple + sinking) * seconds - root
+
+    // It never turns back to the load, and it leans away from the neck until it's past the head.
+    // One that was tied in some other way is brought round gently.
+    outward = (root - center).normalize_or_zero()
+    (lean, give) = (turn_between(outward, way) * side, 4.0 * seconds)
+    least = easing.mix(0.6, -widest_lean, ramp(distance(root, center), head, head + 150.0))
+    allowed = (turn_between(outward, trailing) * side).clamp(
+      min(least, lean + give),
+      max(widest_lean, lean - give),
+    )
+    outward.rotate(direction(allowed * side))
+  })
+
+  body[..start] + tail
+}
+
+// Lays out a loose end again, from its first two joints, which stay put. `aim` is given a joint's
+// number, the new place of the one before it and the way that it pointed, and returns its new way.
+fn bent(end: [Point], aim: fn(Int, Point, Point) -> Point) -> List<Point> {
+  var joints: List<Point> = [end[0], end[1]]
+  for index in 2..end.size {
+    (root, link) = (joints[index - 1], end[index] - end[index - 1])
+    onward = (root - joints[index - 2]).normalize_or_zero()
+
+    // A sharper bend that's already there straightens out over some steps.
+    sharpest = max(sharpest_bend, 0.95 * turn_between(end[index - 1] - end[index - 2], link).abs())
+    bend = turn_between(onward, aim(index, root, link.normalize_or_zero()))
+    joints.push(root + onward.rotate(direction(bend.clamp(-sharpest, sharpest))) * link.length())
+  }
+
+  joints
+}

@@ -1,0 +1,221 @@
+import math { tau }
+import random
+import ./player { Player }
+import ./sky { Sky, cloud_count }
+import ./world { World }
+
+fn tied_after(laps: F64, seed: Int = 1, frame_rate: Int = 60) -> Player {
+  var player = Player(seed: seed, frame_rate: frame_rate)
+  player.circle_top_cloud(laps)
+  player.world.toggle_knot()
+  expect player.world.is_tied()
+  player
+}
+
+fn mark_of(player: Player) -> F64 { player.world.marks()[0] / player.scale() }
+
+// Leads the pearl level at height `y`, until the mark rests at `x`.
+fn carry_to(edit player: Player, x: F64, y: F64) {
+  player.move_to(3, x, y)
+  for _ in 0..2 {
+    player.wait(2.5)
+    player.move_to(0.3, (player.at.x + x - mark_of(player)).clamp(0.0, player.window.x), y)
+  }
+
+  player.wait(1)
+}
+
+// What a grip held when it was tied. A puff is known by its quirk, since its number can change.
+data Catch { quirks: List<F64>, coils: Int, room: Int }
+
+fn catches(world: World) -> List<Catch> {
+  world.grips.map(grip => Catch {
+    quirks: grip.caught.map(index => world.water.puffs[index].form.quirk),
+    coils: grip.coils,
+    room: grip.noose.room,
+  })
+}
+
+fn Catch.is_kept_in(self, world: World) -> Bool {
+  forms = world.water.puffs.map(puff => puff.form).filter(form => @quirks.has(form.quirk))
+  is_in_air = forms.all(form => {
+    0.0 < form.position.x < world.sky.width and 0.0 < form.position.y < world.surface()
+  })
+
+  coils =
+    forms.map(form => world.loops.map(noose => noose.turns_around(form.position)).max() else 0)
+  has_room = forms.all(form => {
+    noose = world.loops.first_where(noose => noose.winds_around(form.position)) else return false
+    10 * (noose.room - @room).abs() <= @room
+  })
+
+  world.is_tied() and is_in_air and has_room and coils.max() == @coils
+}
+
+// Moves the pointer along a line, and checks each catch on every frame.
+fn whip(edit player: Player, held: [Catch], seconds: F64, goal: Point) {
+  (start, frames) = (player.at, (seconds * F64(player.frame_rate)).ceil().to_int_clamped())
+  for frame in 1..=frames {
+    player.move(0.001, _ => start.mix(goal, F64(frame) / F64(frames)))
+    expect held.all(one => one.is_kept_in(player.world))
+  }
+}
+
+test "nothing is tied while no cloud is caught" {
+  var player = Player()
+  player.circle_top_cloud(0.7)
+  player.world.toggle_knot()
+  expect not player.world.is_tied() and player.world.marks().is_empty()
+}
+
+test "the top cloud is carried dry to the left terrace, at any height, and wrung there" {
+  set_time_limit(3m)
+  var player = tied_after(1.3, seed: each(1, 2), frame_rate: each(20, 60))
+  held = catches(player.world)
+  carry_to(edit player, 320, each(60.0, 160.0, 300.0))
+  expect mark_of(player).is_near(320, 8)
+  expect held.all(one => one.is_kept_in(player.world)) and player.world.wrung == 0
+
+  player.world.toggle_knot()
+  player.move_to(1, 60, 600)
+  player.wait_for_last_drop()
+  expect player.landings.size > 100 and 2 * player.counts()[0] >= player.landings.size
+}
+
+test "the rain lands around the mark, from high in a tall window too" {
+  set_time_limit(2m)
+  var player = tied_after(1.3)
+  player.resize(each(1280, 390), 800)
+  carry_to(edit player, 0.6 * player.window.x, 40)
+  mark = mark_of(player)
+  player.world.toggle_knot()
+  player.move_to(1, each(0.0, player.window.x), 40)
+  player.wait_for_last_drop()
+  expect player.landings.sorted()[player.landings.size / 2].is_near(mark, 25.0 / player.scale())
+}
+
+test "a double coil that's whipped about keeps its coils, its room and its cloud" {
+  set_time_limit(2m)
+  var player = tied_after(2.2, frame_rate: each(10, 60, 144))
+  held = catches(player.world)
+  expect held.map(one => one.coils) == [2]
+  for goal in [point(1200, 100), point(80, 100), point(640, 780)] {
+    whip(edit player, held, 0.5, goal)
+  }
+
+  whip(edit player, held, 2, player.at)
+}
+
+// Circles any cloud with an unsteady hand, in any window, and may pull a little.
+fn after_scribble(edit rng: random.Rng) -> Player {
+  var player = Player(frame_rate: [20, 50, 120][rng.below(3)])
+  (width, height) = [(1280, 800), (390, 800), (844, 390)][rng.below(3)]
+  player.resize(width, height)
+  center = player.world.sky.home(rng.below(cloud_count), 2) / player.scale()
+  radius = (120.0 + rng.float() * 100.0) / player.scale()
+  (start, wobble) = (rng.float() * tau, rng.float() * 0.25)
+  laps = (1.2 + rng.float() * 1.7) * (if rng.chance(0.5) { 1.0 } else { -1.0 })
+  entry = center + direction(start) * radius
+  player.move_to(0.6, entry.x, entry.y)
+  player.move(laps.abs() * 1.3, part => {
+    center + direction(start + part * laps * tau) * (radius * (1.0 + wobble * (part * 9.0).sin()))
+  })
+
+  if rng.chance(0.4) {
+    player.move_to(0.5, rng.float() * F64(width), rng.float() * F64(height))
+  }
+
+  player
+}
+
+test "any tangle that's tied keeps its catches, however it's whipped and the window is resized" {
+  set_time_limit(5m)
+  var rng = random.new(each(0..30))
+  var player = after_scribble(edit rng)
+  player.world.toggle_knot()
+  held = catches(player.world)
+  for leg in 0..5 {
+    if leg == 3 { player.resize(800, 800) }
+    whip(
+      edit player,
+      held,
+      0.1 + 0.7 * rng.float(),
+      point(rng.float(), rng.float()) * player.window,
+    )
+  }
+}
+
+test "a load can be brought over the outermost terraces, in any window" {
+  set_time_limit(3m)
+  var player = tied_after(each(1.3, 2.2), frame_rate: 50)
+  (width, height) = each((1280, 800), (390, 800), (844, 390))
+  player.resize(width, height)
+  for percent in [18.0, 80.0] {
+    carry_to(edit player, percent / 100.0 * F64(width), 0.15 * F64(height))
+    across = 100.0 * mark_of(player) / F64(width)
+    expect across.is_near(percent, player.world.sky.terrace_reach() / 2.0)
+  }
+}
+
+fn cloud_of(player: Player) -> Point {
+  (player.world.load() else panic("it isn't tied")).cloud / player.scale()
+}
+
+test "the load lags behind the head, swings past it, and comes to hang below it" {
+  var player = tied_after(1.3)
+  player.move_to(0.5, 500, 100)
+  player.wait(4)
+  player.move_to(0.5, 800, 100)
+  expect cloud_of(player).x < 720.0
+
+  var farthest = 0.0
+  for _ in 0..50 {
+    player.wait(0.1)
+    farthest = max(farthest, cloud_of(player).x)
+  }
+
+  expect farthest > 830.0 and cloud_of(player).x.is_near(800, 10) and cloud_of(player).y > 300.0
+}
+
+test "a towed loop catches the puffs that it sweeps up, and rains as it goes once it's too small" {
+  var player = tied_after(1.3)
+  player.move_to(1.5, 1000, 120)
+  player.wait(1)
+  expect player.world.grips[0].caught.size > 14 and player.world.wrung == 0
+
+  player.move_to(0.6, 100, 300)
+  player.wait(0.5)
+  expect player.world.is_tied() and player.world.wrung > 0
+}
+
+test "puffs that were carried off drift home once they're freed" {
+  set_time_limit(2m)
+  var player = tied_after(1.3, frame_rate: 50)
+  [held] = catches(player.world) else panic("expected one grip")
+  carry_to(edit player, 320, 160)
+  player.world.toggle_knot()
+  for (x, y) in [(1200.0, 50.0), (1200.0, 700.0), (50.0, 700.0)] { player.move_to(1, x, y) }
+  player.wait(32)
+
+  home = player.world.sky.home(2, player.world.time)
+  own = player.world.water.puffs.filter(puff => held.quirks.has(puff.form.quirk))
+  expect not own.is_empty() and own.all(puff => distance(puff.form.position, home) < 200.0)
+}
+
+test "a head that's led under its load doesn't wedge it in a corner" {
+  var player = tied_after(1.3)
+  player.resize(390, 800)
+  for (x, y) in [(200.0, 780.0), (100.0, 500.0), (60.0, 60.0)] { player.move_to(0.3, x, y) }
+  player.wait(4)
+  expect cloud_of(player).y > 150.0
+}
+
+test "a puff that's swept up against the side of the window doesn't fling the load" {
+  var player = tied_after(1.3, frame_rate: 50)
+  player.resize(390, 800)
+  player.move_to(3, 70, 120)
+  for _ in 0..20 {
+    player.wait(0.2)
+    expect cloud_of(player).x < 130.0
+  }
+}
