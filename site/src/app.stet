@@ -35,7 +35,7 @@ var shows_help = false
 live hint = if play.is_paused {
   "Paused. Press the sky to go on."
 } else if play.is_piloted {
-  "Loop a cloud and pull tight. Press the sky to take the pearl."
+  "Wring clouds over the terraces. Press the sky to take the pearl."
 } else {
   play.advice.words()
 }

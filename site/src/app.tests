@@ -385,7 +385,7 @@ test "the pearl can be handed back to the dragon, by button or key" {
   tab.click(button)
   tab.point_at(css("#sky"), 300, 300)
   expect tab.attribute(button, "aria-pressed") == "true"
-  expect hint_in(tab) == "Loop a cloud and pull tight. Press the sky to take the pearl."
+  expect hint_in(tab) == "Wring clouds over the terraces. Press the sky to take the pearl."
   tab.press("d")
   expect tab.attribute(button, "aria-pressed") == "false"
 }
@@ -468,6 +468,10 @@ test "the help opens and closes" {
   tab = open_tab("/")
   tab.click("How to play")
   expect tab.is_visible(css("dialog"))
+  for words in ["Tie a knot", "rice terrace", "Tie or untie the knot"] {
+    expect tab.has_text(css("dialog"), words)
+  }
+
   tab.click("Back to the sky")
   expect not tab.is_visible(css("dialog"))
   tab.press("?")

@@ -48,11 +48,13 @@ pub fn toggle_pause() { @is_paused = not @is_paused }
 pub fn toggle_pilot() {
   @reins.toggle_pilot()
   @is_paused = false
-  if @is_piloted and @world.is_tied() { @world.toggle_knot() }
+  if @is_piloted and @world.is_tied() { toggle_knot() }
 }
 
 pub fn toggle_knot() {
-  if not @is_paused { @world.toggle_knot() }
+  if @is_paused { return }
+  @world.toggle_knot()
+  @advice = Advice.of(@world)
 }
 
 pub fn release_all() { @reins.release_all() }

@@ -1,4 +1,5 @@
 import ./pilot { Pilot }
+import ./player { Player }
 import ./sky { Sky }
 
 test "the advice follows a cloud from its catch to its last drop" {
@@ -12,4 +13,15 @@ test "the advice follows a cloud from its catch to its last drop" {
   }
 
   expect heard == [:no_catch, :loose, :raining(1), :spent]
+}
+
+test "the advice says when a tied cloud is over a terrace" {
+  var player = Player()
+  player.circle_top_cloud(1.3)
+  player.world.toggle_knot()
+  for (x, advice) in [(480.0, Advice.tied), (320.0, :aimed)] {
+    player.move_to(1, x, 160)
+    player.wait(3)
+    expect Advice.of(player.world) == advice
+  }
 }

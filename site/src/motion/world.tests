@@ -1,6 +1,7 @@
 import math { tau }
 import ../rules/plane { distance }
 import ../rules/shapes
+import ./advice { Advice }
 import ./scenery { Scenery }
 
 const frame = 1.0 / 60.0
@@ -426,7 +427,7 @@ test "a harvest sends up lanterns once, and five seconds later there are new ter
   }
 
   world.advance(4.95, world.pearl)
-  expect world.counts() == [300, 300, 300]
+  expect world.counts() == [300, 300, 300] and Advice.of(world) == :harvest
   world.advance(0.05, world.pearl)
   expect world.counts() == [0, 0, 0] and world.bank.harvests == 1
   expect world.bank.terraces.map(terrace => terrace.middle) == [18, 40, 64]
