@@ -69,7 +69,7 @@ view Page() {
       on.pointerdown={play.press(event)}
       on.pointermove={play.follow(event)}
       on.pointerup={play.lift(event)}
-      on.pointercancel={play.lift(event)}
+      on.pointercancel={play.let_go(event)}
     ></canvas>
     <header>
       <h1>"The Cloud Wringer"</h1>

@@ -5,8 +5,10 @@ import ./motion/advice { Advice }
 import ./motion/reins { Arrow, Reins }
 import ./motion/scenery { Scenery }
 import ./motion/sky { Sky }
+import ./motion/taps { Tap, Touch }
 import ./motion/world { World }
 import ./paint/scene { Canvases }
+import ./rules/plane { point }
 import ./sound
 
 // A hidden tab gets no frames, so a longer gap than this counts as this many seconds.
@@ -15,6 +17,7 @@ const longest_frame = 0.1
 var world = World(Sky.for_window(viewport.width, viewport.height), Random.below(1_000_000))
 var scenery = Scenery()
 var reins = Reins()
+var tap: Tap? = none
 var pixel_ratio = window.device_pixel_ratio
 pub var is_paused = false
 pub var advice = Advice.no_catch
@@ -48,6 +51,7 @@ pub fn toggle_pause() { @is_paused = not @is_paused }
 pub fn toggle_pilot() {
   @reins.toggle_pilot()
   @is_paused = false
+  @tap = none
   if @is_piloted and @world.is_tied() { toggle_knot() }
 }
 
@@ -57,18 +61,39 @@ pub fn toggle_knot() {
   @advice = Advice.of(@world)
 }
 
-pub fn release_all() { @reins.release_all() }
+pub fn release_all() {
+  @reins.release_all()
+  @tap = none
+}
 
 pub fn press(event: PointerEvent) {
+  // A press that takes the pearl or ends a pause does nothing more.
+  may_tap = event.button == 0 and not @is_paused and not @is_piloted
   @is_paused = false
   @reins.press(event.x / event.width, event.y / event.height, finger_of(event))
+  if not @reins.is_held_by(finger_of(event)) { return }
+  pearl = @world.pearl * (event.width / @world.sky.width)
+  @tap = if may_tap { Tap.on(pearl, touch_of(event)) } else { none }
 }
 
 pub fn follow(event: PointerEvent) {
   @reins.move(event.x / event.width, event.y / event.height, finger_of(event))
+  if edit @tap is some(begun) { begun.follow(touch_of(event)) }
 }
 
-pub fn lift(event: PointerEvent) { @reins.lift(finger_of(event)) }
+pub fn lift(event: PointerEvent) {
+  if @tap is some(begun) and begun.ends_at(touch_of(event)) { toggle_knot() }
+  let_go(event)
+}
+
+pub fn let_go(event: PointerEvent) {
+  if @reins.is_held_by(finger_of(event)) { @tap = none }
+  @reins.lift(finger_of(event))
+}
+
+fn touch_of(event: PointerEvent) -> Touch {
+  Touch { spot: point(event.x, event.y), finger: finger_of(event), time: event.time_stamp / 1000.0 }
+}
 
 fn finger_of(event: PointerEvent) -> Int? {
   if event.touch { event.id } else { none }

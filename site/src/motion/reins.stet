@@ -38,6 +38,8 @@ pub fn Reins.press(edit self, across: F64, down: F64, finger: Int?) {
   if @finger == finger { @leader = :pointer(across, down) }
 }
 
+pub fn Reins.is_held_by(self, finger: Int?) -> Bool { @finger == finger }
+
 // A move doesn't, or the pilot would stop as the mouse left the button that started it.
 pub fn Reins.move(edit self, across: F64, down: F64, finger: Int?) {
   if not @is_piloted() { @press(across, down, finger) }
