@@ -1,5 +1,5 @@
 // These tie and untie the knot on the page.
-import test_tabs { BrowserTab, css, wait }
+import test_tabs { BrowserTab, TestColor, css, wait }
 import ./tallies { circle_top_cloud, click_at, glide, open_calm_sky, tallies }
 
 with test_tabs
@@ -15,6 +15,32 @@ fn rain(tab: BrowserTab) -> Text { tab.texts(css(".rain dd"))[0] }
 fn catch_top_cloud(tab: BrowserTab) -> (F64, F64) {
   click_at(tab, 800, 550)
   circle_top_cloud(1.3, (x, y) => tab.point_at(css("#sky"), x, y))
+}
+
+// How many of every fourth pixel along a level line are the gold of the cord and the mark.
+fn gold_along(tab: BrowserTab, from: Int, to: Int, y: F64) -> Int {
+  var count = 0
+  for x in from..to by 4 {
+    color = tab.color_at(css("#sky"), F64(x), y)
+    count += Int(color == TestColor { r: 255, g: 200, b: 87, a: 255 })
+  }
+
+  count
+}
+
+test "the knot shows under the head and its mark on the bank, until it's untied" {
+  set_time_limit(3m)
+  tab = open_calm_sky()
+  at = catch_top_cloud(tab)
+  tab.press("c")
+  glide(at, (480, 130), 0.3, (x, y) => tab.point_at(css("#sky"), x, y))
+  wait(3s)
+  expect gold_along(tab, 400, 520, 305) >= 5
+  expect gold_along(tab, 440, 510, 668) >= 3 and gold_along(tab, 240, 420, 668) == 0
+
+  tab.press("c")
+  wait(100ms)
+  expect gold_along(tab, 400, 520, 305) <= 1 and gold_along(tab, 440, 510, 668) == 0
 }
 
 test "a click and C tie nothing while no cloud is caught" {

@@ -54,16 +54,20 @@ pub fn draw(pen: Pen, dragon: Dragon, flutter: Flutter) {
 }
 
 fn rib_at(dragon: Dragon, index: Int) -> Rib {
-  along = F64(index) / F64(joint_count)
   tailward = spine.tangent(dragon.joints, index)
   Rib {
     index,
     center: dragon.joints[index].position,
     tailward,
     up: point(-tailward.y, tailward.x),
-    radius: mix(13, 16.5, ramp(along, 0.03, 0.12)) * mix(1, 0.2, ramp(along, 0.25, 1).pow(2.2)),
+    radius: radius_at(index),
     roll: dragon.rolls[index],
   }
+}
+
+pub fn radius_at(index: Int) -> F64 {
+  along = F64(index) / F64(joint_count)
+  mix(13, 16.5, ramp(along, 0.03, 0.12)) * mix(1, 0.2, ramp(along, 0.25, 1).pow(2.2))
 }
 
 fn draw_piece(pen: Pen, ribs: [Rib], flutter: Flutter) {

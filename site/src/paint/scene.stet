@@ -7,6 +7,7 @@ import ./body { Flutter }
 import ./brush { Pen }
 import ./clouds
 import ./head
+import ./knots
 import ./landscape
 import ./paddies
 import ./river
@@ -61,6 +62,7 @@ fn Canvases.draw_river(self, world: World, scenery: Scenery) {
 fn Canvases.draw_air(self, world: World, scenery: Scenery) {
   (pen, time) = (@front, world.time)
   flutter = Flutter(world.dragon, time)
+  knots.draw_beams(pen, world)
   for grip in world.grips { clouds.draw_grip(pen, grip) }
   clouds.draw(pen, world.water.puffs, time)
   for lantern in scenery.lanterns {
@@ -71,6 +73,8 @@ fn Canvases.draw_air(self, world: World, scenery: Scenery) {
   clouds.draw_rain(pen, world.water.rain)
   clouds.draw_spill(pen, world.water.puffs, time)
   if scenery.bolt is some(bolt) { wonders.draw_bolt(pen, bolt, time) }
+  knots.draw_knot(pen, world)
+  knots.draw_marks(pen, world)
   head.draw(pen, world.dragon, flutter)
   veils.draw(pen, world.sky, world.pearl)
   head.draw_pearl(pen, world.pearl, time)
