@@ -1,6 +1,6 @@
 // These read the terraces back from the page.
 import math { tau }
-import test_tabs { BrowserTab, TestColor, css, open_blank_tab, wait }
+import test_tabs { BrowserTab, TestColor, becomes_true, css, open_blank_tab, wait }
 
 with test_tabs
 
@@ -57,7 +57,7 @@ fn is_green(color: TestColor) -> Bool {
   color.a == 255 and color.g > color.r + 10 and color.b < 150
 }
 
-fn is_gold(color: TestColor) -> Bool { color.r > 240 and color.g > 195 and color.b < 130 }
+fn is_gold(color: TestColor) -> Bool { color.r > 215 and color.g > 170 and color.b < 110 }
 
 // How many of 60 places on a terrace have a color that's wanted.
 fn count_on(tab: BrowserTab, terrace: Int, is_wanted: fn(TestColor) -> Bool) -> Int {
@@ -125,5 +125,60 @@ test "in any window the terraces are above the river and the ledger, and their c
     expect foot <= 0.855 * F64(height) and foot <= tab.bounding_box(css("footer")).y - 5.0
     expect counts[index].y + counts[index].height + 5.0 <= box.y
     expect index == 0 or not counts[index].overlaps(counts[index - 1])
+  }
+}
+
+fn harvests(tab: BrowserTab) -> Text { tab.texts(css("#harvests"))[0] }
+
+fn is_lantern(color: TestColor) -> Bool {
+  color.a == 255 and color.r == 255 and 120 < color.g < 135 and 65 < color.b < 85
+}
+
+// How many places in a band of the sky have the color of a lantern's paper.
+fn lanterns_between(tab: BrowserTab, top: Int, bottom: Int) -> Int {
+  var count = 0
+  for box in tab.bounding_boxes(css("#terraces li")) {
+    for across in 0..15 {
+      for y in top..bottom by 4 {
+        count += Int(is_lantern(tab.color_at(css("#sky"), box.x + F64(across) * 4.0, F64(y))))
+      }
+    }
+  }
+
+  count
+}
+
+test "left alone, the dragon brings a harvest, which waits out a pause and gives way to new terraces" {
+  set_time_limit(10m)
+
+  // A small window is quicker to paint.
+  tab = open_blank_tab()
+  tab.resize(480, 400)
+  tab.set_frame_rate(10)
+  tab.visit("/")
+  expect becomes_true(1m, () => tallies(tab)[0] > 100)
+  expect lanterns_between(tab, 200, 270) == 0
+  expect becomes_true(2m, () => harvests(tab) == "1 harvest")
+
+  wait(3s)
+  tab.press("p")
+  wait(10s)
+  expect tallies(tab) == [300, 300, 300] and harvests(tab) == "1 harvest"
+  expect lanterns_between(tab, 200, 270) > 0
+
+  // The dragon may be in front of one.
+  expect [0, 1, 2].count(terrace => count_on(tab, terrace, is_gold) > 15) >= 2
+
+  // This stops the dragon too, though the rain that it has begun may reach the new terraces.
+  tab.press("d")
+  wait(1500ms)
+  expect tallies(tab) == [300, 300, 300]
+  wait(900ms)
+  expect tallies(tab).all(drops => drops < 100) and harvests(tab) == "1 harvest"
+
+  tab.resize(390, 800)
+  wait(200ms)
+  for index, box in tab.bounding_boxes(css("#terraces li")) {
+    expect (box.x + 39.0).is_near([70.2, 156.0, 249.6][index], 0.1) and box.width.is_near(78, 0.1)
   }
 }

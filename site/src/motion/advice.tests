@@ -1,15 +1,15 @@
-import ./pilot { Pilot }
+import ../rules/plane { direction, point }
 import ./player { Player }
-import ./sky { Sky }
 
 test "the advice follows a cloud from its catch to its last drop" {
-  var world = World(Sky.for_window(1280, 800), 1), pilot = Pilot()
-  var heard = List<Advice>()
+  var player = Player(), heard = List<Advice>()
+  player.circle_top_cloud(1)
 
-  // This ends before fresh mist rises into the loop, and starts another shower.
-  for step in 0..480 {
-    world.advance(0.02, if step < 220 { pilot.fly(world, 0.02) } else { world.pearl })
-    if heard.last() != Advice.of(world) { heard.push(Advice.of(world)) }
+  // It finishes the loop and pulls away, and this ends before fresh mist rises into the loop.
+  for step in 1..=400 {
+    on_circle = point(650, 210) + direction(1.57 + 0.065 * F64(min(step, 30))) * 160.0
+    player.move(0.01, _ => on_circle + point(9, -1) * F64((step - 30).clamp(0, 60)))
+    if heard.last() != Advice.of(player.world) { heard.push(Advice.of(player.world)) }
   }
 
   expect heard == [:no_catch, :loose, :raining(1), :spent]

@@ -61,6 +61,10 @@ pub fn Reins.release_all(edit self) {
   @finger = none
 }
 
+pub fn Reins.reaches_for_knot(self, world: World) -> Bool {
+  @leader is :pilot(pilot) and pilot.reaches_for_knot(world)
+}
+
 // Returns where the pearl should be after `seconds`.
 pub fn Reins.lead(edit self, world: World, seconds: F64) -> Point {
   match edit @leader {

@@ -72,23 +72,31 @@ fn Scenery.splash(edit self, x: F64, world: World) {
   @splashes += 1
   if @splashes % splashes_per_leap == 0 {
     way = if @rng.chance(0.5) { 1.0 } else { -1.0 }
-    @leaps.push(Leap { x: open_water_near(x, world), way, start: world.time })
+    place = open_water_near(x, world) else return
+    @leaps.push(Leap { x: place, way, start: world.time })
   }
 }
 
 // Where a carp can be seen: clear of the rain above all, then of the dragon, and then near a
-// splash.
-fn open_water_near(splash: F64, world: World) -> F64 {
+// splash. There's none if a towed cloud has spread its rain all across the river.
+fn open_water_near(splash: F64, world: World) -> F64? {
   body = world.dragon.body()
+
+  // Rain from a cloud that has been carried low is still flying sideways as it nears the river.
+  wet = world.water.rain.flat_map(drop => [
+    drop.position.x,
+    drop.position.x + drop.velocity.x * 0.4,
+  ])
   places = List.filled_by(101, i => mix(leap_room, world.sky.width - leap_room, F64(i) / 100.0))
   best = places.max_by(x => {
     top = point(x, world.surface() - leap_height)
-    to_rain = world.water.rain.map(drop => (drop.position.x - x).abs()).min() else leap_room
+    to_rain = wet.map(across => (across - x).abs()).min() else leap_room
     to_dragon = body.map(joint => distance(joint, top)).min() else leap_room
     10.0 * min(to_rain, leap_room) + 4.0 * min(to_dragon, 50.0) - (x - splash).abs()
   })
 
-  best else panic("there are no places")
+  place = best else panic("there are no places")
+  if wet.any(across => (across - place).abs() < 0.8 * leap_room) { none } else { place }
 }
 
 fn Scenery.celebrate(edit self, world: World) {

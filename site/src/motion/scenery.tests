@@ -1,4 +1,4 @@
-import ./pilot { Pilot }
+import ./pilot { Pilot, show }
 import ./sky { Sky }
 
 test "a lotus opens at each mark, and the rainbow waits for the last" {
@@ -20,8 +20,8 @@ test "a lotus is news only once, and closes when the river falls" {
 test "every drop that lands makes one splash, and only a double coil makes thunder" {
   var world = World(Sky.for_window(390, 800), 3), pilot = Pilot(), scenery = Scenery()
   var news = List<Happening>()
-  for _ in 0..700 {
-    world.advance(0.02, pilot.fly(world, 0.02))
+  for _ in 0..1200 {
+    show(edit pilot, edit world, 0.02)
     latest = scenery.follow(world, 0.02)
     if latest.has(:thunder) { expect world.grips.any(grip => grip.coils > 1) }
     news.append(latest)
@@ -38,11 +38,13 @@ test "in any window, each carp tops its leap in view, near the shower and clear 
   var world = World(Sky.for_window(width, height), each(1, 2)), pilot = Pilot(), scenery = Scenery()
   var leaps = 0
   for _ in 0..1500 {
-    world.advance(0.02, pilot.fly(world, 0.02))
+    show(edit pilot, edit world, 0.02)
     _ = scenery.follow(world, 0.02)
     for leap in scenery.leaps {
       if leap.start == world.time {
-        expect world.splashes.any(drop => (drop.position.x - leap.x).abs() < 400.0)
+        // A cloud that rains as it's towed makes a wide shower, which may reach far from a splash.
+        shower = world.splashes + world.water.rain
+        expect shower.any(drop => (drop.position.x - leap.x).abs() < 400.0)
         leaps += 1
       }
 
