@@ -142,6 +142,7 @@ pub fn World.marks(self) -> List<F64> {
 pub fn World.toggle_knot(edit self) {
   claim @is_tied() == (not old @is_tied() and not @grips.is_empty())
   claim identical(@dragon, old @dragon) and identical(@water, old @water)
+  claim identical(@bank, old @bank)
 
   @knot = if @is_tied() or @grips.is_empty() { none } else { Knot(@grips) }
 }
@@ -154,6 +155,9 @@ pub fn World.advance(edit self, seconds: F64, pearl: Point) {
   claim @water.rain.size + @splashes.size == old @water.rain.size + @wrung - old @wrung
   claim @wrung >= old @wrung
 
+  // Nobody's work is lost: no count falls unless there has been a harvest.
+  claim @bank.has_lost_nothing_of(old @bank)
+
   // It's wrung out only by steps, which are short enough for the dragon's springs.
   claim never uses Water.wring except [World.step]
   claim before World.step(_, length) {
@@ -163,6 +167,8 @@ pub fn World.advance(edit self, seconds: F64, pearl: Point) {
   @splashes.clear()
   steps = (seconds / longest_step).ceil().to_int_clamped()
   for steps_left in reverse 1..=steps {
+    invariant @bank.has_lost_nothing_of(old @bank)
+
     @pearl = @pearl.mix(@sky.nearest_to(pearl), 1.0 / F64(steps_left))
     @step(seconds / F64(steps))
   }
@@ -197,6 +203,7 @@ fn World.step(edit self, seconds: F64) {
 
   // The terraces grow by the rain that has just landed on them, and by nothing else.
   claim @has_watered_since(old self)
+  claim @bank.has_lost_nothing_of(old @bank)
 
   is_beat = has_beat(@time, seconds)
   @stir(seconds, is_beat)
@@ -238,7 +245,7 @@ fn World.stir(edit self, seconds: F64, is_beat: Bool) {
   // It makes no rain, and the river gains only what lands.
   claim @keeps_count_since(old self) and @wrung == old @wrung
   claim @water.river - old @water.river <= @splashes.size - old @splashes.size
-  claim @has_watered_since(old self)
+  claim @has_watered_since(old self) and @bank.has_lost_nothing_of(old @bank)
 
   surface = @surface()
   @time += seconds

@@ -91,6 +91,14 @@ pub spec fn Bank.is_watered_from(self, earlier: Bank, landings: [F64], reach: Re
     and @harvests == earlier.harvests + Int(@is_ripe() and not earlier.is_ripe())
 }
 
+// No harvest is forgotten, and until the next one, terraces that weren't all ripe only grow.
+pub spec fn Bank.has_lost_nothing_of(self, earlier: Bank) -> Bool {
+  @harvests >= earlier.harvests
+    and if not earlier.is_ripe() and @harvests == earlier.harvests {
+      not @is_ripe() and every i, was in earlier.terraces { @terraces[i].drops >= was.drops }
+    }
+}
+
 // The terraces are new, and have had only these drops.
 pub spec fn Bank.is_sown_and_watered(self, landings: [F64], reach: Reach) -> Bool {
   every terrace in @terraces {
