@@ -17,31 +17,31 @@ The dragon flies itself until you press the sky. Then lead its pearl with a mous
 - The strain lingers for a moment after the pearl stops. After a quick circle, that's enough to start rain with no pull away.
 - "There's little to wring in this loop" may show while the last drops fall.
 
-Rain that lands makes ripples, and with every 70 drops a carp leaps beside the shower. As the river rises its lotuses open, and all eight bring a rainbow. Meanwhile mist rises from it, and mends the clouds.
+Rain that lands makes ripples, and with every 70 drops a carp leaps beside the shower, unless the rain leaves no open water. As the river rises its lotuses open, and all eight bring a rainbow. Meanwhile mist rises from it, and mends the clouds.
 
 ### Carrying
 
-While the body holds cloud, click or tap the pearl, or press C, to tie a knot. Do it again to untie it. A drag, a key's repeat, and a press that takes the pearl or ends a pause do neither, and nothing ties or unties during a pause.
+While the body holds cloud, click or tap the pearl, or press C, to tie a knot. Do it again to untie it. A drag, a key's repeat, and a press that takes the pearl or ends a pause do neither, and nothing ties or unties during a pause. A press is a drag once it strays by 12 pixels, or by 40 for a quick click of a mouse that's still moving.
 
 - While it's tied, pulling doesn't tighten the loops that hold cloud. They keep their coils, and their room to within a tenth. The dragon tows them at any speed, and they swing with their weight. They can reach any terrace, and the cloud stays in the window and above the river.
-- You can see the knot on the body, and a mark on the bank shows where the rain would land.
-- Puffs that a towed loop sweeps up are caught too. If it's too small for its vapor, it rains as it travels.
+- The load hangs below the pearl, from a gold knot. The body slips through that until the neck is short. A mark on the bank shows where the rain would land, and loops that are side by side have one each.
+- Puffs that a towed loop sweeps up are caught too. If it's too small for its vapor, it rains as it travels. A loop that's nearly full nudges other puffs aside, so a cloud that's carried gently arrives dry. A hard swing outruns that, and a loop that's been wrung until it's quite full sweeps up all that it meets.
 - Once it's untied, a pull wrings the cloud where it now is. Freed puffs drift home.
 - The knot comes undone when no cloud is left in it, or when you hand the pearl to the dragon.
 - When the dragon flies itself it carries clouds too, doing only what you can, and its rain counts.
 
 ### Terraces
 
-Three rice terraces stand on the far bank, at first at a quarter, a half and three quarters of the width. Each is as wide as an eighth of the window's longer side, or a fifth of its width if that's less. The river and the counts never hide them.
+Three rice terraces stand on the far bank, at first at a quarter, a half and three quarters of the width. Each is as wide as an eighth of the window's longer side, or a fifth of its width if that's less. They stay at the water's edge as the river rises, so neither it nor the counts ever hide them.
 
 - A raindrop waters a terrace if it reaches the river between that terrace's edges, or on one. It joins the river all the same.
 - A terrace grows from bare earth through green to gold, and is ripe at 300 drops. Further drops count for nothing.
-- When all three are ripe there's a harvest, and lanterns rise. After five seconds of play, three bare terraces replace them in new places. Terraces never overlap or leave the window.
+- When all three are ripe there's a harvest, and lanterns rise. After five seconds of play, three bare terraces replace them in new places, of which there are six sets. Terraces never overlap or leave the window.
 - A resize keeps the knot, the counts, and each terrace's share of the way across.
 
 ### The page
 
-The title, the counts, their labels and the advice can be read whatever is behind them. The pearl still follows you there, and wears a ring so that you can find it.
+The title, the counts, their labels, the harvests and the advice can be read whatever is behind them. The pearl still follows you there, and wears a ring so that you can find it.
 
 The buttons at the top hand the pearl back to the dragon (D), pause (P), turn the sound on (S) and show the help (?). A fresh press of an arrow ends a pause and takes the pearl back, but one that's still held does neither. If your device asks for less motion, the dragon hovers and waits for you. On a finer screen the picture sharpens within a second, up to about four million pixels. Nothing is saved, so a reload starts afresh.
 
@@ -64,6 +64,15 @@ The proofs are about the world as plain values, and say nothing of a call that p
 - Proved: when the loops squeeze, it does rain if any that has caught a puff is too small. One whose puffs are all caught by tighter loops doesn't squeeze. A squeeze never wrings out vapor that fits in its loop, or takes from a puff outside it.
 - Only tested: the measuring of the area, which is done in thin strips and can be off by a few drops, and that the loops squeeze about 12 times a second.
 
+**A terrace grows only by rain that lands on it.**
+- Proved: in each step of the world, a terrace gains exactly the drops that reached the river between its edges or on one, up to 300. No drop counts for two. The page can water or clear a terrace only by those steps, and a resize or a knot changes no terrace.
+- Proved: no count falls until there has been a harvest. That's counted once, when the third terrace ripens, and the ripe ones stay until they've been given five seconds. Terraces never overlap or leave the window, whatever its shape.
+- Only tested: a terrace's width, turning a drop's place into a share of the window's width, that those five seconds are seconds of play, that the new places differ from the old, and that the page shows each terrace where it is.
+
+**A knot changes none of those rules.** The claims above hold whether it's tied or not.
+- Proved: there's a knot only while the body holds cloud. Working it ties one if there's a catch and no knot, and otherwise leaves none, and it moves neither the dragon nor any water.
+- Only tested: that tied loops keep their puffs, coils and room, that their cloud stays in the window and above the river, and that a resize keeps the knot. Those are checked on every frame of 30 random tangles that are whipped about. The swing, the mark, reaching the outermost terraces, and which presses work the knot are only tested too.
+
 **Double coils squeeze harder.**
 - Proved: a catch has as many coils as the most turns that any one loop makes around one of its puffs, and it's squeezed with that many. From the same loop and vapor, two coils wring out twice as much in a squeeze as one, and more coils wring out more, up to all that doesn't fit. Around the same vapor, the radius that several coils aim for is at least a quarter less than for one.
 - Only tested: that pulling does draw a loop in, that a double coil ends up tighter than a single one can, and that circling a cloud twice gets more rain than circling once. Those are compared in 180 gestures: each cloud, both directions, three sizes, three speeds, and a wide window and a tall one.
@@ -72,7 +81,7 @@ That a loop around two clouds has no waist or kink, and makes them one mass befo
 
 The motion, the pilot, the advice and the controls are only tested. That includes the body's weight and spring, its hovering, the flutter of its fins, how a squeezed cloud gathers, darkens and bulges, and the rising of mist.
 
-Page tests read pixels of the pearl, the head, the body, the fins, the clouds, the cloud that spills over the coils, the rain, the mist, the river, its ripples, the carp, a lotus, the rainbow and the lightning. test/words.mjs measures the words' contrast in screenshots, with the pearl behind each. The rest of the drawing, such as the legs, the tail and the mountains, was checked by eye. The sound runs in the tests, but nobody has listened to it.
+Page tests read pixels of the pearl, the head, the body, the fins, the clouds, the cloud that spills over the coils, the rain, the mist, the river, its ripples, the carp, a lotus, the rainbow, the lightning, the terraces in each color, the knot, its mark and the lanterns. test/words.mjs measures the words' contrast in screenshots, with the pearl behind each. The rest of the drawing, such as the legs, the tail and the mountains, was checked by eye. The sound runs in the tests, but nobody has listened to it.
 
 ## The code
 
@@ -80,10 +89,10 @@ It's all in site/src.
 
 | | |
 |-|-|
-| rules/ | Crossings, loops, grips and water, with their claims |
-| motion/ | The dragon, the weather and who leads the pearl, as plain values. Start at world.stet, whose claims tie the rules together |
+| rules/ | Crossings, loops, grips, water and terraces, with their claims |
+| motion/ | The dragon, its knot, the weather and who leads the pearl, as plain values. Start at world.stet, whose claims tie the rules together |
 | paint/ | The drawing. Start at scene.stet |
 | play.stet, sound.stet | The page's state, its frames and its sound |
-| app.stet, ledger.stet, help.stet | The views |
+| app.stet, ledger.stet, tallies.stet, help.stet | The views |
 
 The page uses Stet's look, icons, dialog, tooltips and shortcuts. It leaves out toasts, since the advice is one line that's always there and not a run of notices. The arrow keys don't go through shortcuts, which reports a press but not how long a key is held.
