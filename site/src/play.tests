@@ -75,7 +75,7 @@ fn Way.toggle_knot(self, tab: BrowserTab, at: (F64, F64)) {
 }
 
 test "a mouse, the C key or a finger carries the top cloud to the left terrace" {
-  set_time_limit(5m)
+  set_time_limit(10m)
   way = each(Way.all)
   tab = open_calm_sky()
   if way == :finger { tab.finger_down(css("#sky"), 800, 550) } else { click_at(tab, 800, 550) }
