@@ -30,6 +30,18 @@ While the body holds cloud, click or tap the pearl, or press C, to tie a knot. D
 - The knot comes undone when no cloud is left in it, or when you hand the pearl to the dragon.
 - When the dragon flies itself it carries clouds too, doing only what you can, and its rain counts.
 
+### Diving
+
+Lead the dragon into the river, and it makes a splash. It's the same when it flies itself, and with a knot tied or not. It moves just as it would if it were dry.
+
+- Where the body plunges in or bursts out, it throws up spray, which is higher and thicker the faster it goes. A dip that's slower than about a seventh of an ordinary window's width in a second makes only ripples.
+- A stretch that comes out sheds drips, fewer and fewer, and is dry after two and a half seconds of play.
+- Spray and drips fall as rain does, in the same wind, and each makes a small ripple. A pause holds them where they are. With the sound on, a plunge is a soft splash.
+- They aren't rain. They're still counted as the river's, so they change none of the counts, water no terrace and bring no carp.
+- What's below the surface is tinted by the river, but for the pearl.
+- A dragon that hovers throws no spray and gets no wetter, however its tail sways or the river rises. It's hovering from a second and a half after the pearl was last moved or a knot was tied. A hand's tremble isn't a move. A resize throws no spray either.
+- A long thrash makes thinner spray, so that there's never much more to draw than in a downpour.
+
 ### Terraces
 
 Three rice terraces stand on the far bank, at first at a quarter, a half and three quarters of the width. Each is as wide as an eighth of the window's longer side, or a fifth of its width if that's less. They stay at the water's edge as the river rises, so neither it nor the counts ever hide them.
