@@ -2,6 +2,7 @@
 import math { tau }
 import ../rules/plane { Point, point }
 import ./reins { Reins }
+import ./scenery { Happening, Scenery }
 import ./sky { Sky }
 import ./world { World }
 
@@ -10,6 +11,8 @@ pub data Player {
   window: Point,
   frame_rate: Int,
   reins: Reins = Reins(),
+  scenery: Scenery = Scenery(),
+  news: List<Happening> = [],
   at: Point = point(800, 550),
   // How far across each drop was when it landed.
   landings: List<F64> = [],
@@ -32,6 +35,7 @@ pub fn Player.move(edit self, seconds: F64, path: fn(F64) -> Point) {
     @at = path(F64(frame) / F64(frames))
     @reins.move(@at.x / @window.x, @at.y / @window.y, none)
     @world.advance(1.0 / F64(@frame_rate), @reins.lead(@world, 1.0 / F64(@frame_rate)))
+    @news.append(@scenery.follow(@world, 1.0 / F64(@frame_rate)))
     for drop in @world.splashes { @landings.push(drop.position.x / @scale()) }
     expect @world.water.cloud() + @world.water.rain.size + @world.water.river == 2000
   }
@@ -40,6 +44,15 @@ pub fn Player.move(edit self, seconds: F64, path: fn(F64) -> Point) {
 pub fn Player.move_to(edit self, seconds: F64, x: F64, y: F64) {
   start = @at
   @move(seconds, part => start.mix(point(x, y), part))
+}
+
+// The same, but it calls `look` after each frame.
+pub fn Player.watch_to(edit self, seconds: F64, x: F64, y: F64, look: fn(Player)) {
+  (start, frames) = (@at, (seconds * F64(@frame_rate)).round().to_int_clamped())
+  for frame in 1..=frames {
+    @move(0.001, _ => start.mix(point(x, y), F64(frame) / F64(frames)))
+    look(self)
+  }
 }
 
 pub fn Player.wait(edit self, seconds: F64) { @move_to(seconds, @at.x, @at.y) }
@@ -82,4 +95,23 @@ test "a resize keeps the counts, and each terrace's share of the way across" {
   before = copy player.world.bank
   player.resize(390, 800)
   expect player.counts()[1] > 0 and player.world.bank == before
+}
+
+// The totals were recorded before the dragon could get wet. A change to how it moves changes them.
+test "through a plunge and a climb, the body is where it was before there was any spray" {
+  var player = Player(), total = point(0, 0)
+  for (seconds, goal, recorded) in [
+    (1.0, point(800, 200), point(523_708.284, 5_879_868.751)),
+    (3.0, point(800, 200), point(7_490_964.78, 23_281_231.353)),
+    (0.3, point(800, 780), point(8_467_378.726, 24_949_192.616)),
+    (1.0, point(800, 780), point(13_320_257.258, 30_716_195.146)),
+    (0.6, point(1200, 100), point(16_761_879.597, 34_305_734.586)),
+    (3.0, point(1200, 100), point(39_641_232.002, 50_573_694.149)),
+  ] {
+    player.watch_to(seconds, goal.x, goal.y, now => {
+      for joint in now.world.dragon.body() { total += joint }
+    })
+
+    expect plane.distance(total, recorded) < 0.01
+  }
 }
