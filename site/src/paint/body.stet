@@ -4,7 +4,7 @@ import ../motion/dragon { Dragon, joint_count }
 import ../motion/easing { mix, ramp }
 import ../motion/spine
 import ../rules/plane { Point, direction, point }
-import ./brush { Pen }
+import ./brush { Layer, Pen }
 
 pub const red = "#e2432e"
 pub const ink = "#5c1519"
@@ -19,6 +19,10 @@ pub const neck = 4
 // The body is drawn from the tail in pieces of this many joints, so that wherever it crosses
 // itself, the strand nearer the head lies on top.
 const piece_size = 8
+
+// No part of the head or the tail is further than this from a joint, and no fin or leg than that.
+pub const longest_lock = 130.0
+const longest_limb = 65.0
 
 const hips = [16, 56, 104]
 
@@ -39,14 +43,18 @@ pub fn Flutter.angle(self, phase: F64) -> F64 {
   (@time * 4.0 - phase).sin() * 0.16 + (@time * 19.0 - phase * 1.7).sin() * 0.2 * @wind
 }
 
-pub fn draw(pen: Pen, dragon: Dragon, flutter: Flutter) {
+// This leaves out the pieces that can't reach the layer.
+pub fn draw(pen: Pen, dragon: Dragon, flutter: Flutter, layer: Layer) {
   ribs = List.filled_by(joint_count, index => rib_at(dragon, index))
-  draw_tail(pen, ribs[joint_count - 2], flutter)
+  tip = ribs[joint_count - 2]
+  if layer.is_near(tip.center, longest_lock) { draw_tail(pen, tip, flutter) }
   for piece in reverse 0..(joint_count - neck - 1).ceil_div(piece_size) {
     first = neck + piece * piece_size
 
     // Each piece overlaps the last, so that no seam shows.
-    draw_piece(pen, ribs[first..min(first + piece_size + 2, joint_count)], flutter)
+    stretch = ribs[first..min(first + piece_size + 2, joint_count)]
+    if not stretch.any(rib => layer.is_near(rib.center, longest_limb)) { continue }
+    draw_piece(pen, stretch, flutter)
     for hip in hips {
       if first <= hip < first + piece_size { draw_leg(pen, ribs[hip], flutter) }
     }

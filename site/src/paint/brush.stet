@@ -85,3 +85,20 @@ pub fn placed(pen: Pen, at: Point, facing: Point, scale: Point, draw: fn()) {
   draw()
   pen.restore()
 }
+
+// A level slice of the sky, such as the air or the river.
+pub data Layer { top: F64, bottom: F64 }
+
+pub fn Layer.is_near(self, spot: Point, reach: F64) -> Bool {
+  @top - reach < spot.y < @bottom + reach
+}
+
+// Draws just the part of a picture that's in a layer.
+pub fn within(pen: Pen, layer: Layer, width: F64, draw: fn()) {
+  pen.save()
+  pen.begin_path()
+  pen.rect(0, layer.top, width, layer.bottom - layer.top)
+  pen.clip()
+  draw()
+  pen.restore()
+}

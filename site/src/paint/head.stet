@@ -5,7 +5,7 @@ import math { pi }
 import ../motion/dragon { Dragon }
 import ../rules/plane { Point, direction, point }
 import ./body { Flutter, cream, deep_jade, gold, ink, jade, red }
-import ./brush { Pen, rgb }
+import ./brush { Layer, Pen, rgb }
 
 const size = 1.25
 
@@ -23,8 +23,9 @@ const jaw = "M-8-2C6 3 20 2 33 2C38 4 36 10 30 10C18 11 4 16-12 11Z"
 const lower_fangs = "M27 3L31-5L33 3ZM18 3L21-2L23 3Z"
 const tongue = "M2 0Q14-6 22-2T38-5"
 
-pub fn draw(pen: Pen, dragon: Dragon, flutter: Flutter) {
+pub fn draw(pen: Pen, dragon: Dragon, flutter: Flutter, layer: Layer) {
   nape = dragon.joints[body.neck].position
+  if not layer.is_near(nape, body.longest_lock) { return }
   facing = (dragon.snout() - nape).normalize_or_zero()
 
   // The head never gets quite flat as it rolls over.

@@ -24,6 +24,18 @@ pub fn draw(pen: Pen, landscape: HTMLCanvasElement, sky: Sky, surface: F64, time
   draw_current(pen, sky, surface, time)
 }
 
+// Washes all that's on the canvas with the river's color, and lines it with foam at the surface.
+pub fn tint(pen: Pen, sky: Sky, surface: F64) {
+  wash = pen.create_linear_gradient(0, surface, 0, surface + 100.0)
+  wash.add_color_stop(0, "rgb(225 248 250 / 0.9)")
+  wash.add_color_stop(0.04, "rgb(45 165 190 / 0.36)")
+  wash.add_color_stop(1, "rgb(45 135 185 / 0.36)")
+  pen.global_composite_operation = :source_atop
+  pen.fill_style = wash
+  pen.fill_rect(0, surface, sky.width, sky.height - surface)
+  pen.global_composite_operation = :source_over
+}
+
 // Each strip shows a slice from further up the landscape, and wavers from side to side.
 fn draw_reflection(pen: Pen, landscape: HTMLCanvasElement, sky: Sky, surface: F64, time: F64) {
   pixels = F64(landscape.height) / sky.height

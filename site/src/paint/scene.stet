@@ -3,8 +3,9 @@ import browser
 import ../motion/scenery { Scenery }
 import ../motion/sky { Sky }
 import ../motion/world { World }
+import ../rules/water { total_drops }
 import ./body { Flutter }
-import ./brush { Pen }
+import ./brush { Layer, Pen }
 import ./clouds
 import ./head
 import ./knots
@@ -17,22 +18,32 @@ import ./wonders
 // More pixels than this would slow the frames for little gain.
 const most_pixels = 4_200_000.0
 
-// `back` is painted when the window or its screen changes, and `front` on every frame.
-pub data Canvases { back: Pen, front: Pen }
+// `back` is painted when the window or its screen changes, and `front` on every frame. `depths`
+// isn't on the page: what's under water is tinted there, and then copied to the front.
+pub data Canvases { back: Pen, front: Pen, depths: Pen }
 
 pub fn Canvases.find() -> Canvases? {
   back = document.element("canvas#landscape")
   front = document.element("canvas#sky")
-  Canvases { back: try back.get_context("2d"), front: try front.get_context("2d") }
+  Canvases {
+    back: try back.get_context("2d"),
+    front: try front.get_context("2d"),
+    depths: try document.create_element("canvas").get_context("2d"),
+  }
 }
 
 // Sizes the canvases for a window, and scales their pens so that they draw in the sky's units.
 pub fn Canvases.fit(self, sky: Sky, width: F64, height: F64, pixel_ratio: F64) {
   sharpness = min(pixel_ratio, (most_pixels / (width * height)).sqrt())
-  for pen in [@back, @front] {
-    pen.canvas.width = (width * sharpness).ceil()
-    pen.canvas.height = (height * sharpness).ceil()
-    pen.scale(F64(pen.canvas.width) / sky.width, F64(pen.canvas.height) / sky.height)
+  (across, down) = ((width * sharpness).ceil(), (height * sharpness).ceil())
+
+  // The depths need only the rows that a full river would cover.
+  dry_rows = (down * sky.surface(F64(total_drops)) / sky.height).floor()
+  for (pen, top) in [(@back, 0.0), (@front, 0.0), (@depths, dry_rows)] {
+    pen.canvas.width = across
+    pen.canvas.height = down - top
+    pen.translate(0, -top)
+    pen.scale(across / sky.width, down / sky.height)
     pen.line_cap = :round
     pen.line_join = :round
   }
@@ -52,6 +63,7 @@ fn Canvases.draw_river(self, world: World, scenery: Scenery) {
   paddies.draw(pen, world)
   for leap in scenery.leaps { wonders.draw_leap(pen, leap, surface, time) }
   river.draw(pen, @back.canvas, world.sky, surface, time)
+  if is_dipping(world) { @draw_depths(world) }
   paddies.draw_reflections(pen, world)
   for ripple in scenery.ripples { wonders.draw_ripple(pen, ripple, surface, time) }
   for lotus, bloom in scenery.blooms {
@@ -59,8 +71,31 @@ fn Canvases.draw_river(self, world: World, scenery: Scenery) {
   }
 }
 
+fn is_dipping(world: World) -> Bool {
+  world.dragon.joints.any(joint => below(world).is_near(joint.position, body.longest_lock))
+}
+
+fn above(world: World) -> Layer { Layer { top: 0, bottom: world.surface() } }
+fn below(world: World) -> Layer { Layer { top: world.surface(), bottom: world.sky.height } }
+
+// Paints the part of the dragon that's under water, and lays it in the river.
+fn Canvases.draw_depths(self, world: World) {
+  (pen, sky, layer) = (@depths, world.sky, below(world))
+  flutter = Flutter(world.dragon, world.time)
+  pen.clear_rect(0, 0, sky.width, sky.height)
+  brush.within(pen, layer, sky.width, () => {
+    body.draw(pen, world.dragon, flutter, layer)
+    knots.draw_knot(pen, world)
+    head.draw(pen, world.dragon, flutter, layer)
+    river.tint(pen, sky, world.surface())
+  })
+
+  height = sky.height * F64(pen.canvas.height) / F64(@front.canvas.height)
+  @front.draw_image(pen.canvas, 0, sky.height - height, sky.width, height)
+}
+
 fn Canvases.draw_air(self, world: World, scenery: Scenery) {
-  (pen, time) = (@front, world.time)
+  (pen, time, air, width) = (@front, world.time, above(world), world.sky.width)
   flutter = Flutter(world.dragon, time)
   knots.draw_beams(pen, world)
   for grip in world.grips { clouds.draw_grip(pen, grip) }
@@ -69,13 +104,13 @@ fn Canvases.draw_air(self, world: World, scenery: Scenery) {
     wonders.draw_lantern(pen, lantern, world.sky, world.surface(), time)
   }
 
-  body.draw(pen, world.dragon, flutter)
+  brush.within(pen, air, width, () => body.draw(pen, world.dragon, flutter, air))
   clouds.draw_rain(pen, world.water.rain)
   clouds.draw_spill(pen, world.water.puffs, time)
   if scenery.bolt is some(bolt) { wonders.draw_bolt(pen, bolt, time) }
-  knots.draw_knot(pen, world)
+  brush.within(pen, air, width, () => knots.draw_knot(pen, world))
   knots.draw_marks(pen, world)
-  head.draw(pen, world.dragon, flutter)
+  brush.within(pen, air, width, () => head.draw(pen, world.dragon, flutter, air))
   veils.draw(pen, world.sky, world.pearl)
   head.draw_pearl(pen, world.pearl, time)
 }

@@ -196,8 +196,13 @@ fn rest_at(tab: BrowserTab, x: F64, y: F64) {
 // test/words.mjs checks the words over the pearl itself, which takes a screenshot.
 test "the dragon is dimmed where it passes behind the words, and the pearl isn't" {
   set_time_limit(2m)
-  (words, from, to, y) =
-    each(("footer dl", 1000.0, 520, 765), ("#hint", 700.0, 20, 90), ("h1", 700.0, 10, 38))
+
+  // Behind the footer the dragon is under water, which takes a third of its red.
+  (words, from, to, y, red) = each(
+    ("footer dl", 1000.0, 520, 765, 40),
+    ("#hint", 700.0, 20, 90, 45),
+    ("h1", 700.0, 10, 38, 45),
+  )
   tab = open_calm_sky()
   take_pearl(tab)
   rest_at(tab, from, F64(y))
@@ -216,7 +221,7 @@ test "the dragon is dimmed where it passes behind the words, and the pearl isn't
   expect behind.all(color => color.r < 80 and color.g < 100 and color.b < 120)
 
   // The river and the sky have less red than this, so some of the dragon was there.
-  expect behind.any(color => color.r > 45)
+  expect behind.any(color => color.r > red)
 }
 
 // How many of every other pixel within 12 of this place have a color that's wanted.

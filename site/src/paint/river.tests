@@ -1,0 +1,67 @@
+// These dive into the river on the page. Its surface is near y = 684.
+import test_tabs { BrowserTab, TestColor, css, wait }
+import ../tallies { click_at, glide, open_calm_sky }
+
+with test_tabs
+
+fn lead(tab: BrowserTab, from: (F64, F64), to: (F64, F64), seconds: F64) {
+  glide(from, to, seconds, (x, y) => tab.point_at(css("#sky"), x, y))
+}
+
+// Takes the pearl, and rests it at (800, 200).
+fn open_high_above_river() -> BrowserTab {
+  tab = open_calm_sky()
+  click_at(tab, 800, 550)
+  lead(tab, (800, 550), (800, 200), 1)
+  wait(3s)
+  tab
+}
+
+fn plunge(tab: BrowserTab) { lead(tab, (800, 200), (800, 780), 0.3) }
+fn climb(tab: BrowserTab) { lead(tab, (800, 780), (1200, 100), 0.6) }
+
+// The colors of every fourth pixel between two corners.
+fn colors_in(tab: BrowserTab, from: (Int, Int), to: (Int, Int)) -> List<TestColor> {
+  var colors = List<TestColor>()
+  for x in from.0..to.0 by 4 {
+    for y in from.1..to.1 by 4 { colors.push(tab.color_at(css("#sky"), F64(x), F64(y))) }
+  }
+
+  colors
+}
+
+fn is_dry_hide(color: TestColor) -> Bool { color == TestColor { r: 226, g: 67, b: 46, a: 255 } }
+
+// This is bluer than the hide or a terrace's earth, and still far redder than the river.
+fn is_sunken_hide(color: TestColor) -> Bool {
+  140 < color.r < 185 and 80 < color.g < 125 and color.g - 15 < color.b < 125
+}
+
+test "the head is tinted under water and the pearl isn't, and it comes out in its own colors" {
+  set_time_limit(3m)
+  tab = open_high_above_river()
+  plunge(tab)
+  wait(1s)
+  sunken = colors_in(tab, (780, 688), (840, 728))
+  expect sunken.count(is_sunken_hide) > 30 and not sunken.any(is_dry_hide)
+  expect colors_in(tab, (780, 600), (860, 640)).count(is_dry_hide) > 10
+  expect tab.color_at(css("#sky"), 802, 780) == TestColor { r: 255, g: 248, b: 240, a: 255 }
+
+  climb(tab)
+  wait(500ms)
+  risen = colors_in(tab, (1130, 130), (1190, 190))
+  expect risen.count(is_dry_hide) > 20 and risen.count(is_sunken_hide) < 5
+}
+
+test "on a fine phone's screen, the dragon is tinted from the surface down" {
+  set_time_limit(3m)
+  tab = open_calm_sky()
+  tab.resize(390, 800, pixel_ratio: 2)
+  click_at(tab, 200, 300)
+  wait(1500ms)
+  click_at(tab, 200, 790)
+  wait(3s)
+  (over, under) = (colors_in(tab, (170, 660), (230, 682)), colors_in(tab, (170, 688), (230, 710)))
+  expect over.any(is_dry_hide) and not over.any(is_sunken_hide)
+  expect under.any(is_sunken_hide) and not under.any(is_dry_hide)
+}
