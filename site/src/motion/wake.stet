@@ -1,0 +1,69 @@
+// Where the body goes through the river's surface, and how hard.
+import ../rules/plane { Point, distance, origin }
+import ./easing { ramp }
+import ./world { World }
+
+// The body throws no spray at the first speed, and all that it can at the second.
+const gentle_speed = 200.0
+const wild_speed = 1600.0
+
+// The dragon hovers once its pearl has stayed within `tremble` of one place for this many seconds,
+// which is time for the head to cross the sky. Its own speed is no guide: a tail can lash for long
+// after the head has stopped, and a resize makes the head lurch.
+const seconds_to_hover = 1.5
+const tremble = 10.0
+
+// A place where the body goes through the surface. `force` is from 0 to 1, and a breach is fresh in
+// the frame that it opens.
+pub data Breach { x: F64, velocity: Point, force: F64, is_fresh: Bool }
+
+// The dragon as it was last seen. Its pearl has been near `perch` for `still_for` seconds.
+pub type Wake {
+  body: List<Point>,
+  places: List<F64>,
+  perch: Point,
+  is_tied: Bool,
+  still_for: F64 = seconds_to_hover,
+}
+
+// A dragon that's first seen counts as hovering, wherever it is.
+pub fn Wake.new(world: World) -> Wake {
+  body = world.dragon.body()
+  places = joints_at(world.surface(), body).map(index => body[index].x)
+  Wake { body, places, perch: world.pearl, is_tied: world.is_tied() }
+}
+
+pub fn Wake.is_hovering(self) -> Bool { @still_for >= seconds_to_hover }
+
+// Call this each time that the world has advanced.
+pub fn Wake.follow(edit self, world: World, seconds: F64) -> List<Breach> {
+  // A load drops as it's tied, though the pearl stays still.
+  is_stirred = distance(world.pearl, @perch) > tremble or (world.is_tied() and not @is_tied)
+  @still_for += seconds
+  if is_stirred { (@perch, @still_for) = (world.pearl, 0.0) }
+  vigor = ramp(@still_for, seconds_to_hover, seconds_to_hover / 2.0)
+
+  body = world.dragon.body()
+  joints = joints_at(world.surface(), body)
+
+  // Each breach of the last frame has become the one that's now nearest to it.
+  carried_on = @places.filter_map(x => joints.min_by(index => (body[index].x - x).abs()))
+  breaches = joints.map(index => {
+    velocity = (body[index] - @body[index]) / seconds
+    force = ramp(velocity.length() * vigor, gentle_speed, wild_speed)
+    Breach { x: body[index].x, velocity, force, is_fresh: not carried_on.has(index) }
+  })
+
+  (@body, @places, @is_tied) = (body, breaches.map(breach => breach.x), world.is_tied())
+  if @is_hovering() { [] } else { breaches }
+}
+
+// The joints that are on the other side of the surface from the one before.
+fn joints_at(surface: F64, body: [Point]) -> List<Int> {
+  var found = List<Int>()
+  for index in 1..body.size {
+    if (body[index].y > surface) != (body[index - 1].y > surface) { found.push(index) }
+  }
+
+  found
+}
