@@ -5,6 +5,7 @@ import ./motion/advice { Advice }
 import ./motion/reins { Arrow, Reins }
 import ./motion/scenery { Scenery }
 import ./motion/sky { Sky }
+import ./motion/spray { Spray }
 import ./motion/taps { Tap, Touch }
 import ./motion/world { World }
 import ./paint/scene { Canvases }
@@ -16,6 +17,7 @@ const longest_frame = 0.1
 
 var world = World(Sky.for_window(viewport.width, viewport.height), Random.below(1_000_000))
 var scenery = Scenery()
+var spray = Spray(@world)
 var reins = Reins()
 var tap: Tap? = none
 var pixel_ratio = window.device_pixel_ratio
@@ -138,17 +140,18 @@ task animate {
 
   // The counts move with their terraces, and have to be in place before their veils are painted.
   @world.resize(Sky.for_window(viewport.width, viewport.height))
+  @spray.resize(@world)
   await next_draw()
   canvases = Canvases.find() else return
   canvases.fit(@world.sky, F64(max(viewport.width, 1)), F64(max(viewport.height, 1)), @pixel_ratio)
-  canvases.draw(@world, @scenery)
+  canvases.draw(@world, @scenery, @spray)
 
   var last_frame = await Window.next_frame()
   while not @is_paused {
     now = await Window.next_frame()
     advance(min((now - last_frame) / 1000.0, longest_frame))
     last_frame = now
-    canvases.draw(@world, @scenery)
+    canvases.draw(@world, @scenery, @spray)
   }
 }
 
@@ -156,5 +159,6 @@ fn advance(seconds: F64) {
   if @reins.reaches_for_knot(@world) { toggle_knot() }
   @world.advance(seconds, @reins.lead(@world, seconds))
   news = @scenery.follow(@world, seconds)
+  @spray.follow(@world, seconds)
   sound.accompany(news, @world.dragon.speed, @world.water.rain.size)
 }

@@ -2,8 +2,8 @@
 import math { tau }
 import ../rules/plane { Point, point }
 import ./reins { Reins }
-import ./scenery { Happening, Scenery }
 import ./sky { Sky }
+import ./spray { Spray }
 import ./world { World }
 
 pub data Player {
@@ -11,8 +11,7 @@ pub data Player {
   window: Point,
   frame_rate: Int,
   reins: Reins = Reins(),
-  scenery: Scenery = Scenery(),
-  news: List<Happening> = [],
+  spray: Spray,
   at: Point = point(800, 550),
   // How far across each drop was when it landed.
   landings: List<F64> = [],
@@ -21,7 +20,7 @@ pub data Player {
 // A fresh page of 1280 by 800, just after a click at (800, 550).
 pub fn Player.new(seed: Int = 1, frame_rate: Int = 60) -> Player {
   world = World(Sky.for_window(1280, 800), seed)
-  var player = Player { world, window: point(1280, 800), frame_rate }
+  var player = Player { spray: Spray(world), world, window: point(1280, 800), frame_rate }
   player.wait(0.2)
   player
 }
@@ -35,7 +34,7 @@ pub fn Player.move(edit self, seconds: F64, path: fn(F64) -> Point) {
     @at = path(F64(frame) / F64(frames))
     @reins.move(@at.x / @window.x, @at.y / @window.y, none)
     @world.advance(1.0 / F64(@frame_rate), @reins.lead(@world, 1.0 / F64(@frame_rate)))
-    @news.append(@scenery.follow(@world, 1.0 / F64(@frame_rate)))
+    @spray.follow(@world, 1.0 / F64(@frame_rate))
     for drop in @world.splashes { @landings.push(drop.position.x / @scale()) }
     expect @world.water.cloud() + @world.water.rain.size + @world.water.river == 2000
   }
@@ -73,6 +72,7 @@ pub fn Player.resize(edit self, width: Int, height: Int) {
   @at *= window / @window
   @window = window
   @world.resize(Sky.for_window(width, height))
+  @spray.resize(@world)
 }
 
 pub fn Player.counts(self) -> List<Int> { @world.bank.terraces.map(terrace => terrace.drops) }

@@ -9,7 +9,7 @@ import ./world { World }
 pub const lotus_marks = [680, 750, 820, 890, 960, 1030, 1100, 1170]
 
 // These are how many seconds each thing lasts.
-pub const ripple_life = 1.1
+const ripple_life = 1.1
 pub const leap_life = 1.2
 pub const bolt_life = 0.45
 pub const lantern_life = 9.0
@@ -23,8 +23,11 @@ const splashes_per_leap = 70
 const seconds_between_bolts = 1.6
 const lanterns_per_terrace = 8
 
-// `nearness` is from 0 at the far bank to 1, and `start` is the world's time when it began.
-pub data Ripple { x: F64, nearness: F64, start: F64 }
+// `nearness` is from 0 at the far bank to 1, and `start` is the world's time when it began. A
+// raindrop's ripple has a `size` of 1.
+pub data Ripple { x: F64, nearness: F64, start: F64, size: F64 = 1.0 }
+
+pub fn Ripple.life(self) -> F64 { ripple_life * @size }
 
 // A carp leaps to the right if `way` is 1, and to the left if it's -1. `x` is where it's highest.
 pub data Leap { x: F64, way: F64, start: F64 }
@@ -55,7 +58,7 @@ pub fn Scenery.new() -> Scenery { Scenery { rng: random.new(1) } }
 // Call this once each time that the world has advanced.
 pub fn Scenery.follow(edit self, world: World, seconds: F64) -> List<Happening> {
   var news = List<Happening>()
-  @ripples.retain(ripple => world.time - ripple.start < ripple_life)
+  @ripples.retain(ripple => world.time - ripple.start < ripple.life())
   @leaps.retain(leap => world.time - leap.start < leap_life)
   for drop in world.splashes {
     @splash(drop.position.x, world)

@@ -1,5 +1,5 @@
 // Where the body goes through the river's surface, and how hard.
-import ../rules/plane { Point, distance, origin }
+import ../rules/plane { Point, distance, point }
 import ./easing { ramp }
 import ./world { World }
 
@@ -7,15 +7,21 @@ import ./world { World }
 const gentle_speed = 200.0
 const wild_speed = 1600.0
 
+// Speed along the surface counts for less than speed through it.
+const glancing = point(0.4, 1)
+
 // The dragon hovers once its pearl has stayed within `tremble` of one place for this many seconds,
 // which is time for the head to cross the sky. Its own speed is no guide: a tail can lash for long
 // after the head has stopped, and a resize makes the head lurch.
 const seconds_to_hover = 1.5
 const tremble = 10.0
 
-// A place where the body goes through the surface. `force` is from 0 to 1, and a breach is fresh in
-// the frame that it opens.
-pub data Breach { x: F64, velocity: Point, force: F64, is_fresh: Bool }
+// The body goes no further than this in a frame, even on a slow screen.
+const longest_drift = 200.0
+
+// A place where the body goes through the surface, at the joint that's this many from the snout.
+// `force` is from 0 to 1, and a breach is fresh in the frame that it opens.
+pub data Breach { joint: Int, x: F64, velocity: Point, force: F64, is_fresh: Bool }
 
 // The dragon as it was last seen. Its pearl has been near `perch` for `still_for` seconds.
 pub type Wake {
@@ -46,12 +52,16 @@ pub fn Wake.follow(edit self, world: World, seconds: F64) -> List<Breach> {
   body = world.dragon.body()
   joints = joints_at(world.surface(), body)
 
-  // Each breach of the last frame has become the one that's now nearest to it.
-  carried_on = @places.filter_map(x => joints.min_by(index => (body[index].x - x).abs()))
+  // Each breach of the last frame has become the one that's now nearest to it, or else has closed.
+  carried_on = @places.filter_map(x => {
+    near = joints.filter(index => (body[index].x - x).abs() < longest_drift)
+    near.min_by(index => (body[index].x - x).abs())
+  })
+
   breaches = joints.map(index => {
     velocity = (body[index] - @body[index]) / seconds
-    force = ramp(velocity.length() * vigor, gentle_speed, wild_speed)
-    Breach { x: body[index].x, velocity, force, is_fresh: not carried_on.has(index) }
+    force = ramp((velocity * glancing).length() * vigor, gentle_speed, wild_speed)
+    Breach { joint: index, x: body[index].x, velocity, force, is_fresh: not carried_on.has(index) }
   })
 
   (@body, @places, @is_tied) = (body, breaches.map(breach => breach.x), world.is_tied())

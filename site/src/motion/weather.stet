@@ -34,12 +34,17 @@ pub fn fall(edit water: Water, edit rng: Rng, surface: F64, seconds: F64) -> Lis
   for index in 0..water.rain.size {
     var drop = water.rain[index]
     if drop.velocity == plane.origin { squirt(edit drop, edit rng) }
-    drop.velocity += (rain_push - drop.velocity * 2.2) * seconds
-    drop.position += drop.velocity * seconds
+    blow(edit drop, seconds)
     water.move_raindrop(index, drop)
   }
 
   water.land_rain(surface)
+}
+
+// Moves a drop by its weight, the wind and the air's drag.
+pub fn blow(edit drop: Raindrop, seconds: F64) {
+  drop.velocity += (rain_push - drop.velocity * 2.2) * seconds
+  drop.position += drop.velocity * seconds
 }
 
 // A drop that has just been wrung out leaves from anywhere in its puff.

@@ -15,7 +15,7 @@ import ./puffs
 import ./sky { Sky, cloud_count }
 import ./weather
 
-const longest_step = 0.02
+pub const longest_step = 0.02
 
 // The loops squeeze once in this many seconds, whatever the frame rate.
 const beat = 0.08

@@ -453,3 +453,6 @@ test "the knot comes undone when no cloud is left in it" {
   world.advance(0.1, world.pearl)
   expect not world.is_tied()
 }
+
+// Puts the surface where it would be with this many drops in the river.
+pub fn flood(edit world: World, drops: F64) { world.level = drops }

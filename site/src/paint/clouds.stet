@@ -116,14 +116,16 @@ pub fn draw_grip(pen: Pen, grip: Grip) {
 // Every drop in the ledger's rain is drawn. Its dark edge shows against the pale horizon.
 pub fn draw_rain(pen: Pen, rain: [Raindrop]) {
   pen.begin_path()
-  for drop in rain {
-    tail = drop.position - drop.velocity * 0.04
-    angle = plane.angle_of(drop.velocity)
-    brush.move_to(pen, tail)
-    pen.arc(drop.position.x, drop.position.y, 3.2, angle - 1.7, angle + 1.7)
-    pen.line_to(tail.x, tail.y)
-  }
-
+  for drop in rain { teardrop(pen, drop, 3.2) }
   brush.stroke(pen, "rgb(30 100 170 / 0.6)", 1.6)
   brush.fill(pen, "#aee0ff")
+}
+
+// Adds a drop to the path, with a tail that's longer the faster it goes.
+pub fn teardrop(pen: Pen, drop: Raindrop, radius: F64) {
+  tail = drop.position - drop.velocity * 0.04
+  angle = plane.angle_of(drop.velocity)
+  brush.move_to(pen, tail)
+  pen.arc(drop.position.x, drop.position.y, radius, angle - 1.7, angle + 1.7)
+  pen.line_to(tail.x, tail.y)
 }

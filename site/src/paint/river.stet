@@ -1,8 +1,10 @@
 // The river, with the landscape mirrored in it.
 import browser
 import ../motion/sky { Sky }
+import ../motion/spray { Droplet }
 import ../rules/plane { Point, point }
 import ./brush { Pen }
+import ./clouds
 
 const strip_height = 2.5
 const strip_count = 30
@@ -75,4 +77,12 @@ fn draw_current(pen: Pen, sky: Sky, surface: F64, time: F64) {
   }
 
   brush.stroke(pen, "rgb(215 240 240 / 0.2)", 1.4)
+}
+
+// River water is greener than rain. Its dark edge shows against the pale horizon.
+pub fn draw_droplets(pen: Pen, droplets: [Droplet]) {
+  pen.begin_path()
+  for droplet in droplets { clouds.teardrop(pen, droplet.drop, droplet.radius) }
+  brush.stroke(pen, "rgb(25 115 135 / 0.6)", 1.6)
+  brush.fill(pen, "#d2f8f4")
 }

@@ -65,3 +65,51 @@ test "on a fine phone's screen, the dragon is tinted from the surface down" {
   expect over.any(is_dry_hide) and not over.any(is_sunken_hide)
   expect under.any(is_sunken_hide) and not under.any(is_dry_hide)
 }
+
+fn is_droplet(color: TestColor) -> Bool { color == TestColor { r: 210, g: 248, b: 244, a: 255 } }
+
+// The air from 60 to 100 pixels over the place where the head goes in.
+fn over_plunge(tab: BrowserTab) -> List<TestColor> { colors_in(tab, (760, 584), (860, 624)) }
+
+fn is_ripple(color: TestColor) -> Bool { color.b > 190 and color.b > color.r + 10 }
+
+// This looks to the right of the head, and short of a lotus.
+fn ripples_beside_plunge(tab: BrowserTab) -> Int {
+  colors_in(tab, (868, 689), (890, 698)).count(is_ripple)
+    + colors_in(tab, (869, 691), (890, 698)).count(is_ripple)
+}
+
+test "a plunge throws up spray, which a pause holds, and which then falls and leaves ripples" {
+  set_time_limit(5m)
+  tab = open_high_above_river()
+  expect ripples_beside_plunge(tab) == 0
+  plunge(tab)
+  wait(400ms)
+  tab.press("p")
+  wait(100ms)
+  held = over_plunge(tab).map(is_droplet)
+  expect held.count(is_wet => is_wet) >= 5
+
+  wait(10s)
+  expect over_plunge(tab).map(is_droplet) == held
+
+  tab.press("p")
+  wait(1s)
+  expect not over_plunge(tab).any(is_droplet) and ripples_beside_plunge(tab) > 0
+}
+
+test "there's no spray over a head that rests in the river, before a resize or after it" {
+  set_time_limit(5m)
+  tab = open_high_above_river()
+  plunge(tab)
+  wait(5s)
+  expect not colors_in(tab, (760, 660), (860, 684)).any(is_droplet)
+
+  tab.resize(390, 800)
+  for _ in 0..3 {
+    wait(134ms)
+    expect not colors_in(tab, (210, 660), (280, 684)).any(is_droplet)
+  }
+
+  expect colors_in(tab, (220, 688), (270, 728)).any(is_sunken_hide)
+}

@@ -2,6 +2,7 @@
 import browser
 import ../motion/scenery { Scenery }
 import ../motion/sky { Sky }
+import ../motion/spray { Spray }
 import ../motion/world { World }
 import ../rules/water { total_drops }
 import ./body { Flutter }
@@ -51,14 +52,14 @@ pub fn Canvases.fit(self, sky: Sky, width: F64, height: F64, pixel_ratio: F64) {
   landscape.draw(@back, sky)
 }
 
-pub fn Canvases.draw(self, world: World, scenery: Scenery) {
+pub fn Canvases.draw(self, world: World, scenery: Scenery, spray: Spray) {
   @front.clear_rect(0, 0, world.sky.width, world.sky.height)
   wonders.draw_rainbow(@front, world.sky, scenery.rainbow)
-  @draw_river(world, scenery)
-  @draw_air(world, scenery)
+  @draw_river(world, scenery, spray)
+  @draw_air(world, scenery, spray)
 }
 
-fn Canvases.draw_river(self, world: World, scenery: Scenery) {
+fn Canvases.draw_river(self, world: World, scenery: Scenery, spray: Spray) {
   (pen, surface, time) = (@front, world.surface(), world.time)
   paddies.draw(pen, world)
   for leap in scenery.leaps { wonders.draw_leap(pen, leap, surface, time) }
@@ -66,6 +67,7 @@ fn Canvases.draw_river(self, world: World, scenery: Scenery) {
   if is_dipping(world) { @draw_depths(world) }
   paddies.draw_reflections(pen, world)
   for ripple in scenery.ripples { wonders.draw_ripple(pen, ripple, surface, time) }
+  for ripple in spray.ripples { wonders.draw_ripple(pen, ripple, surface, time) }
   for lotus, bloom in scenery.blooms {
     wonders.draw_lotus(pen, lotus, bloom, world.sky, surface, time)
   }
@@ -94,7 +96,7 @@ fn Canvases.draw_depths(self, world: World) {
   @front.draw_image(pen.canvas, 0, sky.height - height, sky.width, height)
 }
 
-fn Canvases.draw_air(self, world: World, scenery: Scenery) {
+fn Canvases.draw_air(self, world: World, scenery: Scenery, spray: Spray) {
   (pen, time, air, width) = (@front, world.time, above(world), world.sky.width)
   flutter = Flutter(world.dragon, time)
   knots.draw_beams(pen, world)
@@ -111,6 +113,7 @@ fn Canvases.draw_air(self, world: World, scenery: Scenery) {
   brush.within(pen, air, width, () => knots.draw_knot(pen, world))
   knots.draw_marks(pen, world)
   brush.within(pen, air, width, () => head.draw(pen, world.dragon, flutter, air))
+  brush.within(pen, air, width, () => river.draw_droplets(pen, spray.droplets))
   veils.draw(pen, world.sky, world.pearl)
   head.draw_pearl(pen, world.pearl, time)
 }

@@ -42,8 +42,8 @@ pub fn draw_rainbow(pen: Pen, sky: Sky, brightness: F64) {
 }
 
 pub fn draw_ripple(pen: Pen, ripple: Ripple, surface: F64, time: F64) {
-  age = ramp(time - ripple.start, 0, scenery.ripple_life)
-  radius = (2.0 + age.sqrt() * 26.0) * (0.6 + ripple.nearness)
+  age = ramp(time - ripple.start, 0, ripple.life())
+  radius = (2.0 + age.sqrt() * 26.0) * (0.6 + ripple.nearness) * ripple.size
   pen.begin_path()
   pen.ellipse(ripple.x, surface + 4.0 + ripple.nearness * 30.0, radius, radius * 0.2, 0, 0, tau)
   brush.stroke(pen, rgb(235, 250, 255).css(0.7 * (1.0 - age)), 1.3)

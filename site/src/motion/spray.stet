@@ -1,0 +1,125 @@
+// The water that the dragon throws about. It only watches the world, and holds none of its drops.
+import random { Rng }
+import ../rules/plane { Point, point }
+import ../rules/water { Raindrop }
+import ./dragon { joint_count }
+import ./easing { mix, ramp }
+import ./scenery { Ripple }
+import ./sky { Sky }
+import ./wake { Breach, Wake }
+import ./weather
+import ./world { World, longest_step }
+
+// A speck is a droplet or a ripple, and a downpour has about this many. The rest of the body stops
+// short of that, so that the head always has some left to splash with.
+const most_specks = 320
+const body_specks = 180
+const leading_joints = 16
+
+// At full force, a fresh breach throws up the first at once, and then the second in each second.
+const burst_droplets = 70.0
+const stream_droplets = 200.0
+
+// Spray begins no further than this to the side of a joint, which is about the body's radius.
+const spread = 16.0
+
+pub data Droplet { drop: Raindrop, radius: F64 }
+
+pub type Spray {
+  pub readonly droplets: List<Droplet> = [],
+  pub readonly ripples: List<Ripple> = [],
+  sky: Sky,
+  wake: Wake,
+  rng: Rng,
+}
+
+pub fn Spray.new(world: World) -> Spray {
+  Spray { sky: world.sky, wake: Wake(world), rng: random.new(2) }
+}
+
+// A resize moves the body without a splash, so the wake starts afresh.
+pub fn Spray.resize(edit self, world: World) {
+  if world.sky == @sky { return }
+  stretch = point(world.sky.width / @sky.width, world.sky.height / @sky.height)
+  for edit droplet in @droplets { droplet.drop.position *= stretch }
+  for edit ripple in @ripples { ripple.x *= stretch.x }
+  (@sky, @wake) = (world.sky, Wake(world))
+}
+
+// Call this once each time that the world has advanced.
+pub fn Spray.follow(edit self, world: World, seconds: F64) {
+  if seconds == 0.0 { return }
+  @ripples.retain(ripple => world.time - ripple.start < ripple.life())
+  fall(edit @droplets, edit @ripples, edit @rng, world, seconds)
+  for breach in @wake.follow(world, seconds) {
+    @ruffle(breach, world.time, seconds)
+    @throw(breach, world.surface(), seconds)
+  }
+}
+
+// Each droplet that lands becomes a small ripple.
+fn fall(
+  edit droplets: List<Droplet>,
+  edit ripples: List<Ripple>,
+  edit rng: Rng,
+  world: World,
+  seconds: F64,
+) {
+  steps = (seconds / longest_step).ceil().to_int_clamped()
+  var flying = List<Droplet>()
+  for droplet in droplets {
+    var moved = droplet
+    for _ in 0..steps { weather.blow(edit moved.drop, seconds / F64(steps)) }
+    if moved.drop.position.y < world.surface() {
+      flying.push(moved)
+    } else {
+      nearness = 0.6 * rng.float().pow(2)
+      ripples.push(Ripple { x: moved.drop.position.x, nearness, start: world.time, size: 0.5 })
+    }
+  }
+
+  droplets = flying
+}
+
+fn Spray.specks(self) -> Int { @droplets.size + @ripples.size }
+
+// A whole number of new specks that's near `wanted`. They thin out as the specks near `limit`.
+fn Spray.ration(edit self, wanted: F64, limit: Int) -> Int {
+  room = max(0, limit - @specks())
+  (wanted * ramp(F64(room), 0, burst_droplets) + @rng.float()).floor().to_int_clamped(0, room)
+}
+
+fn limit_for(breach: Breach) -> Int {
+  if breach.is_fresh and breach.joint < leading_joints { most_specks } else { body_specks }
+}
+
+// How much water a stretch moves, from 0 to 1, since the body thins toward the tail.
+fn heft(breach: Breach) -> F64 { mix(1, 0.3, F64(breach.joint) / F64(joint_count)) }
+
+fn Spray.ruffle(edit self, breach: Breach, time: F64, seconds: F64) {
+  wanted = if breach.is_fresh {
+    3.0
+  } else {
+    ramp(breach.velocity.length(), 0, 150) * 4.0 * seconds
+  }
+
+  for _ in 0..@ration(wanted * heft(breach), limit_for(breach)) {
+    size = mix(1.2, 2.4, @rng.float()) + breach.force * 0.6
+    @ripples.push(Ripple { x: breach.x, nearness: 0.25 * @rng.float(), start: time, size })
+  }
+}
+
+fn Spray.throw(edit self, breach: Breach, surface: F64, seconds: F64) {
+  wanted = if breach.is_fresh { burst_droplets } else { stream_droplets * seconds }
+  for _ in 0..@ration(wanted * breach.force * heft(breach), limit_for(breach)) {
+    // It fans out as a crown, which leans the way that the body goes.
+    side = mix(-1, 1, @rng.float())
+    speed = mix(150, 1000, breach.force) * mix(0.35, 1, @rng.float())
+    lean = plane.at_most(breach.velocity, 1800).x * 0.15
+    velocity = point(0, -speed).rotate(plane.direction(side * 0.55)) + point(lean, 0)
+    @droplets.push(Droplet {
+      drop: Raindrop { position: point(breach.x + side * spread, surface), velocity },
+      radius: mix(1.6, 3.8, @rng.float()),
+    })
+  }
+}

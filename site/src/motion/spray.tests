@@ -1,0 +1,166 @@
+// Places are in the pixels of a window of 1280 by 800, as the player's are.
+import random
+import ./pilot { Pilot, show }
+import ./player { Player }
+import ./world { flood }
+
+fn high_above_river(frame_rate: Int = 60) -> Player {
+  var player = Player(frame_rate: frame_rate)
+  player.move_to(1, 800, 200)
+  player.wait(3)
+  player
+}
+
+// The most droplets and ripples that there were at once near a place, and the highest droplet.
+data Splash { droplets: Int = 0, ripples: Int = 0, height: F64 = 0.0 }
+
+fn Splash.note(edit self, player: Player, x: F64) {
+  (scale, surface) = (player.scale(), player.world.surface())
+  spots = player.spray.droplets.map(droplet => droplet.drop.position)
+  near = spots.filter(spot => (spot.x / scale - x).abs() < 120.0)
+  @droplets = max(@droplets, near.size)
+  @ripples = max(@ripples, player.spray.ripples.count(one => (one.x / scale - x).abs() < 40.0))
+  for spot in near { @height = max(@height, (surface - spot.y) / scale) }
+}
+
+fn plunge_in(seconds: F64, frame_rate: Int) -> Splash {
+  var player = high_above_river(frame_rate), splash = Splash {}
+  player.watch_to(seconds, 800, 780, now => splash.note(now, 800))
+  player.watch_to(1, 800, 780, now => splash.note(now, 800))
+  splash
+}
+
+test "the faster the plunge, the higher and thicker the spray, and a slow dip only ripples" {
+  set_time_limit(2m)
+  frame_rate = each(10, 60, 144)
+  [fast, brisk, slow] =
+    [0.3, 0.9, 4.0][..].map(seconds => plunge_in(seconds, frame_rate)) else panic("there are three")
+  expect fast.height >= 60.0 and fast.droplets >= 40
+  expect 5 < brisk.droplets < fast.droplets and 10.0 < brisk.height < fast.height
+  expect slow.droplets == 0 and slow.ripples >= 2
+}
+
+test "there's spray where the head comes out" {
+  var player = high_above_river(), splash = Splash {}
+  player.move_to(0.3, 800, 780)
+  player.wait(each(1.0, 5.0))
+  var exit: F64? = none
+  player.watch_to(0.6, 1200, 100, now => {
+    snout = now.world.dragon.snout()
+    if exit is none and snout.y < now.world.surface() - 14.0 {
+      exit = snout.x
+      rising = now.spray.droplets.filter(droplet => droplet.drop.velocity.y < -200.0)
+      expect rising.count(droplet => (droplet.drop.position.x - snout.x).abs() < 40.0) >= 20
+    }
+
+    splash.note(now, 880)
+  })
+
+  expect exit is not none and splash.height > 60.0
+}
+
+test "a droplet falls just as a raindrop does, and leaves a small ripple where it lands" {
+  world = World(Sky.for_window(1280, 800), 1)
+  var drop = Raindrop { position: point(700, 300), velocity: point(80, -300) }
+  var spray = Spray(world)
+  spray.droplets.push(Droplet { drop, radius: 2 })
+  while drop.position.y < world.surface() {
+    expect spray.droplets.map(droplet => droplet.drop) == [drop] and spray.ripples.is_empty()
+    weather.blow(edit drop, 0.02)
+    spray.follow(world, 0.02)
+  }
+
+  expect spray.droplets.is_empty() and spray.ripples.size == 1
+  expect spray.ripples[0].x == drop.position.x and spray.ripples[0].size < 1.0
+}
+
+fn tied_player() -> Player {
+  var player = Player()
+  player.circle_top_cloud(1.3)
+  player.world.toggle_knot()
+  player.wait(2)
+  expect player.world.is_tied()
+  player
+}
+
+fn is_in_river(player: Player) -> Bool {
+  player.world.dragon.joints.any(joint => joint.position.y > player.world.surface())
+}
+
+test "a dragon that hovers in the river has no spray, tied or not, and a resize makes none" {
+  set_time_limit(3m)
+  var player = if each(false, true) { tied_player() } else { high_above_river() }
+  (x, y) = each((800.0, 780.0), (30.0, 790.0), (300.0, 740.0))
+  var splash = Splash {}
+  player.watch_to(0.3, x, y, now => splash.note(now, x))
+  player.watch_to(5, x, y, now => splash.note(now, x))
+  expect is_in_river(player) and splash.droplets > 0
+  for (width, height) in [(1280, 800), (390, 800), (844, 390)] {
+    player.resize(width, height)
+    player.watch_to(2, player.at.x, player.at.y, now => { expect now.spray.droplets.is_empty() })
+  }
+}
+
+test "a river that rises past a hovering dragon throws no spray" {
+  var player = high_above_river()
+  player.move_to(0.3, 800, 720)
+  player.wait(5)
+
+  // No real river rises this fast.
+  var world = copy player.world, spray = copy player.spray
+  flood(edit world, 2000)
+  spray.follow(world, 0.02)
+  expect world.surface() < player.world.surface() - 70.0 and spray.droplets.is_empty()
+}
+
+test "a resize keeps each droplet's place in the picture" {
+  var player = high_above_river()
+  player.move_to(0.3, 800, 780)
+  player.wait(0.3)
+  shares = player.spray.droplets.map(one => one.drop.position / player.world.sky.at(1, 1))
+  player.resize(390, 800)
+  expect shares.size > 40 and player.spray.droplets.size == shares.size
+  for i, droplet in player.spray.droplets {
+    expect plane.distance(droplet.drop.position / player.world.sky.at(1, 1), shares[i]) < 1e-9
+  }
+}
+
+test "spray isn't rain: it changes no count, and waters no terrace" {
+  var player = Player()
+  player.move_to(0.3, 960, 500)
+  player.move_to(0.2, 960, 780)
+  player.wait(0.3)
+  expect player.spray.droplets.size > 30 and player.world.water.rain.is_empty()
+  player.wait(2)
+  expect player.counts() == [0, 0, 0] and player.world.wrung == 0
+}
+
+test "through a long thrash the specks stay few, and the last plunge still splashes" {
+  set_time_limit(2m)
+  var player = Player(frame_rate: 30), rng = random.new(each(1, 2)), most = 0
+  for lap in 0..120 {
+    (x, y) = (rng.float() * 1280.0, if lap % 2 == 0 { 790.0 } else { 450.0 + rng.float() * 200.0 })
+    player.watch_to(0.25, x, y, now => { most = max(most, now.spray.specks()) })
+  }
+
+  expect 200 < most <= 320
+  var splash = Splash {}
+  player.move_to(0.4, 640, 300)
+  player.watch_to(0.2, 640, 780, _ => {})
+  player.watch_to(0.4, 640, 780, now => splash.note(now, 640))
+  expect splash.droplets >= 30 and splash.height >= 60.0
+}
+
+test "the dragon splashes when it flies itself" {
+  var player = high_above_river()
+  player.move_to(0.3, 800, 780)
+  player.wait(5)
+  var world = copy player.world, spray = copy player.spray, pilot = Pilot(), most = 0
+  for _ in 0..100 {
+    show(edit pilot, edit world, 0.02)
+    spray.follow(world, 0.02)
+    most = max(most, spray.droplets.size)
+  }
+
+  expect most > 10
+}
