@@ -10,10 +10,13 @@ import ./wake { Breach, Wake }
 import ./weather
 import ./world { World, longest_step }
 
-// A speck is a droplet or a ripple, and a downpour has about this many. The rest of the body stops
-// short of that, so that the head always has some left to splash with.
+// A speck is a droplet or a ripple, and a downpour has about this many. The body's spray stops well
+// short of that, which leaves some for drips, and they leave some for the head's next plunge.
 const most_specks = 320
+const drip_specks = 260
 const body_specks = 180
+
+// A fresh breach is the head's if it's this near the snout, which may be well past it by then.
 const leading_joints = 16
 
 // At full force, a fresh breach throws up the first at once, and then the second in each second.
@@ -23,11 +26,20 @@ const stream_droplets = 200.0
 // Spray begins no further than this to the side of a joint, which is about the body's radius.
 const spread = 16.0
 
+// A stretch that has just come out sheds this many drips a second from each joint, and the head and
+// its mane far more. They dwindle until it's dry.
+const body_drips = 1.4
+const head_drips = 7.0
+const head_joints = 6
+const seconds_to_dry = 2.5
+
 pub data Droplet { drop: Raindrop, radius: F64 }
 
 pub type Spray {
   pub readonly droplets: List<Droplet> = [],
   pub readonly ripples: List<Ripple> = [],
+  // The world's time when each joint was last under water.
+  soaked: List<F64?> = List.filled(joint_count, none),
   sky: Sky,
   wake: Wake,
   rng: Rng,
@@ -37,13 +49,14 @@ pub fn Spray.new(world: World) -> Spray {
   Spray { sky: world.sky, wake: Wake(world), rng: random.new(2) }
 }
 
-// A resize moves the body without a splash, so the wake starts afresh.
+// Each droplet and ripple keeps its place in the picture.
 pub fn Spray.resize(edit self, world: World) {
   if world.sky == @sky { return }
   stretch = point(world.sky.width / @sky.width, world.sky.height / @sky.height)
   for edit droplet in @droplets { droplet.drop.position *= stretch }
   for edit ripple in @ripples { ripple.x *= stretch.x }
-  (@sky, @wake) = (world.sky, Wake(world))
+  @sky = world.sky
+  @wake.restart(world)
 }
 
 // Call this once each time that the world has advanced.
@@ -55,6 +68,8 @@ pub fn Spray.follow(edit self, world: World, seconds: F64) {
     @ruffle(breach, world.time, seconds)
     @throw(breach, world.surface(), seconds)
   }
+
+  @drip(world, seconds)
 }
 
 // Each droplet that lands becomes a small ripple.
@@ -121,5 +136,27 @@ fn Spray.throw(edit self, breach: Breach, surface: F64, seconds: F64) {
       drop: Raindrop { position: point(breach.x + side * spread, surface), velocity },
       radius: mix(1.6, 3.8, @rng.float()),
     })
+  }
+}
+
+fn Spray.drip(edit self, world: World, seconds: F64) {
+  for index, joint in world.dragon.joints {
+    if joint.position.y > world.surface() {
+      @soaked[index] = world.time
+      continue
+    }
+
+    // What comes out while the dragon hovers doesn't drip until it flies on.
+    since = world.time - (@soaked[index] else continue)
+    if not (@wake.seconds_hovered() <= since < seconds_to_dry) { continue }
+    rate = if index <= head_joints { head_drips } else { body_drips }
+    for _ in 0..@ration(rate * ramp(since, seconds_to_dry, 0) * seconds, drip_specks) {
+      // It's flung off to one side, and is left behind as the dragon flies on.
+      velocity = point(mix(-170, 170, @rng.float()), mix(0, 60, @rng.float()))
+      @droplets.push(Droplet {
+        drop: Raindrop { position: joint.position, velocity },
+        radius: mix(1.8, 3, @rng.float()),
+      })
+    }
   }
 }

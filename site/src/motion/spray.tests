@@ -12,11 +12,13 @@ fn high_above_river(frame_rate: Int = 60) -> Player {
 }
 
 // The most droplets and ripples that there were at once near a place, and the highest droplet.
+// Only those that are rising count, which leaves out drips.
 data Splash { droplets: Int = 0, ripples: Int = 0, height: F64 = 0.0 }
 
 fn Splash.note(edit self, player: Player, x: F64) {
   (scale, surface) = (player.scale(), player.world.surface())
-  spots = player.spray.droplets.map(droplet => droplet.drop.position)
+  rising = player.spray.droplets.filter(droplet => droplet.drop.velocity.y < 0.0)
+  spots = rising.map(droplet => droplet.drop.position)
   near = spots.filter(spot => (spot.x / scale - x).abs() < 120.0)
   @droplets = max(@droplets, near.size)
   @ripples = max(@ripples, player.spray.ripples.count(one => (one.x / scale - x).abs() < 40.0))
@@ -57,6 +59,52 @@ test "there's spray where the head comes out" {
   })
 
   expect exit is not none and splash.height > 60.0
+}
+
+// The joints that a drip has just left. A drip begins right on its joint, and then falls away.
+fn dripping(player: Player) -> List<Int> {
+  body = player.world.dragon.body()
+  player.spray.droplets.filter_map(droplet => body.find(droplet.drop.position))
+}
+
+test "the head and neck drip on the way up, and are dry within three seconds" {
+  set_time_limit(2m)
+  var player = high_above_river(each(10, 60, 144))
+  player.move_to(0.3, 800, 780)
+  player.wait(each(1.0, 5.0))
+  var drips = 0, left = player.world.time
+  player.watch_to(0.6, 1200, 100, now => {
+    if now.world.dragon.joints[..12].any(joint => joint.position.y > now.world.surface()) {
+      left = now.world.time
+    }
+
+    drips += dripping(now).count(joint => joint < 12)
+  })
+
+  expect drips >= 8
+  var last = 0.0
+  player.watch_to(5, 1200, 100, now => {
+    if dripping(now).any(joint => joint < 12) { last = now.world.time }
+  })
+
+  expect 1.2 < last - left < 3.0
+}
+
+test "a stretch that has stayed out of the river doesn't drip" {
+  var player = Player(), deepest = 0, drips = 0
+  for x in [100.0, 1200.0, 200.0] { player.move_to(1, x, 80) }
+  player.wait(3)
+  for (seconds, y) in [(0.5, 760.0), (0.2, 760.0), (0.15, 600.0)] {
+    player.watch_to(seconds, 200, y, now => {
+      surface = now.world.surface()
+      under = now.world.dragon.body().find_last_where(spot => spot.y > surface)
+      deepest = max(deepest, under else 0)
+      expect dripping(now).all(joint => joint <= deepest)
+    })
+  }
+
+  player.watch_to(1, 200, 600, now => { drips += dripping(now).size })
+  expect deepest < 30 and drips > 10
 }
 
 test "a droplet falls just as a raindrop does, and leaves a small ripple where it lands" {

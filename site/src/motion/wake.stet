@@ -41,6 +41,14 @@ pub fn Wake.new(world: World) -> Wake {
 
 pub fn Wake.is_hovering(self) -> Bool { @still_for >= seconds_to_hover }
 
+pub fn Wake.seconds_hovered(self) -> F64 { max(0.0, @still_for - seconds_to_hover) }
+
+// Looks afresh at a dragon that a resize has moved. That's no plunge, and nor is the lurch after
+// it.
+pub fn Wake.restart(edit self, world: World) {
+  self = Wake { ..Wake(world), still_for: max(@still_for, seconds_to_hover) }
+}
+
 // Call this each time that the world has advanced.
 pub fn Wake.follow(edit self, world: World, seconds: F64) -> List<Breach> {
   // A load drops as it's tied, though the pearl stays still.

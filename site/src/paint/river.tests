@@ -113,3 +113,18 @@ test "there's no spray over a head that rests in the river, before a resize or a
 
   expect colors_in(tab, (220, 688), (270, 728)).any(is_sunken_hide)
 }
+
+// The air under the head, which has climbed far out of the spray's reach.
+fn under_risen_head(tab: BrowserTab) -> List<TestColor> { colors_in(tab, (1100, 250), (1180, 370)) }
+
+test "drips fall from a head that has come out, and later there are none" {
+  set_time_limit(5m)
+  tab = open_high_above_river()
+  plunge(tab)
+  wait(1s)
+  climb(tab)
+  wait(800ms)
+  expect under_risen_head(tab).count(is_droplet) >= 3
+  wait(3s)
+  expect not under_risen_head(tab).any(is_droplet)
+}
