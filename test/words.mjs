@@ -2,12 +2,7 @@
 // Puts the pearl and the head behind each of the page's words, in three windows, and checks that
 // the words can be read and the pearl seen. A page test can read only a canvas's own pixels, so
 // this takes screenshots of the built site.
-import { spawn } from "node:child_process";
-import { once } from "node:events";
-import { existsSync, mkdtempSync, readFileSync, rmSync, writeFileSync } from "node:fs";
-import { createServer } from "node:http";
-import { tmpdir } from "node:os";
-import { delimiter, extname, join } from "node:path";
+import { inPage, inTab, open, send, until } from "./support/chromium.mjs";
 
 const windows = [[1280, 800], [390, 800], [844, 390]];
 const words = "h1, #hint, #harvests, .tally, footer dd, footer dt";
@@ -17,63 +12,6 @@ const leastContrast = 4.5;
 
 // This is half of the pearl's pixels on a phone, when nothing covers it.
 const leastPearlPixels = 50;
-
-const { CHROME, CHROME_PATH, PATH, SITE, SKIP_FILE } = process.env;
-const onPath = ["chromium", "chromium-browser", "google-chrome", "chrome-headless-shell"]
-  .flatMap(name => PATH.split(delimiter).map(folder => join(folder, name)));
-const chromium = [CHROME, CHROME_PATH, ...onPath].find(file => file && existsSync(file));
-if (!chromium) {
-  writeFileSync(SKIP_FILE, "Chromium wasn't found.");
-  process.exit(0);
-}
-
-const types = { ".html": "text/html", ".js": "text/javascript", ".css": "text/css" };
-const server = createServer((request, response) => {
-  const file = join(SITE, request.url === "/" ? "index.html" : request.url);
-  if (!existsSync(file)) return response.writeHead(404).end();
-  response.writeHead(200, { "content-type": types[extname(file)] ?? "" }).end(readFileSync(file));
-}).listen(0, "127.0.0.1");
-await once(server, "listening");
-
-// Chromium won't start its sandbox as root.
-const profile = mkdtempSync(join(tmpdir(), "words-"));
-const flags = ["--headless", "--remote-debugging-pipe", `--user-data-dir=${profile}`];
-if (process.getuid() === 0) flags.push("--no-sandbox");
-
-// It gets a process group, so that its helpers end with it and don't go on writing to the profile.
-const stdio = ["ignore", "ignore", "ignore", "pipe", "pipe"];
-const browser = spawn(chromium, flags, { stdio, detached: true });
-
-const waiting = new Map();
-let lastId = 0, unread = "", sessionId;
-browser.stdio[4].setEncoding("utf8").on("data", text => {
-  const messages = (unread + text).split("\0");
-  unread = messages.pop();
-  for (const reply of messages.map(JSON.parse)) waiting.get(reply.id)?.(reply);
-});
-
-async function send(method, params) {
-  const id = ++lastId;
-  browser.stdio[3].write(JSON.stringify({ id, sessionId, method, params }) + "\0");
-  const { result, error } = await new Promise(resolve => waiting.set(id, resolve));
-  const failure = error ?? result.exceptionDetails;
-  if (failure) throw new Error(`${method}: ${JSON.stringify(failure)}`);
-  return result;
-}
-
-async function inPage(code, ...args) {
-  const expression = `(${code})(...${JSON.stringify(args)})`;
-  const reply = await send("Runtime.evaluate", { expression, awaitPromise: true, returnByValue: true });
-  return reply.result.value;
-}
-
-async function until(code, ...args) {
-  const deadline = Date.now() + 60_000;
-  while (!(await inPage(code, ...args))) {
-    if (Date.now() > deadline) throw new Error(`never true of ${args}: ${code}`);
-    await new Promise(resolve => setTimeout(resolve, 50));
-  }
-}
 
 // Presses the sky, gives the head time to follow the pearl there, and pauses.
 async function leadTo([x, y]) {
@@ -136,9 +74,7 @@ async function measure(words, pictures, [pearlX, pearlY]) {
 }
 
 async function check(width, height) {
-  await send("Emulation.setDeviceMetricsOverride", { width, height, deviceScaleFactor: 1, mobile: false });
-  await send("Page.navigate", { url: `http://127.0.0.1:${server.address().port}/` });
-  await until(width => document.querySelector("#sky")?.width === width, width);
+  await open(width, height);
   const spots = await inPage(words => [...document.querySelectorAll(words)].map(word => {
     const box = word.getBoundingClientRect();
     return [box.x + Math.min(box.width / 2, 100), box.y + box.height / 2].map(Math.round);
@@ -158,13 +94,6 @@ async function check(width, height) {
   }
 }
 
-try {
-  const { targetId } = await send("Target.createTarget", { url: "about:blank" });
-  ({ sessionId } = await send("Target.attachToTarget", { targetId, flatten: true }));
+await inTab(async () => {
   for (const [width, height] of windows) await check(width, height);
-} finally {
-  server.close();
-  process.kill(-browser.pid, "SIGKILL");
-  await once(browser, "exit");
-  rmSync(profile, { recursive: true, force: true, maxRetries: 10 });
-}
+});

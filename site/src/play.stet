@@ -158,7 +158,6 @@ task animate {
 fn advance(seconds: F64) {
   if @reins.reaches_for_knot(@world) { toggle_knot() }
   @world.advance(seconds, @reins.lead(@world, seconds))
-  news = @scenery.follow(@world, seconds)
-  @spray.follow(@world, seconds)
+  news = @scenery.follow(@world, seconds) + @spray.follow(@world, seconds)
   sound.accompany(news, @world.dragon.speed, @world.water.rain.size)
 }

@@ -1,4 +1,4 @@
-// Wind, rain, chimes and thunder, which are all made in the browser.
+// Wind, rain, chimes, splashes and thunder, which are all made in the browser.
 import browser
 import random
 import ./motion/easing { ramp }
@@ -11,12 +11,22 @@ const lowest_note = 293.66
 // A downpour has too many drops for each to have a note.
 const seconds_between_drips = 0.11
 
+// Nor does each of a thrashing dragon's plunges have a splash.
+const seconds_between_splashes = 0.25
+
 // `wind`, `rain` and `thunder` are the volumes of three kinds of noise, which never stop playing.
-data Band { context: AudioContext, wind: AudioParam, rain: AudioParam, thunder: AudioParam }
+data Band {
+  context: AudioContext,
+  noise: AudioBuffer,
+  wind: AudioParam,
+  rain: AudioParam,
+  thunder: AudioParam,
+}
 
 // A browser allows sound only after a press, so this is made when it's first turned on.
 var band: Band? = none
 var last_drip = 0.0
+var last_splash = (0.0, 0.0)
 pub var is_on = false
 
 pub fn toggle() {
@@ -31,6 +41,7 @@ fn assemble_band() -> Band {
   noise.copy_to_channel(Float32Array(List.filled_by(96_000, _ => F32(rng.float() * 2.0 - 1.0))), 0)
   Band {
     context,
+    noise,
     wind: start_noise(context, noise, :bandpass, 480),
     rain: start_noise(context, noise, :bandpass, 4200),
     thunder: start_noise(context, noise, :lowpass, 130),
@@ -65,6 +76,7 @@ pub fn accompany(news: [Happening], speed: F64, raindrops: Int) {
       :splash(across) => drip(players.context, across)
       :bloom(lotus) => chime(players.context, lotus, 0.16, 2.6)
       :thunder => swell(players.thunder, now, 1.8, fading: 0.5)
+      :plunge(force) => splash(players, force)
     }
   }
 }
@@ -81,6 +93,27 @@ fn drip(context: AudioContext, across: F64) {
   if context.current_time < @last_drip + seconds_between_drips { return }
   @last_drip = context.current_time
   chime(context, 3 + (across * 6.0).to_int_clamped(0, 6) + Random.below(5), 0.05, 0.7)
+}
+
+// A puff of noise, which dulls as it dies away.
+fn splash(players: Band, force: F64) {
+  (context, now) = (players.context, players.context.current_time)
+
+  // A flick of the tail mustn't take the head's turn.
+  (last_time, last_force) = @last_splash
+  if now < last_time + seconds_between_splashes and force < 2.0 * last_force { return }
+  @last_splash = (now, force)
+
+  source = AudioBufferSourceNode(context, buffer: players.noise)
+  filter = BiquadFilterNode(context, type: :bandpass, frequency: 2200)
+  filter.frequency.set_target_at_time(600, now, 0.15)
+  volume = GainNode(context, gain: 0)
+  volume.gain.set_target_at_time(0.4 * force, now, 0.012)
+  volume.gain.set_target_at_time(0, now + 0.07, 0.14)
+  source.connect(filter)
+  filter.connect(volume)
+  volume.connect(context.destination)
+  source.start(now, F64(Random.below(100)) / 100.0, 1)
 }
 
 fn chime(context: AudioContext, note: Int, level: F64, seconds: F64) {

@@ -2,6 +2,7 @@
 import math { tau }
 import ../rules/plane { Point, point }
 import ./reins { Reins }
+import ./scenery { Happening }
 import ./sky { Sky }
 import ./spray { Spray }
 import ./world { World }
@@ -12,6 +13,7 @@ pub data Player {
   frame_rate: Int,
   reins: Reins = Reins(),
   spray: Spray,
+  news: List<Happening> = [],
   at: Point = point(800, 550),
   // How far across each drop was when it landed.
   landings: List<F64> = [],
@@ -34,7 +36,7 @@ pub fn Player.move(edit self, seconds: F64, path: fn(F64) -> Point) {
     @at = path(F64(frame) / F64(frames))
     @reins.move(@at.x / @window.x, @at.y / @window.y, none)
     @world.advance(1.0 / F64(@frame_rate), @reins.lead(@world, 1.0 / F64(@frame_rate)))
-    @spray.follow(@world, 1.0 / F64(@frame_rate))
+    @news.append(@spray.follow(@world, 1.0 / F64(@frame_rate)))
     for drop in @world.splashes { @landings.push(drop.position.x / @scale()) }
     expect @world.water.cloud() + @world.water.rain.size + @world.water.river == 2000
   }

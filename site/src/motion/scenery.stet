@@ -37,7 +37,7 @@ pub data Bolt { path: List<Point>, start: F64 }
 pub data Lantern { across: F64, nearness: F64, start: F64 }
 
 // Something that has just happened, and could be heard.
-pub type Happening = splash(across: F64) | bloom(lotus: Int) | thunder
+pub type Happening = splash(across: F64) | bloom(lotus: Int) | thunder | plunge(force: F64)
 
 pub type Scenery {
   pub readonly ripples: List<Ripple> = [],

@@ -4,7 +4,7 @@ import ../rules/plane { Point, point }
 import ../rules/water { Raindrop }
 import ./dragon { joint_count }
 import ./easing { mix, ramp }
-import ./scenery { Ripple }
+import ./scenery { Happening, Ripple }
 import ./sky { Sky }
 import ./wake { Breach, Wake }
 import ./weather
@@ -60,16 +60,19 @@ pub fn Spray.resize(edit self, world: World) {
 }
 
 // Call this once each time that the world has advanced.
-pub fn Spray.follow(edit self, world: World, seconds: F64) {
-  if seconds == 0.0 { return }
+pub fn Spray.follow(edit self, world: World, seconds: F64) -> List<Happening> {
+  var news = List<Happening>()
+  if seconds == 0.0 { return news }
   @ripples.retain(ripple => world.time - ripple.start < ripple.life())
   fall(edit @droplets, edit @ripples, edit @rng, world, seconds)
   for breach in @wake.follow(world, seconds) {
     @ruffle(breach, world.time, seconds)
     @throw(breach, world.surface(), seconds)
+    if breach.is_fresh and breach.force > 0.0 { news.push(:plunge(breach.force * heft(breach))) }
   }
 
   @drip(world, seconds)
+  news
 }
 
 // Each droplet that lands becomes a small ripple.

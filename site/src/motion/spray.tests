@@ -115,7 +115,7 @@ test "a droplet falls just as a raindrop does, and leaves a small ripple where i
   while drop.position.y < world.surface() {
     expect spray.droplets.map(droplet => droplet.drop) == [drop] and spray.ripples.is_empty()
     weather.blow(edit drop, 0.02)
-    spray.follow(world, 0.02)
+    _ = spray.follow(world, 0.02)
   }
 
   expect spray.droplets.is_empty() and spray.ripples.size == 1
@@ -157,7 +157,7 @@ test "a river that rises past a hovering dragon throws no spray" {
   // No real river rises this fast.
   var world = copy player.world, spray = copy player.spray
   flood(edit world, 2000)
-  spray.follow(world, 0.02)
+  _ = spray.follow(world, 0.02)
   expect world.surface() < player.world.surface() - 70.0 and spray.droplets.is_empty()
 }
 
@@ -206,9 +206,19 @@ test "the dragon splashes when it flies itself" {
   var world = copy player.world, spray = copy player.spray, pilot = Pilot(), most = 0
   for _ in 0..100 {
     show(edit pilot, edit world, 0.02)
-    spray.follow(world, 0.02)
+    _ = spray.follow(world, 0.02)
     most = max(most, spray.droplets.size)
   }
 
   expect most > 10
+}
+
+test "a plunge is news once, for the sound, and a slow dip isn't" {
+  (seconds, plunges) = each((0.3, 1), (5.0, 0))
+  var player = Player()
+  for x in [100.0, 1200.0, 200.0] { player.move_to(1, x, 80) }
+  player.move_to(seconds, 200, 780)
+  player.wait(0.5)
+  expect is_in_river(player) and player.news.size == plunges
+  expect player.news.all(one => one is :plunge(force) and 0.8 < force <= 1.0)
 }
