@@ -20,9 +20,10 @@ pub const neck = 4
 // itself, the strand nearer the head lies on top.
 const piece_size = 8
 
-// No part of the head or the tail is further than this from a joint, and no fin or leg than that.
+// The head and the tail reach no further than the first from their roots, and no fin or leg
+// further than the second from a joint.
 pub const longest_lock = 130.0
-const longest_limb = 65.0
+const longest_limb = 60.0
 
 const hips = [16, 56, 104]
 
@@ -41,6 +42,13 @@ pub fn Flutter.new(dragon: Dragon, time: F64) -> Flutter {
 
 pub fn Flutter.angle(self, phase: F64) -> F64 {
   (@time * 4.0 - phase).sin() * 0.16 + (@time * 19.0 - phase * 1.7).sin() * 0.2 * @wind
+}
+
+// No part of the dragon is drawn further down than this.
+pub fn lowest(dragon: Dragon) -> F64 {
+  depths = dragon.joints.map(joint => joint.position.y)
+  ends = max(depths[neck], depths[joint_count - 2]) + longest_lock
+  max(ends, (depths.max() else panic("there are no joints")) + longest_limb)
 }
 
 // This leaves out the pieces that can't reach the layer.

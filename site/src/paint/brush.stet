@@ -95,9 +95,12 @@ pub fn Layer.is_near(self, spot: Point, reach: F64) -> Bool {
 
 // Draws just the part of a picture that's in a layer.
 pub fn within(pen: Pen, layer: Layer, width: F64, draw: fn()) {
+  // A clip is far quicker if its edges lie between whole pixels.
+  pixel = 1.0 / pen.get_transform().d
+  (top, bottom) = ((layer.top / pixel).round() * pixel, (layer.bottom / pixel).round() * pixel)
   pen.save()
   pen.begin_path()
-  pen.rect(0, layer.top, width, layer.bottom - layer.top)
+  pen.rect(0, top, width, bottom - top)
   pen.clip()
   draw()
   pen.restore()

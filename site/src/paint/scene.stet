@@ -64,7 +64,7 @@ fn Canvases.draw_river(self, world: World, scenery: Scenery, spray: Spray) {
   paddies.draw(pen, world)
   for leap in scenery.leaps { wonders.draw_leap(pen, leap, surface, time) }
   river.draw(pen, @back.canvas, world.sky, surface, time)
-  if is_dipping(world) { @draw_depths(world) }
+  @draw_depths(world)
   paddies.draw_reflections(pen, world)
   for ripple in scenery.ripples { wonders.draw_ripple(pen, ripple, surface, time) }
   for ripple in spray.ripples { wonders.draw_ripple(pen, ripple, surface, time) }
@@ -73,31 +73,33 @@ fn Canvases.draw_river(self, world: World, scenery: Scenery, spray: Spray) {
   }
 }
 
-fn is_dipping(world: World) -> Bool {
-  world.dragon.joints.any(joint => below(world).is_near(joint.position, body.longest_lock))
-}
-
-fn above(world: World) -> Layer { Layer { top: 0, bottom: world.surface() } }
-fn below(world: World) -> Layer { Layer { top: world.surface(), bottom: world.sky.height } }
-
 // Paints the part of the dragon that's under water, and lays it in the river.
 fn Canvases.draw_depths(self, world: World) {
-  (pen, sky, layer) = (@depths, world.sky, below(world))
+  (pen, sky) = (@depths, world.sky)
+
+  // A knot's tassels and glow reach a little further than a leg.
+  lowest = body.lowest(world.dragon) + (if world.is_tied() { 20.0 } else { 0.0 })
+  layer = Layer { top: world.surface(), bottom: lowest }
+  if layer.bottom <= layer.top { return }
   flutter = Flutter(world.dragon, world.time)
-  pen.clear_rect(0, 0, sky.width, sky.height)
   brush.within(pen, layer, sky.width, () => {
+    pen.clear_rect(0, 0, sky.width, sky.height)
     body.draw(pen, world.dragon, flutter, layer)
     knots.draw_knot(pen, world)
     head.draw(pen, world.dragon, flutter, layer)
     river.tint(pen, sky, world.surface())
   })
 
-  height = sky.height * F64(pen.canvas.height) / F64(@front.canvas.height)
-  @front.draw_image(pen.canvas, 0, sky.height - height, sky.width, height)
+  // A copy is quickest pixel for pixel.
+  brush.within(@front, layer, sky.width, () => {
+    @front.reset_transform()
+    @front.draw_image(pen.canvas, 0, @front.canvas.height - pen.canvas.height)
+  })
 }
 
 fn Canvases.draw_air(self, world: World, scenery: Scenery, spray: Spray) {
-  (pen, time, air, width) = (@front, world.time, above(world), world.sky.width)
+  (pen, time, width) = (@front, world.time, world.sky.width)
+  air = Layer { top: 0, bottom: world.surface() }
   flutter = Flutter(world.dragon, time)
   knots.draw_beams(pen, world)
   for grip in world.grips { clouds.draw_grip(pen, grip) }
