@@ -468,7 +468,7 @@ test "the help opens and closes" {
   tab = open_tab("/")
   tab.click("How to play")
   expect tab.is_visible(css("dialog"))
-  for words in ["Tie a knot", "rice terrace", "Tie or untie the knot"] {
+  for words in ["Tie a knot", "rice terrace", "Dive into the river", "Tie or untie the knot"] {
     expect tab.has_text(css("dialog"), words)
   }
 

@@ -22,6 +22,7 @@ pub view HowToPlay() {
     </li>
   </ol>
   <p>"A terrace ripens with {ripe_drops} drops, and all three make a harvest."</p>
+  <p>"Dive into the river to make a splash."</p>
   <p>"No drop is ever lost. Rain fills the river, and mist rises from it to mend the clouds."</p>
   <p>"The lotuses open as the river rises. Can you open all eight at once?"</p>
 }
