@@ -44,13 +44,19 @@ pub type Spray {
   wake: Wake,
   rng: Rng,
 }
+  // However long the dragon thrashes, there's no more to draw than this.
+  claim @droplets.size + @ripples.size <= 320
 
 pub fn Spray.new(world: World) -> Spray {
+  claim result.droplets.is_empty() and result.soaked.all(time => time is none)
+
   Spray { sky: world.sky, wake: Wake(world), rng: random.new(2) }
 }
 
 // Each droplet and ripple keeps its place in the picture.
 pub fn Spray.resize(edit self, world: World) {
+  claim @droplets.size == old @droplets.size and identical(@soaked, old @soaked)
+
   if world.sky == @sky { return }
   stretch = point(world.sky.width / @sky.width, world.sky.height / @sky.height)
   for edit droplet in @droplets { droplet.drop.position *= stretch }
@@ -61,18 +67,59 @@ pub fn Spray.resize(edit self, world: World) {
 
 // Call this once each time that the world has advanced.
 pub fn Spray.follow(edit self, world: World, seconds: F64) -> List<Happening> {
-  var news = List<Happening>()
-  if seconds == 0.0 { return news }
+  // Any droplets beyond the old number are spray or drips.
+  claim every droplet in @droplets[min(old @droplets.size, @droplets.size)..] {
+    spot = droplet.drop.position
+    is_at_waterline(spot, world) or is_on_wet_joint(spot, world, old @soaked)
+  }
+
+  if seconds == 0.0 { return [] }
   @ripples.retain(ripple => world.time - ripple.start < ripple.life())
   fall(edit @droplets, edit @ripples, edit @rng, world, seconds)
+  news = @splash(world, seconds)
+  @drip(world, seconds)
+  news
+}
+
+fn Spray.splash(edit self, world: World, seconds: F64) -> List<Happening> {
+  // Spray begins only where the body meets the river, and never while the dragon hovers.
+  claim @only_adds_to(old self) and identical(@soaked, old @soaked)
+  claim every droplet in @droplets[old @droplets.size..] {
+    is_at_waterline(droplet.drop.position, world)
+  }
+
+  claim if @wake.is_hovering() { @droplets.size == old @droplets.size }
+
+  var news = List<Happening>()
   for breach in @wake.follow(world, seconds) {
+    invariant @only_adds_to(old self)
+    invariant every droplet in @droplets[old @droplets.size..] {
+      is_at_waterline(droplet.drop.position, world)
+    }
+
     @ruffle(breach, world.time, seconds)
     @throw(breach, world.surface(), seconds)
     if breach.is_fresh and breach.force > 0.0 { news.push(:plunge(breach.force * heft(breach))) }
   }
 
-  @drip(world, seconds)
   news
+}
+
+spec fn Spray.only_adds_to(self, earlier: Spray) -> Bool {
+  @droplets.size >= earlier.droplets.size
+    and identical(@droplets[..earlier.droplets.size], earlier.droplets[..])
+}
+
+// It's on the surface, and beside a joint that's across the surface from its neighbor.
+spec fn is_at_waterline(spot: Point, world: World) -> Bool {
+  identical(spot.y, world.surface()) and any index, joint in world.dragon.joints {
+    wake.goes_through(world, index) and is_beside(spot.x, joint.position.x)
+  }
+}
+
+// Rounding has no bound unless the numbers do. An ordinary sky is 1,440 wide.
+spec fn is_beside(x: F64, middle: F64) -> Bool {
+  if middle.abs() <= 1_000_000.0 { (x - middle).abs() <= 16.001 }
 }
 
 // Each droplet that lands becomes a small ripple.
@@ -83,6 +130,9 @@ fn fall(
   world: World,
   seconds: F64,
 ) {
+  claim droplets.size <= old droplets.size
+  claim droplets.size + ripples.size == old droplets.size + old ripples.size
+
   steps = (seconds / longest_step).ceil().to_int_clamped()
   var flying = List<Droplet>()
   for droplet in droplets {
@@ -128,21 +178,47 @@ fn Spray.ruffle(edit self, breach: Breach, time: F64, seconds: F64) {
 }
 
 fn Spray.throw(edit self, breach: Breach, surface: F64, seconds: F64) {
+  claim @only_adds_to(old self) and identical(@soaked, old @soaked) and identical(@wake, old @wake)
+  claim every droplet in @droplets[old @droplets.size..] {
+    identical(droplet.drop.position.y, surface) and is_beside(droplet.drop.position.x, breach.x)
+  }
+
   wanted = if breach.is_fresh { burst_droplets } else { stream_droplets * seconds }
   for _ in 0..@ration(wanted * breach.force * heft(breach), limit_for(breach)) {
+    invariant @only_adds_to(old self)
+    invariant every droplet in @droplets[old @droplets.size..] {
+      identical(droplet.drop.position.y, surface) and is_beside(droplet.drop.position.x, breach.x)
+    }
+
     // It fans out as a crown, which leans the way that the body goes.
     side = mix(-1, 1, @rng.float())
+    x = breach.x + side * spread
+    prove (side * spread).abs() <= 16.0
+    prove is_beside(x, breach.x)
     speed = mix(150, 1000, breach.force) * mix(0.35, 1, @rng.float())
     lean = plane.at_most(breach.velocity, 1800).x * 0.15
     velocity = point(0, -speed).rotate(plane.direction(side * 0.55)) + point(lean, 0)
     @droplets.push(Droplet {
-      drop: Raindrop { position: point(breach.x + side * spread, surface), velocity },
+      drop: Raindrop { position: point(x, surface), velocity },
       radius: mix(1.6, 3.8, @rng.float()),
     })
   }
 }
 
 fn Spray.drip(edit self, world: World, seconds: F64) {
+  // A joint is noted as soaked only while it's under water.
+  claim @soaked.size == old @soaked.size
+  claim every index, time in @soaked {
+    identical(time, old @soaked[index])
+      or (identical(time, some(world.time)) and wake.is_under(world, index))
+  }
+
+  // Each drip begins on a joint that was soaked less than three seconds ago.
+  claim @only_adds_to(old self)
+  claim every droplet in @droplets[old @droplets.size..] {
+    is_on_wet_joint(droplet.drop.position, world, old @soaked)
+  }
+
   for index, joint in world.dragon.joints {
     if joint.position.y > world.surface() {
       @soaked[index] = world.time
@@ -161,5 +237,13 @@ fn Spray.drip(edit self, world: World, seconds: F64) {
         radius: mix(1.8, 3, @rng.float()),
       })
     }
+  }
+}
+
+spec fn is_on_wet_joint(spot: Point, world: World, soaked: [F64?]) -> Bool {
+  any index, joint in world.dragon.joints {
+    identical(spot, joint.position)
+      and soaked.get(index) is some(some(time))
+      and world.time - time < 3.0
   }
 }

@@ -51,6 +51,13 @@ pub fn Wake.restart(edit self, world: World) {
 
 // Call this each time that the world has advanced.
 pub fn Wake.follow(edit self, world: World, seconds: F64) -> List<Breach> {
+  claim every breach in result {
+    goes_through(world, breach.joint)
+      and identical(breach.x, world.dragon.joints[breach.joint].position.x)
+  }
+
+  claim if @is_hovering() { result.is_empty() }
+
   // A load drops as it's tied, though the pearl stays still.
   is_stirred = distance(world.pearl, @perch) > tremble or (world.is_tied() and not @is_tied)
   @still_for += seconds
@@ -78,10 +85,24 @@ pub fn Wake.follow(edit self, world: World, seconds: F64) -> List<Breach> {
 
 // The joints that are on the other side of the surface from the one before.
 fn joints_at(surface: F64, body: [Point]) -> List<Int> {
+  claim every index in result {
+    1 <= index < body.size and (body[index].y > surface) != (body[index - 1].y > surface)
+  }
+
   var found = List<Int>()
   for index in 1..body.size {
     if (body[index].y > surface) != (body[index - 1].y > surface) { found.push(index) }
   }
 
   found
+}
+
+// These two check `joints_at`, so they mustn't call it.
+
+pub spec fn goes_through(world: World, joint: Int) -> Bool {
+  1 <= joint < world.dragon.joints.size and is_under(world, joint) != is_under(world, joint - 1)
+}
+
+pub spec fn is_under(world: World, joint: Int) -> Bool {
+  0 <= joint < world.dragon.joints.size and world.dragon.joints[joint].position.y > world.surface()
 }
