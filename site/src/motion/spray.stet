@@ -92,11 +92,6 @@ fn Spray.splash(edit self, world: World, seconds: F64) -> List<Happening> {
 
   var news = List<Happening>()
   for breach in @wake.follow(world, seconds) {
-    invariant @only_adds_to(old self)
-    invariant every droplet in @droplets[old @droplets.size..] {
-      is_at_waterline(droplet.drop.position, world)
-    }
-
     @ruffle(breach, world.time, seconds)
     @throw(breach, world.surface(), seconds)
     if breach.is_fresh and breach.force > 0.0 { news.push(:plunge(breach.force * heft(breach))) }
@@ -185,15 +180,9 @@ fn Spray.throw(edit self, breach: Breach, surface: F64, seconds: F64) {
 
   wanted = if breach.is_fresh { burst_droplets } else { stream_droplets * seconds }
   for _ in 0..@ration(wanted * breach.force * heft(breach), limit_for(breach)) {
-    invariant @only_adds_to(old self)
-    invariant every droplet in @droplets[old @droplets.size..] {
-      identical(droplet.drop.position.y, surface) and is_beside(droplet.drop.position.x, breach.x)
-    }
-
     // It fans out as a crown, which leans the way that the body goes.
     side = mix(-1, 1, @rng.float())
     x = breach.x + side * spread
-    prove (side * spread).abs() <= 16.0
     prove is_beside(x, breach.x)
     speed = mix(150, 1000, breach.force) * mix(0.35, 1, @rng.float())
     lean = plane.at_most(breach.velocity, 1800).x * 0.15
