@@ -1,9 +1,9 @@
 # The Cloud Wringer
 
-A toy for anyone who enjoys twirling a ribbon. Whirl a river dragon through the sky, loop its body around a cloud, and pull tight to wring out rain. Tie a knot to carry the cloud, and water the rice terraces. It's a web page that draws on a 2D canvas, written in Stet. Stet's pages are experimental, and this one has only been tried in Chromium.
+A toy for anyone who enjoys twirling a ribbon. Whirl a river dragon through the sky, loop its body around a cloud, and pull tight to wring out rain. Tie a knot to carry the cloud, and water the rice terraces. Or dive into the river, and make a splash. It's a web page that draws on a 2D canvas, written in Stet. Stet's pages are experimental, and this one has only been tried in Chromium.
 
     stet run --watch    # serves it at http://127.0.0.1:8080, and needs Node 22.15 or later
-    stet test           # runs the tests, some of which need Chromium; --scripts adds test/words.mjs
+    stet test           # runs the tests, some of which need Chromium; --scripts adds those in test/
     stet prove          # proves the claims
     stet release        # writes the site to site/dist
 
@@ -34,13 +34,13 @@ While the body holds cloud, click or tap the pearl, or press C, to tie a knot. D
 
 Lead the dragon into the river, and it makes a splash. It's the same when it flies itself, and with a knot tied or not. It moves just as it would if it were dry.
 
-- Where the body plunges in or bursts out, it throws up spray, which is higher and thicker the faster it goes. A dip that's slower than about a seventh of an ordinary window's width in a second makes only ripples.
+- Where the body plunges in or bursts out, it throws up spray, which is higher and thicker the faster it goes. A thin tail or a glancing blow throws less. A dip that's slower than about 180 pixels a second, in a window of 1280 by 800, makes only ripples.
 - A stretch that comes out sheds drips, fewer and fewer, and is dry after two and a half seconds of play.
 - Spray and drips fall as rain does, in the same wind, and each makes a small ripple. A pause holds them where they are. With the sound on, a plunge is a soft splash.
 - They aren't rain. They're still counted as the river's, so they change none of the counts, water no terrace and bring no carp.
 - What's below the surface is tinted by the river, but for the pearl.
-- A dragon that hovers throws no spray and gets no wetter, however its tail sways or the river rises. It's hovering from a second and a half after the pearl was last moved or a knot was tied. A hand's tremble isn't a move. A resize throws no spray either.
-- A long thrash makes thinner spray, so that there's never much more to draw than in a downpour.
+- A dragon that hovers throws no spray, however its tail sways or the river rises, and what sways out of the water doesn't drip until it flies on. Its splashing dies away after the pearl was last moved or a knot was tied, and it's hovering within a second and a half. A hand's tremble isn't a move. A resize throws no spray either.
+- A long thrash makes thinner spray, so that there's about as much to draw as in a downpour. Some is always kept back for the head's plunges.
 
 ### Terraces
 
@@ -85,6 +85,13 @@ The proofs are about the world as plain values, and say nothing of a call that p
 - Proved: there's a knot only while the body holds cloud. Working it ties one if there's a catch and no knot, and otherwise leaves none, and it moves neither the dragon nor any water.
 - Only tested: that tied loops keep their puffs, coils and room, that their cloud stays in the window and above the river, and that a resize keeps the knot. Those are checked on every frame of 30 random tangles that are whipped about. The swing, the mark, reaching the outermost terraces, and which presses work the knot are only tested too.
 
+**Spray begins only where the body meets the river, and drips only from a stretch that has just been in it.** A joint counts as being where its middle is.
+- Proved: each droplet of spray begins on the surface, within a body's radius of a joint that's across the surface from its neighbor, and none begins while the dragon counts as hovering. Each drip begins on a joint that was under water less than three seconds before. The droplets and their ripples never number more than 320.
+- Where the proofs stop: that radius is shown only within a million units of the sky's corner.
+- Only tested: that there's any spray or drip at all, how high and thick it is, how it falls, when the dragon counts as hovering, and that a resize or a pause throws none. test/splash.mjs listens for the splash. That a thrash is as smooth as a downpour was measured by hand.
+
+**The dragon moves the same, wet or dry.** The spray can only read the world, which the compiler checks. A test compares a dive with a record from before there was any spray.
+
 **Double coils squeeze harder.**
 - Proved: a catch has as many coils as the most turns that any one loop makes around one of its puffs, and it's squeezed with that many. From the same loop and vapor, two coils wring out twice as much in a squeeze as one, and more coils wring out more, up to all that doesn't fit. Around the same vapor, the radius that several coils aim for is at least a quarter less than for one.
 - Only tested: that pulling does draw a loop in, that a double coil ends up tighter than a single one can, and that circling a cloud twice gets more rain than circling once. Those are compared in 180 gestures: each cloud, both directions, three sizes, three speeds, and a wide window and a tall one.
@@ -93,7 +100,7 @@ That a loop around two clouds has no waist or kink, and makes them one mass befo
 
 The motion, the pilot, the advice and the controls are only tested. That includes the body's weight and spring, its hovering, the flutter of its fins, how a squeezed cloud gathers, darkens and bulges, and the rising of mist.
 
-Page tests read pixels of the pearl, the head, the body, the fins, the clouds, the cloud that spills over the coils, the rain, the mist, the river, its ripples, the carp, a lotus, the rainbow, the lightning, the terraces in each color, the knot, its mark and the lanterns. test/words.mjs measures the words' contrast in screenshots, with the pearl behind each. The rest of the drawing, such as the legs, the tail and the mountains, was checked by eye. The sound runs in the tests, but nobody has listened to it.
+Page tests read pixels of the pearl, the head, the body, the fins, the clouds, the cloud that spills over the coils, the rain, the mist, the river, its ripples, the carp, a lotus, the rainbow, the lightning, the terraces in each color, the knot, its mark, the lanterns, the spray, the drips and the tint under water. test/words.mjs measures the words' contrast in screenshots, with the pearl behind each. The rest of the drawing, such as the legs, the tail and the mountains, was checked by eye. The sound runs in the tests, but nobody has listened to it.
 
 ## The code
 
@@ -102,7 +109,7 @@ It's all in site/src.
 | | |
 |-|-|
 | rules/ | Crossings, loops, grips, water and terraces, with their claims |
-| motion/ | The dragon, its knot, the weather and who leads the pearl, as plain values. Start at world.stet, whose claims tie the rules together |
+| motion/ | The dragon, its knot, its spray, the weather and who leads the pearl, as plain values. Start at world.stet, whose claims tie the rules together |
 | paint/ | The drawing. Start at scene.stet |
 | play.stet, sound.stet | The page's state, its frames and its sound |
 | app.stet, ledger.stet, tallies.stet, help.stet | The views |
