@@ -59,46 +59,49 @@ The buttons at the top hand the pearl back to the dragon (D), pause (P), turn th
 
 ## The rules that it keeps
 
-The proofs are about the world as plain values, and say nothing of a call that panics. That the page shows that world is only tested.
+The proofs are about the game's state, and not the picture. That the page shows that state, with the right counts and everything in its place, is only tested. So is how things move. These limits apply to all the rules:
+
+- A puff counts as being where its middle is, and so does each of the 150 joints that make up the body.
+- Places are proved to within rounding, and only up to about seven ordinary windows' widths away.
+- Nothing is proved of a frame that crashes.
+
+REVIEWS.md lists the known cases where a rule that's only tested is broken.
 
 **Cloud, rain and river always total 2,000 drops.**
-- Proved: this holds after every change to the water, and none of the three goes below zero. Resizing the window moves no drop between them.
-- Only tested: that the page shows those numbers, and draws the river at that height.
+- Proved: this always holds, and none of the three goes below zero. Resizing the window moves no drop between them.
 
-**A puff is caught only if the body winds around it.** A puff counts as being where its middle is.
-- Proved: wherever the body crosses itself there's one loop, which is the stretch between the two strands, and there are no other loops. A puff that any loop winds around is caught once, by the tightest such loop, and no other puff is caught. This is true of the body and the puffs as they are now: at the start, after every frame and after a resize.
-- Proved: a loop that winds around a puff passes it on all four sides, and the winding number is the count of turns that it makes around the puff.
-- Where the proofs stop: whether two strands cross is decided in floating point. The crossing is shown to be on both strands, to within rounding, only if they're within 10,000 units of the sky's corner, and an ordinary sky is 1,440 wide. The count of turns leaves out a puff whose middle is right under the body.
+**A puff is caught only if the body winds around it.**
+- Proved: wherever the body crosses itself there's one loop, and there are no other loops. A puff that any loop winds around is caught once, by the tightest such loop, and no other puff is caught. That's so at the start, after every frame and after a resize.
+- Proved: a loop that winds around a puff passes it on all four sides, and its turns around the puff are counted rightly, unless the puff is right under the body.
 - Only tested: that last case, against a second method, on generated tangles. Crossings are compared with a second method too.
 
-**Rain falls only when a loop is too small for the vapor inside.** Each drop needs a fixed area, however many coils there are.
-- Proved: each new raindrop begins inside a loop of the body that had more drops than room, and clouds lose water in no other way. The page can make rain only by those steps of the world. A loop's room is its measured area in drops, rounded up.
-- Proved: when the loops squeeze, it does rain if any that has caught a puff is too small. One whose puffs are all caught by tighter loops doesn't squeeze. A squeeze never wrings out vapor that fits in its loop, or takes from a puff outside it.
-- Only tested: the measuring of the area, which is done in thin strips and can be off by a few drops, and that the loops squeeze about 12 times a second.
+**Rain falls only when a loop is too small for the vapor inside.** Each drop needs a fixed area, however many coils there are. A loop's room is the number of drops that its area holds, rounded up.
+- Proved: each new raindrop begins inside a loop that had more drops than room, and the cloud count falls by no more than that rain.
+- Proved: when the loops squeeze, it does rain if any that has caught a puff is too small. A squeeze takes nothing from outside its loop, and no more than the vapor that doesn't fit.
+- Only tested: measuring a loop's area, which can be off by a few drops, and that the loops squeeze about 12 times a second.
 
 **A terrace grows only by rain that lands on it.**
-- Proved: in each step of the world, a terrace gains exactly the drops that reached the river between its edges or on one, up to 300. No drop counts for two. The page can water or clear a terrace only by those steps, and a resize or a knot changes no terrace.
-- Proved: no count falls until there has been a harvest. That's counted once, when the third terrace ripens, and the ripe ones stay until they've been given five seconds. Terraces never overlap or leave the window, whatever its shape.
-- Only tested: a terrace's width, turning a drop's place into a share of the window's width, that those five seconds are seconds of play, that the new places differ from the old, and that the page shows each terrace where it is.
+- Proved: given where each drop landed, a terrace gains exactly those that are between its edges or on one, up to 300. No drop counts for two. Nothing else waters a terrace, and a resize or a knot changes no count.
+- Proved: no count falls until there has been a harvest, which is counted once, when the third terrace ripens. Terraces never overlap or leave the window, whatever its shape.
+- Only tested: finding where each drop landed, a terrace's width, that ripe terraces stay for five seconds and are then replaced, and that the new places differ from the old.
 
-**A knot changes none of those rules.** The claims above hold whether it's tied or not.
-- Proved: there's a knot only while the body holds cloud. Working it ties one if there's a catch and no knot, and otherwise leaves none, and it moves neither the dragon nor any water.
-- Only tested: that tied loops keep their puffs, coils and room, that their cloud stays in the window and above the river, and that a resize keeps the knot. Those are checked on every frame of 30 random tangles that are whipped about. The swing, the mark, reaching the outermost terraces, and which presses work the knot are only tested too.
+**A knot changes none of those rules.** What's proved above holds whether it's tied or not.
+- Proved: there's a knot only while the body holds cloud. Asking for a knot ties one if there's a catch, and asking again unties it. Tying or untying doesn't itself move the dragon or any water.
+- Only tested: that tied loops keep their puffs, coils and room, that their cloud stays in the window and above the river, and that a resize keeps the knot. Those are checked on every frame of 30 random tangles, each made by circling one cloud and then whipped about. The swing, the mark, reaching the outermost terraces, and which presses work the knot are only tested too.
 
-**Spray begins only where the body meets the river, and drips only from a stretch that has just been in it.** A joint counts as being where its middle is.
-- Proved: each droplet of spray begins on the surface, within a body's radius of a joint that's across the surface from its neighbor, and none begins while the dragon counts as hovering. Each drip begins on a joint that was under water less than three seconds before. The droplets and their ripples never number more than 320.
-- Where the proofs stop: that radius is shown only within a million units of the sky's corner.
-- Only tested: that there's any spray or drip at all, how high and thick it is, how it falls, when the dragon counts as hovering, and that a resize or a pause throws none. test/splash.mjs listens for the splash. That a thrash is as smooth as a downpour was measured by hand.
+**Spray begins only where the body meets the river, and drips only from a stretch that has just been in it.**
+- Proved: each droplet of spray begins on the surface, beside a place where the body goes through it, and none begins while the dragon counts as hovering. Each drip begins on a joint that was under water less than three seconds before. The droplets and their ripples never number more than 320.
+- Only tested: that there's any spray or drip at all, how high and thick it is, how it falls, when the dragon counts as hovering, and that a pause throws none. That a resize throws none is tested only for a dragon that's hovering. test/splash.mjs listens for the splash. That a thrash is as smooth as a downpour was measured by hand.
 
-**The dragon moves the same, wet or dry.** The spray can only read the world, which the compiler checks. A test compares a dive with a record from before there was any spray.
+**The dragon moves the same, wet or dry.** The compiler checks that the spray's code can't change the dragon. A test compares a dive with a record from before there was any spray.
 
-**Double coils squeeze harder.**
-- Proved: a catch has as many coils as the most turns that any one loop makes around one of its puffs, and it's squeezed with that many. From the same loop and vapor, two coils wring out twice as much in a squeeze as one, and more coils wring out more, up to all that doesn't fit. Around the same vapor, the radius that several coils aim for is at least a quarter less than for one.
+**Double coils squeeze harder.** A catch has as many coils as the most turns that any one loop makes around one of its puffs.
+- Proved: the coils are counted that way, and a catch is squeezed with all of them. From the same loop and vapor, two coils wring out twice as much in a squeeze as one, and more coils wring out more, up to all that doesn't fit. Around the same vapor, several coils aim for a circle that's at least a quarter narrower than one coil does.
 - Only tested: that pulling does draw a loop in, that a double coil ends up tighter than a single one can, and that circling a cloud twice gets more rain than circling once. Those are compared in 180 gestures: each cloud, both directions, three sizes, three speeds, and a wide window and a tall one.
 
 That a loop around two clouds has no waist or kink, and makes them one mass before it rains, is only tested. That's in 112 gestures: each pair of neighbors in a wide window and a tall one, both directions, two speeds and two shapes. A sharp turn that you draw yourself stays in the loop until it's pulled out, and if the head cuts across the loop, that makes two.
 
-The motion, the pilot, the advice and the controls are only tested. That includes the body's weight and spring, its hovering, the flutter of its fins, how a squeezed cloud gathers, darkens and bulges, and the rising of mist.
+These are only tested too: how the dragon flies itself, the advice, the controls, the body's weight and spring, its hovering, the flutter of its fins, how a squeezed cloud gathers, darkens and bulges, and the rising of mist.
 
 Page tests read pixels of the pearl, the head, the body, the fins, the clouds, the cloud that spills over the coils, the rain, the mist, the river, its ripples, the carp, a lotus, the rainbow, the lightning, the terraces in each color, the knot, its mark, the lanterns, the spray, the drips and the tint under water. test/words.mjs measures the words' contrast in screenshots, with the pearl behind each. The rest of the drawing, such as the legs, the tail and the mountains, was checked by eye. The sound runs in the tests, but nobody has listened to it.
 
