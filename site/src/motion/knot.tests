@@ -219,3 +219,21 @@ test "a puff that's swept up against the side of the window doesn't fling the lo
     expect cloud_of(player).x < 130.0
   }
 }
+
+test "a snug loop is carried gently past two clouds without pouring, and can then be wrung" {
+  set_time_limit(5m)
+  (radius, most_lost) = each((115.0, 30), (125.0, 0))
+  (seed, frame_rate) = each((1, 60), (2, 20), (7, 30), (10, 50))
+  var player = Player(seed: seed, frame_rate: frame_rate)
+  player.move_to(0.6, 1068, 360)
+  player.circle(point(1068, 245), radius, 1.3, 1.3 * 1.6)
+  player.world.toggle_knot()
+  player.move_to(8, 320, 100)
+  player.wait(3)
+  expect player.world.is_tied() and player.world.wrung <= most_lost
+
+  player.world.toggle_knot()
+  player.move_to(1, 1100, 300)
+  player.wait(1)
+  expect player.world.wrung > 100
+}

@@ -69,6 +69,11 @@ pub fn Player.circle_top_cloud(edit self, laps: F64, approach: F64 = 0.4) {
   @move(1.6 * laps, part => point(650, 210) + plane.direction((0.25 + part * laps) * tau) * 160.0)
 }
 
+// Goes around `center` from below it, clockwise unless `laps` is negative.
+pub fn Player.circle(edit self, center: Point, radius: F64, laps: F64, seconds: F64) {
+  @move(seconds, part => center + plane.direction((0.25 + part * laps) * tau) * radius)
+}
+
 pub fn Player.resize(edit self, width: Int, height: Int) {
   window = point(F64(width), F64(height))
   @at *= window / @window
