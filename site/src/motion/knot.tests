@@ -237,3 +237,69 @@ test "a snug loop is carried gently past two clouds without pouring, and can the
   player.wait(1)
   expect player.world.wrung > 100
 }
+
+// Circles any cloud once, in any window, and ties it with no pull. `radius` is in the sky's units.
+fn tied_anywhere(edit rng: random.Rng, radius: F64) -> Player {
+  var player = Player(seed: rng.below(1000), frame_rate: [20, 50, 75][rng.below(3)])
+  (width, height) = [(1280, 800), (390, 800), (844, 390), (320, 568)][rng.below(4)]
+  player.resize(width, height)
+  laps = (1.3 + 0.2 * rng.float()) * (if rng.chance(0.5) { 1.0 } else { -1.0 })
+  while not player.world.is_tied() {
+    center = player.world.sky.home(rng.below(cloud_count), player.world.time) / player.scale()
+    player.move_to(0.6, center.x, center.y + radius / player.scale())
+    player.circle(center, radius / player.scale(), laps, 1.6 * laps.abs())
+    player.world.toggle_knot()
+  }
+
+  player
+}
+
+// How many of the caught drops don't fit in their loops.
+fn excess_in(world: World) -> Int {
+  world.grips.sum(grip => max(0, world.water.vapor_in(grip.noose) - grip.noose.room))
+}
+
+test "on any gentle carry, a loop that wasn't pulled loses no drop that fitted when it was tied" {
+  set_time_limit(5m)
+  var rng = random.new(each(0..20))
+  radius = 110.0 + 50.0 * rng.float()
+  var player = tied_anywhere(edit rng, radius)
+  (held, wrung, excess) = (catches(player.world), player.world.wrung, excess_in(player.world))
+  while player.world.time < 15.0 {
+    goal = point(rng.float(), rng.float()) * player.window
+    speed = if rng.chance(0.5) { 150.0 } else { 80.0 }
+    whip(edit player, held, distance(player.at, goal) / speed, goal)
+    if rng.chance(0.2) { player.resize(800, 800) }
+  }
+
+  expect player.world.wrung - wrung <= excess
+}
+
+test "a loop that was pulled tight sweeps up what it meets and rains, however gently it's carried" {
+  set_time_limit(2m)
+  var player = Player(frame_rate: 50)
+  is_doubled = each(false, true)
+  player.circle_top_cloud(if is_doubled { 2.2 } else { 1.1 })
+  if not is_doubled { player.move_to(0.6, 200, 300) }
+  player.world.toggle_knot()
+  player.move_to(4, 640, 100)
+  wrung = player.world.wrung
+  player.move_to(4, 1100, 100)
+  expect player.world.is_tied() and player.world.wrung > wrung + 50
+}
+
+test "a snug loop that's tied with over 30 drops too many gives a little, and loses fewer" {
+  set_time_limit(2m)
+  var player = Player(), radius = 116.0
+  while excess_in(player.world) <= 30 {
+    radius -= 1.0
+    player = Player()
+    player.move_to(0.6, 1068, 245.0 + radius)
+    player.circle(point(1068, 245), radius, 1.3, 1.3 * 1.6)
+  }
+
+  player.world.toggle_knot()
+  held = catches(player.world)
+  whip(edit player, held, 3, point(800, 100))
+  expect 0 < player.world.wrung <= 30
+}
