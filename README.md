@@ -25,7 +25,10 @@ While the body holds cloud, click or tap the pearl, or press C, to tie a knot. D
 
 - While it's tied, pulling doesn't tighten the loops that hold cloud. They keep their coils, and their room to within a tenth. The dragon tows them at any speed, and they swing with their weight. They can reach any terrace, and the cloud stays in the window and above the river.
 - The load hangs below the pearl, from a gold knot. The body slips through that until the neck is short. A mark on the bank shows where the rain would land, and loops that are side by side have one each.
-- Puffs that a towed loop sweeps up are caught too. If it's too small for its vapor, it rains as it travels. A loop that's nearly full nudges other puffs aside, so a cloud that's carried gently arrives dry. A hard swing outruns that, and a loop that's been wrung until it's quite full sweeps up all that it meets.
+- Puffs that a towed loop sweeps up are caught too. If it's too small for its vapor, it rains as it travels.
+- A carry is gentle while the pearl goes at less than 400 pixels a second in a window of 1280 by 800. That shrinks with the picture, to 225 on a phone of 390 by 844 and 165 on one of 320 by 568.
+- On a gentle carry, a loop that's nearly full nudges other puffs aside, mist included, so a cloud that fits its loop arrives dry, however snug that is. A loop that's already too small when it's tied gives by about a fifteenth, and then loses only what still doesn't fit. That's 30 drops at most, unless it was tied with some 40 or more too many.
+- A hard swing outruns the nudge, and a loop that was pulled tight sweeps up all that it meets. That's one which is quite full when it's tied, and has either a second coil or a head that's been drawn about 200 pixels away, in a window of 1280 by 800.
 - Once it's untied, a pull wrings the cloud where it now is. Freed puffs drift home.
 - The knot comes undone when no cloud is left in it, or when you hand the pearl to the dragon.
 - When the dragon flies itself it carries clouds too, doing only what you can, and its rain counts.
@@ -87,7 +90,7 @@ REVIEWS.md lists the known cases where a rule that's only tested is broken.
 
 **A knot changes none of those rules.** What's proved above holds whether it's tied or not.
 - Proved: there's a knot only while the body holds cloud. Asking for a knot ties one if there's a catch, and asking again unties it. Tying or untying doesn't itself move the dragon or any water.
-- Only tested: that tied loops keep their puffs, coils and room, that their cloud stays in the window and above the river, and that a resize keeps the knot. Those are checked on every frame of 30 random tangles, each made by circling one cloud and then whipped about. The swing, the mark, reaching the outermost terraces, and which presses work the knot are only tested too.
+- Only tested: that tied loops keep their puffs, coils and room, that their cloud stays in the window and above the river, and that a resize keeps the knot. Those are checked on every frame of 30 random tangles, each made by circling one cloud and then whipped about. That a gentle carry spills nothing which fitted is checked on 20 random ones, in windows of five shapes. The swing, the mark, reaching the outermost terraces, and which presses work the knot are only tested too.
 
 **Spray begins only where the body meets the river, and drips only from a stretch that has just been in it.**
 - Proved: each droplet of spray begins on the surface, beside a place where the body goes through it, and none begins while the dragon counts as hovering. Each drip begins on a joint that was under water less than three seconds before. The droplets and their ripples never number more than 320.

@@ -1,12 +1,13 @@
 // How the dragon moves while it's tied. The stretch of its body that holds cloud keeps its shape,
 // and swings from the head as a pendulum does. Only the neck and the tail bend.
+import math { tau }
 import ../rules/grips { Grip }
 import ../rules/loops { Loop }
 import ../rules/plane { Point, direction, distance, origin, point, turn_between }
 import ../rules/water { Form, Water }
 import ./dragon { Dragon, joint_count }
 import ./easing { ramp }
-import ./puffs
+import ./puffs { nearly_full, quite_full }
 
 // These set the feel of the load. The spin is in radians a second.
 const gravity = 1800.0
@@ -25,17 +26,48 @@ const seconds_per_slip = 0.014
 const sharpest_bend = 0.17
 const widest_lean = 1.4
 
+// A carry is gentle while the pearl is slower than this. Its speed is averaged over about
+// `haste_lag` seconds, since a hand moves it in jerks.
+const gentle_speed = 450.0
+const haste_lag = 0.25
+
+// A head that's this far from its loop has pulled away, since a tied neck is never so long.
+const pulled_away = 230.0
+
 pub type Knot {
   // How fast the load is moving.
   sway: Point = origin,
   // The room that each grip had when it was tied.
   rooms: List<Int>,
   since_slip: F64 = 0.0,
+  // This follows the pearl, and is further behind it the faster that goes.
+  trail: Point,
+  // Whether the loops had been pulled tight when they were tied.
+  is_tight: Bool,
 }
 
-pub fn Knot.new(held: [Grip]) -> Knot { Knot { rooms: held.map(grip => Int(grip.noose.room)) } }
+pub fn Knot.new(held: [Grip], water: Water, snout: Point, pearl: Point) -> Knot {
+  Knot {
+    rooms: held.map(grip => Int(grip.noose.room)),
+    trail: pearl,
+    is_tight: held.all(grip => is_pulled_tight(grip, water, snout)),
+  }
+}
 
-// A turn about `from`, and a move from there to `to`. It changes no shape.
+// Being full isn't enough, since a snug circle does that with no pull.
+fn is_pulled_tight(grip: Grip, water: Water, snout: Point) -> Bool {
+  is_away = grip.noose.corners.all(corner => distance(corner, snout) > pulled_away)
+  water.fullness(grip.noose) >= quite_full and (is_away or grip.coils > 1)
+}
+
+// How fast the pearl has lately gone, leaving out all that it did before the knot was tied.
+fn Knot.haste(self, pearl: Point) -> F64 { distance(@trail, pearl) / haste_lag }
+
+// Whether the load is to be kept from spilling.
+fn Knot.is_gentle(self, pearl: Point) -> Bool { not @is_tight and @haste(pearl) < gentle_speed }
+
+// A turn about `from`, and a move from there to `to`. It changes no shape, though a `turn` that's
+// longer than 1 enlarges it.
 data Swing { from: Point, to: Point, turn: Point = point(1, 0) }
 
 fn Swing.carry(self, spot: Point) -> Point { @to + (spot - @from).rotate(@turn) }
@@ -77,6 +109,7 @@ pub fn Knot.tow(
   air: Point,
   seconds: F64,
 ) {
+  @trail = @trail.mix(pearl, easing.share(seconds, haste_lag))
   before = dragon.body()
   snout = dragon.haul(seconds, pearl)
   swing = @swing(before, snout, load, water, air, seconds)
@@ -95,19 +128,86 @@ pub fn fence_in(edit water: Water, load: Load, nooses: [Loop], spots: [Point]) {
   }
 }
 
-// Has the load nudge the free puffs aside, though never out of the air.
-pub fn make_way(edit water: Water, load: Load, body: [Point], air: Point, seconds: F64) {
+// A nudge can be outrun, and mist can rise right inside a loop. So on a gentle carry, this puts out
+// each puff that has got into a loop with no room to spare for it.
+pub fn Knot.fence_out(
+  self,
+  edit water: Water,
+  load: Load,
+  nooses: [Loop],
+  pearl: Point,
+  air: Point,
+) {
   for index in 0..water.puffs.size {
     if load.caught.has(index) { continue }
     form = water.puffs[index].form
-    spot = form.position + puffs.nudge(form, body[load.first..=load.last], load.fullness) * seconds
+    around = nooses.filter(noose => noose.winds_around(form.position))
+    if @is_gentle(pearl) and around.any(noose => water.fullness(noose) > nearly_full) {
+      water.reshape_puff(index, Form { ..form, position: way_out(form.position, nooses, air.y) })
+    }
+  }
+}
+
+// A place near `spot` that's outside all the loops, and no further into the river.
+fn way_out(spot: Point, nooses: [Loop], surface: F64) -> Point {
+  var reach = 2.0
+  loop {
+    ring = List.filled_by(16, step => spot + direction(F64(step) * tau / 16.0) * reach)
+    for place in ring {
+      is_outside = not nooses.any(noose => noose.winds_around(place))
+      if is_outside and place.y <= max(spot.y, surface) { return place }
+    }
+
+    reach *= 1.3
+  }
+}
+
+// A snug loop that's carried gently swells to fit its vapor, though by well under a tenth.
+pub fn Knot.give(
+  self,
+  edit dragon: Dragon,
+  edit water: Water,
+  load: Load,
+  held: [Grip],
+  pearl: Point,
+  seconds: F64,
+) {
+  can_give = held.all(grip => @rooms.any(tied => 15 * (grip.noose.room - tied).abs() <= tied))
+  if not (@is_gentle(pearl) and load.fullness > quite_full and can_give) { return }
+  swelling = Swing { from: load.cloud, to: load.cloud, turn: point(1.0 + 0.15 * seconds, 0) }
+  carry(edit dragon, edit water, load, swelling)
+}
+
+// Has the load nudge the free puffs aside, though never out of the air.
+pub fn Knot.make_way(
+  self,
+  edit water: Water,
+  load: Load,
+  body: [Point],
+  pearl: Point,
+  air: Point,
+  seconds: F64,
+) {
+  fullness = if @is_gentle(pearl) { min(load.fullness, nearly_full) } else { load.fullness }
+  for index in 0..water.puffs.size {
+    if load.caught.has(index) { continue }
+    form = water.puffs[index].form
+    spot = form.position + puffs.nudge(form, body[load.first..=load.last], fullness) * seconds
     (low, high) = (form.position.min(origin + form.radius), form.position.max(air - form.radius))
     water.reshape_puff(index, Form { ..form, position: spot.max(low).min(high) })
   }
 }
 
 // Takes the load to its place in a sky of a new shape, as a whole.
-pub fn rescale(edit dragon: Dragon, edit water: Water, load: Load, stretch: Point, air: Point) {
+pub fn Knot.rescale(
+  edit self,
+  edit dragon: Dragon,
+  edit water: Water,
+  load: Load,
+  stretch: Point,
+  air: Point,
+) {
+  @trail *= stretch
   var swing = Swing { from: load.cloud, to: load.cloud * stretch }
   swing.to += way_back(load, water, swing, air)
   carry(edit dragon, edit water, load, swing)

@@ -280,7 +280,9 @@ test "a loop that was pulled tight sweeps up what it meets and rains, however ge
   var player = Player(frame_rate: 50)
   is_doubled = each(false, true)
   player.circle_top_cloud(if is_doubled { 2.2 } else { 1.1 })
-  if not is_doubled { player.move_to(0.6, 200, 300) }
+  if not is_doubled { player.move_to(0.6, 60, 300) }
+  player.wait(each(0.3, 4.0))
+  expect player.world.wrung > 0
   player.world.toggle_knot()
   player.move_to(4, 640, 100)
   wrung = player.world.wrung

@@ -9,6 +9,9 @@ import ./easing { approach, ramp }
 import ./sky { Sky }
 import ./spine
 
+pub const nearly_full = 0.95
+pub const quite_full = 0.98
+
 pub fn radius_for(drops: Int) -> F64 { F64(drops).sqrt() * 8.0 }
 
 // A free puff drifts home, and is stirred by the dragon as that goes by.
@@ -64,7 +67,7 @@ pub fn gather(puff: Puff, others: [Puff], grip: Grip, fullness: F64, seconds: F6
 // spilling. They're too slow for one that's swung hard, and one that's quite full has no push left.
 // This returns how fast the puff is moved.
 pub fn nudge(form: Form, coils: [Point], fullness: F64) -> Point {
-  firmness = ramp(fullness, 0.55, 0.75) * ramp(fullness, 0.98, 0.95)
+  firmness = ramp(fullness, 0.55, 0.75) * ramp(fullness, quite_full, nearly_full)
   nearest = coils.min_by(joint => distance(joint, form.position)) else panic("there are no coils")
   away = form.position - nearest
   away.normalize_or_zero() * (800.0 * firmness * ramp(away.length(), 60, 12))

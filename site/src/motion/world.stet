@@ -109,12 +109,14 @@ pub fn World.resize(edit self, sky: Sky) {
     @water.move_raindrop(index, Raindrop { ..drop, position: drop.position * stretch })
   }
 
-  match load {
-    some(tied) => knot.rescale(edit @dragon, edit @water, tied, stretch, sky.air(@level))
-    none => @dragon.rescale(stretch)
+  @pearl *= stretch
+  if edit @knot is some(tied) and load is some(held) {
+    tied.rescale(edit @dragon, edit @water, held, stretch, sky.air(@level))
+    tied.fence_out(edit @water, held, loops.find(@dragon.body()), @pearl, sky.air(@level))
+  } else {
+    @dragon.rescale(stretch)
   }
 
-  @pearl *= stretch
   @sky = sky
   (@loops, @grips) = find_grips(@dragon, @water)
   if @grips.is_empty() { @knot = none }
@@ -144,7 +146,7 @@ pub fn World.toggle_knot(edit self) {
   claim identical(@dragon, old @dragon) and identical(@water, old @water)
   claim identical(@bank, old @bank)
 
-  @knot = if @is_tied() or @grips.is_empty() { none } else { Knot(@grips) }
+  @knot = if @is_tied() or @grips.is_empty() { none } else { Knot(@grips, @water, @dragon.snout(), @pearl) }
 }
 
 pub fn World.surface(self) -> F64 { @sky.surface(@level) }
@@ -247,14 +249,15 @@ fn World.stir(edit self, seconds: F64, is_beat: Bool) {
   claim @water.river - old @water.river <= @splashes.size - old @splashes.size
   claim @has_watered_since(old self) and @bank.has_lost_nothing_of(old @bank)
 
-  surface = @surface()
+  (surface, carried) = (@surface(), @load())
   @time += seconds
-  if edit @knot is some(tied) {
+  if edit @knot is some(tied) and carried is some(load) {
     // The puffs find their places in the loops before all of that is carried off.
-    (load, spots, air) = (Load.of(@loops, @grips, @water), @water.spots(), @sky.air(@level))
+    (spots, air) = (@water.spots(), @sky.air(@level))
     move_puffs(edit @water, @grips, @dragon, @sky, @time, seconds)
     knot.fence_in(edit @water, load, @loops, spots)
-    knot.make_way(edit @water, load, @dragon.body(), air, seconds)
+    tied.give(edit @dragon, edit @water, load, @grips, @pearl, seconds)
+    tied.make_way(edit @water, load, @dragon.body(), @pearl, air, seconds)
     tied.tow(edit @dragon, edit @water, load, @pearl, air, seconds)
   } else {
     @dragon.advance(seconds, @pearl, cinches.find(@loops, @grips, @water), surface)
@@ -273,8 +276,13 @@ fn World.stir(edit self, seconds: F64, is_beat: Bool) {
     weather.raise_mist(edit @water, edit @rng, @sky, surface)
   }
 
+  @loops = loops.find(@dragon.body())
+  if @knot is some(tied) and carried is some(load) {
+    tied.fence_out(edit @water, load, @loops, @pearl, @sky.air(@level))
+  }
+
   if is_beat { weather.merge_wisps(edit @water, free_puffs(@water, @grips)) }
-  (@loops, @grips) = find_grips(@dragon, @water)
+  @grips = grips.find(@loops, @water.spots())
   if @grips.is_empty() { @knot = none }
 }
 
