@@ -2,6 +2,7 @@ import math { tau }
 import random
 import ./player { Player }
 import ./sky { Sky, cloud_count }
+import ./spray { Spray }
 import ./world { World }
 
 fn tied_after(laps: F64, seed: Int = 1, frame_rate: Int = 60) -> Player {
@@ -304,4 +305,43 @@ test "a snug loop that's tied with over 30 drops too many gives a little, and lo
   held = catches(player.world)
   whip(edit player, held, 3, point(800, 100))
   expect 0 < player.world.wrung <= 30
+}
+
+// Circles one place and then another counterclockwise, on a fresh page, and asks for a knot.
+fn around_both(seed: Int, window: (Int, Int), one: Point, other: Point, radius: F64) -> Player {
+  world = World(Sky.for_window(window.0, window.1), seed)
+  size = point(F64(window.0), F64(window.1))
+  var player = Player {
+    spray: Spray(world),
+    world,
+    window: size,
+    frame_rate: 50,
+    at: size * point(0.58, 0.66),
+  }
+
+  player.wait(4)
+  player.move_to(0.6, one.x, one.y + radius)
+  player.circle(one, radius, -1, 1)
+  player.move_to(0.5, other.x, other.y + radius)
+  player.circle(other, radius, -1.1, 1.1)
+  expect player.world.grips.size >= 2
+  player.world.toggle_knot()
+  player
+}
+
+test "two clouds that are far apart aren't carried out of the window" {
+  set_time_limit(2m)
+  var player = around_both(each(1, 2), (1366, 650), point(234, 221), point(1134, 189), 108)
+  for seconds in [1.5, 10.0] {
+    player.watch_to(seconds, 683, 98, now => { expect now.has_load_in_air() })
+  }
+}
+
+test "nor does turning a phone take them off the screen" {
+  set_time_limit(2m)
+  var player = around_both(each(1, 2), (844, 390), point(145, 132), point(701, 114), 66)
+  player.resize(390, 844)
+  expect player.has_load_in_air()
+  player.watch_to(5, player.at.x, player.at.y, now => { expect now.has_load_in_air() })
+  expect distance(player.world.dragon.snout(), player.world.pearl) < 31.0
 }

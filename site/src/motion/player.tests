@@ -74,6 +74,14 @@ pub fn Player.circle(edit self, center: Point, radius: F64, laps: F64, seconds: 
   @move(seconds, part => center + plane.direction((0.25 + part * laps) * tau) * radius)
 }
 
+// Whether the middle of each tied puff is in the window and above the river.
+pub fn Player.has_load_in_air(self) -> Bool {
+  spots = @world.water.spots()
+  not @world.is_tied() or @world.grips.all(grip => grip.caught.all(index => {
+    0.0 < spots[index].x < @world.sky.width and 0.0 < spots[index].y < @world.surface()
+  }))
+}
+
 pub fn Player.resize(edit self, width: Int, height: Int) {
   window = point(F64(width), F64(height))
   @at *= window / @window
