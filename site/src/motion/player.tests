@@ -39,6 +39,7 @@ pub fn Player.move(edit self, seconds: F64, path: fn(F64) -> Point) {
     @news.append(@spray.follow(@world, 1.0 / F64(@frame_rate)))
     for drop in @world.splashes { @landings.push(drop.position.x / @scale()) }
     expect @world.water.cloud() + @world.water.rain.size + @world.water.river == 2000
+    expect @has_load_in_air()
   }
 }
 
@@ -75,7 +76,7 @@ pub fn Player.circle(edit self, center: Point, radius: F64, laps: F64, seconds: 
 }
 
 // Whether the middle of each tied puff is in the window and above the river.
-pub fn Player.has_load_in_air(self) -> Bool {
+fn Player.has_load_in_air(self) -> Bool {
   spots = @world.water.spots()
   not @world.is_tied() or @world.grips.all(grip => grip.caught.all(index => {
     0.0 < spots[index].x < @world.sky.width and 0.0 < spots[index].y < @world.surface()
@@ -88,6 +89,7 @@ pub fn Player.resize(edit self, width: Int, height: Int) {
   @window = window
   @world.resize(Sky.for_window(width, height))
   @spray.resize(@world)
+  expect @has_load_in_air()
 }
 
 pub fn Player.counts(self) -> List<Int> { @world.bank.terraces.map(terrace => terrace.drops) }
