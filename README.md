@@ -23,14 +23,15 @@ Rain that lands makes ripples, and with every 70 drops a carp leaps beside the s
 
 While the body holds cloud, click or tap the pearl, or press C, to tie a knot. Do it again to untie it. A drag, a key's repeat, and a press that takes the pearl or ends a pause do neither, and nothing ties or unties during a pause. A press is a drag once it strays by 12 pixels, or by 40 for a quick click of a mouse that's still moving.
 
-- While it's tied, pulling doesn't tighten the loops that hold cloud. They keep their coils, and their room to within a tenth. The dragon tows them at any speed, and they swing with their weight. They can reach any terrace, and the cloud stays in the window and above the river.
+- While it's tied, pulling doesn't tighten the loops that hold cloud. They keep their coils, and their room to within a tenth. The dragon tows them at any speed, and they swing with their weight. They can reach any terrace, and the cloud stays in the window and above the river, however many loops there are.
+- A load is too wide if two of its puffs are further apart than the window is wide, or than the river is below the window's top, less a margin of about 18 pixels in a window of 1280 by 800. That comes to about 665 pixels there, and 320 on a phone that's on its side. Then the knot won't tie, or comes undone, as it may when a phone is turned, and the advice says why for five seconds.
 - The load hangs below the pearl, from a gold knot. The body slips through that until the neck is short. A mark on the bank shows where the rain would land, and loops that are side by side have one each.
-- Puffs that a towed loop sweeps up are caught too. If it's too small for its vapor, it rains as it travels.
+- Puffs that a towed loop sweeps up are caught too, but it pushes aside any that are partly out of the window or in the river, or that would make the load too wide. If it's too small for its vapor, it rains as it travels.
 - A carry is gentle while the pearl goes at less than 400 pixels a second in a window of 1280 by 800. That shrinks with the picture, to 225 on a phone of 390 by 844 and 165 on one of 320 by 568.
 - On a gentle carry, a loop that's nearly full nudges other puffs aside, mist included, so a cloud that fits its loop arrives dry, however snug that is. A loop that's already too small when it's tied gives by about a fifteenth, and then loses only what still doesn't fit. That's 30 drops at most, unless it was tied with some 40 or more too many.
 - A hard swing outruns the nudge, and a loop that was pulled tight sweeps up all that it meets. That's one which is quite full when it's tied, and has either a second coil or a head that's been drawn about 200 pixels away, in a window of 1280 by 800.
 - Once it's untied, a pull wrings the cloud where it now is. Freed puffs drift home.
-- The knot comes undone when no cloud is left in it, or when you hand the pearl to the dragon.
+- The knot comes undone when no cloud is left in it, when its load becomes too wide, or when you hand the pearl to the dragon.
 - When the dragon flies itself it carries clouds too, doing only what you can, and its rain counts.
 
 ### Diving
@@ -52,7 +53,7 @@ Three rice terraces stand on the far bank, at first at a quarter, a half and thr
 - A raindrop waters a terrace if it reaches the river between that terrace's edges, or on one. It joins the river all the same.
 - A terrace grows from bare earth through green to gold, and is ripe at 300 drops. Further drops count for nothing.
 - When all three are ripe there's a harvest, and lanterns rise. After five seconds of play, three bare terraces replace them in new places, of which there are six sets. Terraces never overlap or leave the window.
-- A resize keeps the knot, the counts, and each terrace's share of the way across.
+- A resize keeps the counts and each terrace's share of the way across. It keeps the knot too, unless the load is too wide for the new window.
 
 ### The page
 
@@ -89,8 +90,8 @@ REVIEWS.md lists the known cases where a rule that's only tested is broken.
 - Only tested: finding where each drop landed, a terrace's width, that ripe terraces stay for five seconds and are then replaced, and that the new places differ from the old.
 
 **A knot changes none of those rules.** What's proved above holds whether it's tied or not.
-- Proved: there's a knot only while the body holds cloud. Asking for a knot ties one if there's a catch, and asking again unties it. Tying or untying doesn't itself move the dragon or any water.
-- Only tested: that tied loops keep their puffs, coils and room, that their cloud stays in the window and above the river, and that a resize keeps the knot. Those are checked on every frame of 30 random tangles, each made by circling one cloud and then whipped about. That a gentle carry spills nothing which fitted is checked on 20 random ones, in windows of five shapes. The swing, the mark, reaching the outermost terraces, and which presses work the knot are only tested too.
+- Proved: there's a knot only while the body holds cloud. Asking for a knot ties one if there's a catch that isn't found too wide, and asking again unties it. Tying or untying doesn't itself move the dragon or any water.
+- Only tested: that tied loops keep their puffs, coils and room, that their cloud stays in the window and above the river, and that a resize keeps the knot. Those are checked on every frame of 30 random tangles, each made by circling one cloud and then whipped about. The limit on a load's width is checked on 40 more, made of several loops in windows of any shape. That a gentle carry spills nothing which fitted is checked on 20 random ones, in windows of five shapes. The swing, the mark, reaching the outermost terraces, and which presses work the knot are only tested too.
 
 **Spray begins only where the body meets the river, and drips only from a stretch that has just been in it.**
 - Proved: each droplet of spray begins on the surface, beside a place where the body goes through it, and none begins while the dragon counts as hovering. Each drip begins on a joint that was under water less than three seconds before. The droplets and their ripples never number more than 320.

@@ -1,4 +1,5 @@
 // These tie and untie the knot on the page.
+import math { tau }
 import test_tabs { BrowserTab, TestColor, css, wait }
 import ./tallies { circle_top_cloud, click_at, glide, open_calm_sky, tallies }
 
@@ -150,4 +151,27 @@ test "a drag, a canceled touch, a tap on the open sky and a press that takes the
   // All this while, there was a cloud to tie.
   click_at(tab, x, y)
   expect is_tied(tab)
+}
+
+test "two clouds at opposite ends of a phone won't tie, and the advice says why" {
+  set_time_limit(3m)
+  tab = open_calm_sky(844, 390)
+  tab.finger_down(css("#sky"), 490, 257)
+  wait(4s)
+  var at = (490.0, 257.0)
+  for (x, y, seconds, frames) in [(145.0, 132.0, 0.6, 15), (701.0, 114.0, 0.5, 17)] {
+    glide(at, (x, y + 66.0), seconds, (across, down) => tab.finger_move(css("#sky"), across, down))
+    for frame in 1..=frames {
+      angle = F64(frame) * tau / 15.0
+      at = (x + angle.sin() * 66.0, y + angle.cos() * 66.0)
+      tab.finger_move(css("#sky"), at.0, at.1)
+      wait(67ms)
+    }
+  }
+
+  tab.press("c")
+  tab.resize(390, 844)
+  wait(1s)
+  expect tab.texts(css("#hint"))
+    == ["Too wide to tie in this window. Wring it here, or catch less."]
 }

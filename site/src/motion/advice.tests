@@ -25,3 +25,26 @@ test "the advice says when a tied cloud is over a terrace" {
     expect Advice.of(player.world) == advice
   }
 }
+
+test "the advice says why a knot has come undone, for five seconds or until one is tied" {
+  var player = Player()
+  player.circle_top_cloud(1.3)
+  player.world.toggle_knot()
+  player.resize(8000, 60)
+  expect not player.world.is_tied() and Advice.of(player.world) == :too_wide
+
+  player.resize(1280, 800)
+  player.move_to(1, 800, 550)
+  player.circle_top_cloud(1.3)
+  player.wait(1.4)
+  expect Advice.of(player.world) == :too_wide
+  if each(false, true) {
+    player.wait(0.2)
+  } else {
+    player.world.toggle_knot()
+    expect player.world.is_tied()
+    player.world.toggle_knot()
+  }
+
+  expect Advice.of(player.world) != :too_wide
+}

@@ -4,7 +4,7 @@ import math { tau }
 import ../rules/grips { Grip }
 import ../rules/loops { Loop }
 import ../rules/plane { Point, direction, distance, origin, point, turn_between }
-import ../rules/water { Form, Water }
+import ../rules/water { Form, Puff, Water }
 import ./dragon { Dragon, joint_count }
 import ./easing { ramp }
 import ./puffs { nearly_full, quite_full }
@@ -99,6 +99,15 @@ pub fn Load.of(nooses: [Loop], held: [Grip], water: Water) -> Load {
   load
 }
 
+// A load swings every way, so its puffs have to fit the shorter side of the air, with this to
+// spare.
+const clearance = 20.0
+
+pub fn is_too_wide(caught: [Int], water: Water, air: Point) -> Bool {
+  spots = caught.map(index => water.puffs[index].form.position)
+  spots.any(one => spots.any(other => distance(one, other) > min(air.x, air.y) - clearance))
+}
+
 // Moves the dragon and the cloud that it holds.
 pub fn Knot.tow(
   edit self,
@@ -128,8 +137,9 @@ pub fn fence_in(edit water: Water, load: Load, nooses: [Loop], spots: [Point]) {
   }
 }
 
-// A nudge can be outrun, and mist can rise right inside a loop. So on a gentle carry, this puts out
-// each puff that has got into a loop with no room to spare for it.
+// A nudge can be outrun, and mist can rise right inside a loop. So this puts out each puff that has
+// got into a loop and can't come along: it isn't all in the air, it would make the load too wide,
+// or the carry is gentle and there's no room to spare for it.
 pub fn Knot.fence_out(
   self,
   edit water: Water,
@@ -138,14 +148,26 @@ pub fn Knot.fence_out(
   pearl: Point,
   air: Point,
 ) {
+  var aboard = copy load.caught
   for index in 0..water.puffs.size {
-    if load.caught.has(index) { continue }
+    if aboard.has(index) { continue }
     form = water.puffs[index].form
     around = nooses.filter(noose => noose.winds_around(form.position))
-    if @is_gentle(pearl) and around.any(noose => water.fullness(noose) > nearly_full) {
+    if around.is_empty() { continue }
+    aboard.push(index)
+    if not is_in_air(water.puffs[index], air)
+        or is_too_wide(aboard, water, air)
+        or (@is_gentle(pearl) and around.any(noose => water.fullness(noose) > nearly_full)) {
+      _ = aboard.pop()
       water.reshape_puff(index, Form { ..form, position: way_out(form.position, nooses, air.y) })
     }
   }
+}
+
+// This goes by the size that the puff will have, since fresh mist is still growing.
+fn is_in_air(puff: Puff, air: Point) -> Bool {
+  (spot, radius) = (puff.form.position, puffs.radius_for(puff.drops))
+  radius < spot.x < air.x - radius and radius < spot.y < air.y - radius
 }
 
 // A place near `spot` that's outside all the loops, and no further into the river.
@@ -235,7 +257,7 @@ fn Knot.swing(
   weight = gravity - max(0.0, lowest - air.y + 40.0) * buoyancy
   @sway += (point(0, weight) - @sway * air_drag) * seconds
 
-  // A puff that's swept up at the edge of the air moves the load in, but mustn't set it swinging.
+  // A load that's tied at the edge of the air is moved in, but that mustn't set it swinging.
   inward = way_back(load, water, Swing { from: origin, to: origin }, air)
   start = load.cloud + inward
   var swing = Swing { from: body[0], to: snout + inward }, goal = start + @sway * seconds
@@ -260,14 +282,18 @@ fn Knot.swing(
   swing
 }
 
-// How far to move the cloud after a swing, for all of it to be in the air.
+// How far to move the cloud after a swing, for all of it to be in the air. If there's no room for
+// all of it, that's as much as will fit around the middle of each puff.
 fn way_back(load: Load, water: Water, swing: Swing, air: Point) -> Point {
+  spots = load.caught.map(index => swing.carry(water.puffs[index].form.position))
+  var low = spots[0], high = spots[0]
+  for spot in spots { (low, high) = (low.min(spot), high.max(spot)) }
+
   var forward = origin, backward = origin
-  for index in load.caught {
-    form = water.puffs[index].form
-    spot = swing.carry(form.position)
-    forward = forward.max(origin + form.radius - spot)
-    backward = backward.min(air - form.radius - spot)
+  for at, index in load.caught {
+    margin = ((air - (high - low)) / 2.0).min(origin + water.puffs[index].form.radius)
+    forward = forward.max(margin - spots[at])
+    backward = backward.min(air - margin - spots[at])
   }
 
   forward + backward

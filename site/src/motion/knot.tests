@@ -1,5 +1,6 @@
 import math { tau }
 import random
+import ./advice { Advice }
 import ./player { Player }
 import ./sky { Sky, cloud_count }
 import ./spray { Spray }
@@ -334,6 +335,7 @@ test "two clouds that are far apart aren't carried out of the window" {
   set_time_limit(2m)
   var player = around_both(each(1, 2), (1366, 650), point(234, 221), point(1134, 189), 108)
   player.move_to(1.5, 683, 98)
+  expect not player.world.is_tied() and Advice.of(player.world) == :too_wide
   player.wait(10)
 }
 
@@ -341,6 +343,7 @@ test "nor does turning a phone take them off the screen" {
   set_time_limit(2m)
   var player = around_both(each(1, 2), (844, 390), point(145, 132), point(701, 114), 66)
   player.resize(390, 844)
+  expect not player.world.is_tied() and Advice.of(player.world) == :too_wide
   player.wait(5)
   expect distance(player.world.dragon.snout(), player.world.pearl) < 31.0
 }

@@ -34,6 +34,8 @@ pub type World {
   pub readonly loops: List<Loop>,
   pub readonly grips: List<Grip>,
   knot: Knot? = none,
+  // When the last knot wouldn't tie, or came undone, because its load was too wide.
+  pub readonly knot_failed: F64? = none,
   pub readonly bank: Bank = Bank(),
   pub readonly time: F64 = 0.0,
   // The river's drops, smoothed so that its surface doesn't jump.
@@ -99,6 +101,7 @@ pub fn World.resize(edit self, sky: Sky) {
 
   if sky == @sky { return }
   stretch = point(sky.width / @sky.width, sky.height / @sky.height)
+  @check_knot(sky)
   load = @load()
   for index, puff in copy @water.puffs {
     if load is some(tied) and tied.caught.has(index) { continue }
@@ -140,13 +143,25 @@ pub fn World.marks(self) -> List<F64> {
   centers.map(center => weather.landing_from(center, @surface()))
 }
 
-// Unties the knot, or ties one if the body holds cloud.
+// Whether the cloud that the body holds couldn't be carried in that sky.
+pub fn World.is_too_wide_for(self, sky: Sky) -> Bool {
+  knot.is_too_wide(@grips.flat_map(grip => grip.caught), @water, sky.air(@level))
+}
+
+// Undoes the knot if its load is too wide for that sky.
+fn World.check_knot(edit self, sky: Sky) {
+  if @is_tied() and @is_too_wide_for(sky) { (@knot, @knot_failed) = (none, @time) }
+}
+
+// Unties the knot, or ties one if the body holds cloud that isn't too wide.
 pub fn World.toggle_knot(edit self) {
-  claim @is_tied() == (not old @is_tied() and not @grips.is_empty())
+  claim @is_tied() == (not old @is_tied() and not @grips.is_empty() and not @is_too_wide_for(@sky))
   claim identical(@dragon, old @dragon) and identical(@water, old @water)
   claim identical(@bank, old @bank)
 
   @knot = if @is_tied() or @grips.is_empty() { none } else { Knot(@grips, @water, @dragon.snout(), @pearl) }
+  @knot_failed = none
+  @check_knot(@sky)
 }
 
 pub fn World.surface(self) -> F64 { @sky.surface(@level) }
@@ -284,6 +299,7 @@ fn World.stir(edit self, seconds: F64, is_beat: Bool) {
   if is_beat { weather.merge_wisps(edit @water, free_puffs(@water, @grips)) }
   @grips = grips.find(@loops, @water.spots())
   if @grips.is_empty() { @knot = none }
+  @check_knot(@sky)
 }
 
 fn World.wring(edit self) {
