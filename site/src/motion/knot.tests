@@ -4,6 +4,7 @@ import ./advice { Advice }
 import ./player { Player }
 import ./sky { Sky, cloud_count }
 import ./spray { Spray }
+import ./wake { Wake }
 import ./world { World }
 
 fn tied_after(laps: F64, seed: Int = 1, frame_rate: Int = 60) -> Player {
@@ -402,4 +403,36 @@ test "two neighbors are tied and carried, in a short window and on a phone that'
   player.resize(height, width)
   whip(edit player, held, 4, player.at)
   expect distance(player.world.dragon.snout(), player.world.pearl) < 31.0
+}
+
+// Lowers the pearl to `y`, and waits. The mark stays under `fastest` pixels a second, the load
+// doesn't jump, and its coils throw no spray.
+fn lower(edit player: Player, seconds: F64, y: F64, fastest: F64) {
+  frame = 1.0 / F64(player.frame_rate)
+  var wake = Wake(player.world), mark = mark_of(player), lowest = 0.0
+  for time in [seconds, 3.0] {
+    player.watch_to(time, player.at.x, y, now => {
+      load = now.world.load() else panic("the knot has come undone")
+      expect (mark_of(now) - mark).abs() <= fastest * frame and load.cloud.y > lowest - 70.0
+      (mark, lowest) = (mark_of(now), max(lowest, load.cloud.y))
+      for breach in wake.follow(now.world, frame) {
+        expect breach.force == 0.0 or not (load.first <= breach.joint <= load.last)
+      }
+    })
+  }
+
+  expect distance(player.world.dragon.snout(), player.world.pearl) < 31.0
+}
+
+test "a load that's lowered to the river settles on it and eases aside, with no splash" {
+  set_time_limit(5m)
+  var player = Player(seed: each(1, 2), frame_rate: each(20, 60, 144))
+  player.move_to(0.4, 650, 370)
+  player.circle(point(650, 210), 160, 1.3, 2.1)
+  player.world.toggle_knot()
+  player.move_to(3, 800, 200)
+  player.wait(6)
+  player.news.clear()
+  lower(edit player, 5, 500, 180)
+  expect player.news.is_empty() and (mark_of(player) - 800.0).abs() > 200.0
 }
