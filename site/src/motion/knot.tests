@@ -436,3 +436,19 @@ test "a load that's lowered to the river settles on it and eases aside, with no 
   lower(edit player, 5, 500, 180)
   expect player.news.is_empty() and (mark_of(player) - 800.0).abs() > 200.0
 }
+
+test "wherever a load is lowered slowly, in any window, it goes little faster than the pearl" {
+  set_time_limit(5m)
+  var rng = random.new(each(0..20))
+  radius = 140.0 + 50.0 * rng.float()
+  var player = tied_anywhere(edit rng, radius)
+  player.move_to(3, player.window.x * [0.5, rng.float(), rng.float()][rng.below(3)], 20)
+  player.wait(4)
+
+  // It's brought quickly to just above the river, or a tall window would take too long.
+  clear = (player.world.surface() - 650.0) / player.scale()
+  player.move_to(2, player.at.x, max(20.0, clear))
+  player.wait(1)
+  (speed, depth) = ((60.0 + 60.0 * rng.float()) / player.scale(), player.window.y * 0.75)
+  lower(edit player, (depth - player.at.y) / speed, depth, 3.0 * speed)
+}
