@@ -26,6 +26,7 @@ While the body holds cloud, click or tap the pearl, or press C, to tie a knot. D
 - While it's tied, pulling doesn't tighten the loops that hold cloud. They keep their coils, and their room to within a tenth. The dragon tows them at any speed, and they swing with their weight. They can reach any terrace, and the cloud stays in the window and above the river, however many loops there are.
 - A load is too wide if two of its puffs are further apart than the window is wide, or than the river is below the window's top, less a margin of about 18 pixels in a window of 1280 by 800. That comes to about 665 pixels there, and 320 on a phone that's on its side. Then the knot won't tie, or comes undone, as it may when a phone is turned, and the advice says why for five seconds.
 - The load hangs below the pearl, from a gold knot. The body slips through that until the neck is short. A mark on the bank shows where the rain would land, and loops that are side by side have one each.
+- A load that's lowered to the river settles on it and eases aside, away from a near edge of the window. It goes two or three times as fast as a slowly sinking pearl, and the head waits for it. In a narrow window, it can then hold the head a little off the pearl.
 - Puffs that a towed loop sweeps up are caught too, but it pushes aside any that are partly out of the window or in the river, or that would make the load too wide. If it's too small for its vapor, it rains as it travels.
 - A carry is gentle while the pearl goes at less than 400 pixels a second in a window of 1280 by 800. That shrinks with the picture, to 225 on a phone of 390 by 844 and 165 on one of 320 by 568.
 - On a gentle carry, a loop that's nearly full nudges other puffs aside, mist included, so a cloud that fits its loop arrives dry, however snug that is. A loop that's already too small when it's tied gives by about a fifteenth, and then loses only what still doesn't fit. That's 30 drops at most, unless it was tied with some 40 or more too many.
@@ -38,7 +39,8 @@ While the body holds cloud, click or tap the pearl, or press C, to tie a knot. D
 
 Lead the dragon into the river, and it makes a splash. It's the same when it flies itself, and with a knot tied or not. It moves just as it would if it were dry.
 
-- Where the body plunges in or bursts out, it throws up spray, which is higher and thicker the faster it goes. A thin tail or a glancing blow throws less. A dip that's slower than about 180 pixels a second, in a window of 1280 by 800, makes only ripples.
+- Where the body plunges in or bursts out, it throws up spray, which is higher and thicker the faster it goes. A thin tail or a glancing blow throws less. A stretch that goes through at less than about 180 pixels a second, in a window of 1280 by 800, makes only ripples.
+- It's the body's speed that counts, and not the pearl's. A tail that whips through the surface throws spray and is heard, even out of sight, however slowly the pearl moves.
 - A stretch that comes out sheds drips, fewer and fewer, and is dry after two and a half seconds of play.
 - Spray and drips fall as rain does, in the same wind, and each makes a small ripple. A pause holds them where they are. With the sound on, a plunge is a soft splash.
 - They aren't rain. They're still counted as the river's, so they change none of the counts, water no terrace and bring no carp.
@@ -91,7 +93,7 @@ REVIEWS.md lists the known cases where a rule that's only tested is broken.
 
 **A knot changes none of those rules.** What's proved above holds whether it's tied or not.
 - Proved: there's a knot only while the body holds cloud. Asking for a knot ties one if there's a catch that isn't found too wide, and asking again unties it. Tying or untying doesn't itself move the dragon or any water.
-- Only tested: that tied loops keep their puffs, coils and room, that their cloud stays in the window and above the river, and that a resize keeps the knot. Those are checked on every frame of 30 random tangles, each made by circling one cloud and then whipped about. The limit on a load's width is checked on 40 more, made of several loops in windows of any shape. That a gentle carry spills nothing which fitted is checked on 20 random ones, in windows of five shapes. The swing, the mark, reaching the outermost terraces, and which presses work the knot are only tested too.
+- Only tested: that tied loops keep their puffs, coils and room, that their cloud stays in the window and above the river, and that a resize keeps the knot. Those are checked on every frame of 30 random tangles, each made by circling one cloud and then whipped about. The limit on a load's width is checked on 40 more, made of several loops in windows of any shape. That a gentle carry spills nothing which fitted is checked on 20 random ones, in windows of five shapes, and so is that a load settles on the river. The swing, the mark, reaching the outermost terraces, and which presses work the knot are only tested too.
 
 **Spray begins only where the body meets the river, and drips only from a stretch that has just been in it.**
 - Proved: each droplet of spray begins on the surface, beside a place where the body goes through it, and none begins while the dragon counts as hovering. Each drip begins on a joint that was under water less than three seconds before. The droplets and their ripples never number more than 320.

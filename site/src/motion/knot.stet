@@ -12,8 +12,12 @@ import ./puffs { nearly_full, quite_full }
 // These set the feel of the load. The spin is in radians a second.
 const gravity = 1800.0
 const air_drag = 1.8
+const water_drag = 6.0
 const buoyancy = 18.0
 const fastest_spin = 6.0
+
+// A load that's pressed onto the river slides aside at most this much faster than the pearl goes.
+const easing_speed = 70.0
 
 // The body slips through the knot until about this many joints are ahead of it, but leaves the
 // tail at least a few.
@@ -121,7 +125,10 @@ pub fn Knot.tow(
   @trail = @trail.mix(pearl, easing.share(seconds, haste_lag))
   before = dragon.body()
   snout = dragon.haul(seconds, pearl)
-  swing = @swing(before, snout, load, water, air, seconds)
+
+  // A head that's far behind is in a hurry, even if the pearl has stopped.
+  haste = max(@haste(pearl), dragon.speed / 6.0)
+  swing = @swing(before, snout, load, water, air, haste, seconds)
   carry(edit dragon, edit water, load, swing)
   @loosen(edit dragon, water, before, pearl, air.y, seconds)
 }
@@ -251,11 +258,13 @@ fn Knot.swing(
   load: Load,
   water: Water,
   air: Point,
+  haste: F64,
   seconds: F64,
 ) -> Swing {
   lowest = body[load.first..=load.last].map(joint => joint.y).max() else panic("there's no load")
   weight = gravity - max(0.0, lowest - air.y + 40.0) * buoyancy
-  @sway += (point(0, weight) - @sway * air_drag) * seconds
+  drag = air_drag + water_drag * ramp(lowest, air.y, air.y + 60.0)
+  @sway += (point(0, weight) - @sway * drag) * seconds
 
   // A load that's tied at the edge of the air is moved in, but that mustn't set it swinging.
   inward = way_back(load, water, Swing { from: origin, to: origin }, air)
@@ -269,10 +278,18 @@ fn Knot.swing(
   }
 
   // A load that meets the river or a side of the window slides along it, and then stops the head.
-  var back = origin
+  arm = load.cloud - body[0]
+  var back = origin, spin = fastest_spin
   for _ in 0..4 {
-    turn = turn_between(load.cloud - body[0], goal - swing.to)
-    swing.turn = direction(turn.clamp(-fastest_spin * seconds, fastest_spin * seconds))
+    // From under the head, it would have to shoot aside to keep up with even the slowest descent.
+    // So the head waits for it.
+    if back.y < 0.0 {
+      spin = min(fastest_spin, (haste + easing_speed) / arm.length())
+      goal.x -= back.y * way_aside(arm, snout, air)
+    }
+
+    turn = turn_between(arm, goal - swing.to)
+    swing.turn = direction(turn.clamp(-spin * seconds, spin * seconds))
     back = way_back(load, water, swing, air)
     goal = swing.carry(load.cloud) + back
   }
@@ -280,6 +297,15 @@ fn Knot.swing(
   swing.to += back
   @sway = (goal - start) / seconds
   swing
+}
+
+// Which way to edge a load that's on the river, right under the head: the way that it leans, unless
+// it would be cornered there. This is 1 for the right, and fades to 0 once it's well to one side.
+fn way_aside(arm: Point, snout: Point, air: Point) -> F64 {
+  room = if arm.x < 0.0 { snout.x } else { air.x - snout.x }
+  is_cornered = room < min(1.5 * arm.length(), 0.45 * air.x)
+  side = if is_cornered { -arm.x } else { arm.x }
+  ramp(arm.x.abs(), 0.4 * arm.length(), 0.2 * arm.length()).copysign(side)
 }
 
 // How far to move the cloud after a swing, for all of it to be in the air. If there's no room for
@@ -378,6 +404,12 @@ fn with_tail(
   start = load.last - 1
   side = 1.0.copysign((body[start] - center).cross(body[start + 1] - body[start]))
   head = distance(body[0], center)
+
+  // A load on the river pushes the tail along as a whole, or that would buckle and lash the water.
+  slide = center.x - plane.middle(before[load.first..=load.last]).x
+  is_afloat = body[load.first..=load.last].any(joint => joint.y > surface)
+  is_pushed = is_afloat and slide * (body[joint_count - 1].x - center.x) > 0.0
+  push = if is_pushed { point(slide, 0) } else { origin }
   tail = bent(body[start..], (index, root, way) => {
     was = before[start + index]
     link = was - before[start + index - 1]
@@ -385,7 +417,7 @@ fn with_tail(
     sinking = point(0, 50.0 - 250.0 * ramp(was.y, surface - 50.0, surface + 30.0))
 
     // Aiming a few joints further on keeps it from zigzagging.
-    trailing = was + link * 3.0 + (ripple + sinking) * seconds - root
+    trailing = was + push + link * 3.0 + (ripple + sinking) * seconds - root
 
     // It never turns back to the load, and it leans away from the neck until it's past the head.
     // One that was tied in some other way is brought round gently.

@@ -452,3 +452,13 @@ test "wherever a load is lowered slowly, in any window, it goes little faster th
   (speed, depth) = ((60.0 + 60.0 * rng.float()) / player.scale(), player.window.y * 0.75)
   lower(edit player, (depth - player.at.y) / speed, depth, 3.0 * speed)
 }
+
+test "a head that's left far above its pearl by a resize doesn't wait long for the load" {
+  var player = tied_after(1.3, frame_rate: 50)
+  player.resize(390, 800)
+  player.move_to(1, 195, 480)
+  player.wait(4)
+  player.resize(844, 390)
+  player.wait(3)
+  expect distance(player.world.dragon.snout(), player.world.pearl) < 31.0
+}
