@@ -222,3 +222,48 @@ test "a plunge is news once, for the sound, and a slow dip isn't" {
   expect is_in_river(player) and player.news.size == plunges
   expect player.news.all(one => one is :plunge(force) and 0.8 < force <= 1.0)
 }
+
+// A time that the head went under, how fast it was sinking in pixels a second, and how many
+// droplets rose within 100 pixels of it in the next 0.15 seconds.
+data Plunge { time: F64, speed: F64, droplets: Int = 0 }
+
+// Leads the pearl to each place in turn, and notes each plunge.
+fn plunges_along(edit player: Player, legs: [(F64, F64, F64)]) -> List<Plunge> {
+  var plunges = List<Plunge>(), before = player.world.dragon.snout()
+  for (seconds, x, y) in legs {
+    player.watch_to(seconds, x, y, now => {
+      (snout, surface) = (now.world.dragon.snout(), now.world.surface())
+      if before.y <= surface < snout.y {
+        speed = (snout.y - before.y) * F64(now.frame_rate) / now.scale()
+        plunges.push(Plunge { time: now.world.time, speed })
+      }
+
+      // A droplet is right on the surface only in the frame that it's thrown.
+      thrown = now.spray.droplets.count(droplet => {
+        spot = droplet.drop.position
+        spot.y == surface and plane.distance(spot, snout) < 100.0 * now.scale()
+      })
+
+      for edit plunge in plunges {
+        if now.world.time - plunge.time < 0.14 { plunge.droplets += thrown }
+      }
+
+      before = snout
+    })
+  }
+
+  plunges
+}
+
+test "each of twelve plunges at one place throws spray" {
+  set_time_limit(2m)
+  (top, seconds) = each((600.0, 0.4), (300.0, 0.5))
+  var player = Player(frame_rate: each(20, 30, 60))
+  legs = List.filled_by(24, leg => {
+    if leg % 2 == 0 { (seconds, 950.0, 790.0) } else { (seconds, 970.0, top) }
+  })
+
+  plunges = plunges_along(edit player, legs)
+  expect plunges.size == 12
+  for plunge in plunges { expect plunge.droplets >= 15 }
+}
