@@ -267,3 +267,18 @@ test "each of twelve plunges at one place throws spray" {
   expect plunges.size == 12
   for plunge in plunges { expect plunge.droplets >= 15 }
 }
+
+test "in any thrash, each fast plunge of the head throws spray" {
+  set_time_limit(3m)
+  var rng = random.new(each(0..24))
+  var player = Player(frame_rate: [15, 20, 30, 60, 144][rng.below(5)])
+  (width, pace) = ([20.0, 200.0, 900.0][rng.below(3)], 0.15 + 0.25 * rng.float())
+  legs = List.filled_by(30, leg => {
+    y = if leg % 2 == 0 { 790.0 } else { 300.0 + 300.0 * rng.float() }
+    (pace, 200.0 + width * rng.float(), y)
+  })
+
+  fast = plunges_along(edit player, legs + [(0.2, 640.0, 300.0)]).filter(one => one.speed >= 500.0)
+  expect fast.size >= 3
+  for plunge in fast { expect plunge.droplets >= 15 }
+}
