@@ -46,7 +46,7 @@ Lead the dragon into the river, and it makes a splash. It's the same when it fli
 - They aren't rain. They're still counted as the river's, so they change none of the counts, water no terrace and bring no carp.
 - What's below the surface is tinted by the river, but for the pearl.
 - A dragon that hovers throws no spray, however its tail sways or the river rises, and what sways out of the water doesn't drip until it flies on. Its splashing dies away after the pearl was last moved or a knot was tied, and it's hovering within a second and a half. A hand's tremble isn't a move. A resize throws no spray either.
-- A long thrash makes thinner spray, so that there's about as much to draw as in a downpour. Some is always kept back for the head's plunges.
+- A long thrash makes thinner spray, so that there's about as much to draw as in a downpour. Each fast plunge of the head still splashes, however often it's dipped at one place, and the oldest ripples and droplets give way to it.
 
 ### Terraces
 
@@ -97,7 +97,7 @@ REVIEWS.md lists the known cases where a rule that's only tested is broken.
 
 **Spray begins only where the body meets the river, and drips only from a stretch that has just been in it.**
 - Proved: each droplet of spray begins on the surface, beside a place where the body goes through it, and none begins while the dragon counts as hovering. Each drip begins on a joint that was under water less than three seconds before. The droplets and their ripples never number more than 320.
-- Only tested: that there's any spray or drip at all, how high and thick it is, how it falls, when the dragon counts as hovering, and that a pause throws none. That a resize throws none is tested only for a dragon that's hovering. test/splash.mjs listens for the splash. That a thrash is as smooth as a downpour was measured by hand.
+- Only tested: that there's any spray or drip at all, how high and thick it is, how it falls, when the dragon counts as hovering, and that a pause throws none. That a plunge of 500 pixels a second or more throws at least 15 droplets is checked in 32 random thrashes. That a resize throws none is tested only for a dragon that's hovering. test/splash.mjs listens for the splash. That a thrash is as smooth as a downpour was measured by hand.
 
 **The dragon moves the same, wet or dry.** The compiler checks that the spray's code can't change the dragon. A test compares a dive with a record from before there was any spray.
 

@@ -6,7 +6,7 @@ import ./dragon { joint_count }
 import ./easing { mix, ramp }
 import ./scenery { Happening, Ripple }
 import ./sky { Sky }
-import ./wake { Breach, Wake }
+import ./wake { Breach, Wake, leading_joints }
 import ./weather
 import ./world { World, longest_step }
 
@@ -15,9 +15,7 @@ import ./world { World, longest_step }
 const most_specks = 320
 const drip_specks = 260
 const body_specks = 180
-
-// A fresh breach is the head's if it's this near the snout, which may be well past it by then.
-const leading_joints = 16
+const plunge_specks = 75
 
 // At full force, a fresh breach throws up the first at once, and then the second in each second.
 const burst_droplets = 70.0
@@ -76,6 +74,7 @@ pub fn Spray.follow(edit self, world: World, seconds: F64) -> List<Happening> {
   if seconds == 0.0 { return [] }
   @ripples.retain(ripple => world.time - ripple.start < ripple.life())
   fall(edit @droplets, edit @ripples, edit @rng, world, seconds)
+  if @wake.has_head_crossed(world) and world.dragon.snout().y > world.surface() { @make_room() }
   news = @splash(world, seconds)
   @drip(world, seconds)
   news
@@ -145,6 +144,15 @@ fn fall(
 }
 
 fn Spray.specks(self) -> Int { @droplets.size + @ripples.size }
+
+// The oldest specks give way to a plunge, ripples first, since earlier ones may have used up what
+// was kept back.
+fn Spray.make_room(edit self) {
+  surplus = max(0, @specks() + plunge_specks - most_specks)
+  faded = min(surplus, @ripples.size)
+  @ripples.remove_range(0, faded)
+  @droplets.remove_range(0, surplus - faded)
+}
 
 // A whole number of new specks that's near `wanted`. They thin out as the specks near `limit`.
 fn Spray.ration(edit self, wanted: F64, limit: Int) -> Int {

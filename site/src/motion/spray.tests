@@ -223,9 +223,9 @@ test "a plunge is news once, for the sound, and a slow dip isn't" {
   expect player.news.all(one => one is :plunge(force) and 0.8 < force <= 1.0)
 }
 
-// A time that the head went under, how fast it was sinking in pixels a second, and how many
-// droplets rose within 100 pixels of it in the next 0.15 seconds.
-data Plunge { time: F64, speed: F64, droplets: Int = 0 }
+// When and where the head went under, how fast it was sinking in pixels a second, and how many
+// droplets rose within 100 pixels of there in the next 0.15 seconds.
+data Plunge { time: F64, place: Point, speed: F64, droplets: Int = 0 }
 
 // Leads the pearl to each place in turn, and notes each plunge.
 fn plunges_along(edit player: Player, legs: [(F64, F64, F64)]) -> List<Plunge> {
@@ -235,17 +235,15 @@ fn plunges_along(edit player: Player, legs: [(F64, F64, F64)]) -> List<Plunge> {
       (snout, surface) = (now.world.dragon.snout(), now.world.surface())
       if before.y <= surface < snout.y {
         speed = (snout.y - before.y) * F64(now.frame_rate) / now.scale()
-        plunges.push(Plunge { time: now.world.time, speed })
+        place = before.mix(snout, ramp(surface, before.y, snout.y))
+        plunges.push(Plunge { time: now.world.time, place, speed })
       }
 
       // A droplet is right on the surface only in the frame that it's thrown.
-      thrown = now.spray.droplets.count(droplet => {
-        spot = droplet.drop.position
-        spot.y == surface and plane.distance(spot, snout) < 100.0 * now.scale()
-      })
-
+      thrown = now.spray.droplets.map(one => one.drop.position).filter(spot => spot.y == surface)
       for edit plunge in plunges {
-        if now.world.time - plunge.time < 0.14 { plunge.droplets += thrown }
+        near = thrown.count(spot => plane.distance(spot, plunge.place) < 100.0 * now.scale())
+        if now.world.time - plunge.time < 0.14 { plunge.droplets += near }
       }
 
       before = snout
@@ -270,7 +268,7 @@ test "each of twelve plunges at one place throws spray" {
 
 test "in any thrash, each fast plunge of the head throws spray" {
   set_time_limit(3m)
-  var rng = random.new(each(0..24))
+  var rng = random.new(each(0..32))
   var player = Player(frame_rate: [15, 20, 30, 60, 144][rng.below(5)])
   (width, pace) = ([20.0, 200.0, 900.0][rng.below(3)], 0.15 + 0.25 * rng.float())
   legs = List.filled_by(30, leg => {

@@ -19,6 +19,9 @@ const tremble = 10.0
 // The body goes no further than this in a frame, even on a slow screen.
 const longest_drift = 200.0
 
+// A fresh breach is the head's if it's this near the snout, which may be well past it by then.
+pub const leading_joints = 16
+
 // A place where the body goes through the surface, at the joint that's this many from the snout.
 // `force` is from 0 to 1, and a breach is fresh in the frame that it opens.
 pub data Breach { joint: Int, x: F64, velocity: Point, force: F64, is_fresh: Bool }
@@ -42,6 +45,11 @@ pub fn Wake.new(world: World) -> Wake {
 pub fn Wake.is_hovering(self) -> Bool { @still_for >= seconds_to_hover }
 
 pub fn Wake.seconds_hovered(self) -> F64 { max(0.0, @still_for - seconds_to_hover) }
+
+// Whether the snout has gone through the surface since the dragon was last seen.
+pub fn Wake.has_head_crossed(self, world: World) -> Bool {
+  (@body[0].y > world.surface()) != (world.dragon.snout().y > world.surface())
+}
 
 // Looks afresh at a dragon that a resize has moved. That's no plunge, and nor is the lurch after
 // it.
@@ -73,10 +81,20 @@ pub fn Wake.follow(edit self, world: World, seconds: F64) -> List<Breach> {
     near.min_by(index => (body[index].x - x).abs())
   })
 
+  // The head's own breach is new, though an older one may just have closed beside it.
+  heads = if @has_head_crossed(world) {
+    joints.first_where(index => index < leading_joints)
+  } else {
+    none
+  }
+
   breaches = joints.map(index => {
-    velocity = (body[index] - @body[index]) / seconds
+    // On a slow screen, the joint behind the head may have been going the other way a frame ago.
+    mover = if heads == index { 0 } else { index }
+    velocity = (body[mover] - @body[mover]) / seconds
     force = ramp((velocity * glancing).length() * vigor, gentle_speed, wild_speed)
-    Breach { joint: index, x: body[index].x, velocity, force, is_fresh: not carried_on.has(index) }
+    is_fresh = heads == index or not carried_on.has(index)
+    Breach { joint: index, x: body[index].x, velocity, force, is_fresh }
   })
 
   (@body, @places, @is_tied) = (body, breaches.map(breach => breach.x), world.is_tied())
