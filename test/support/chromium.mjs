@@ -64,10 +64,10 @@ export async function until(code, ...args) {
 }
 
 // Loads the page afresh in a window of this size, and waits for its first picture.
-export async function open(width, height) {
-  await send("Emulation.setDeviceMetricsOverride", { width, height, deviceScaleFactor: 1, mobile: false });
+export async function open(width, height, ratio = 1) {
+  await send("Emulation.setDeviceMetricsOverride", { width, height, deviceScaleFactor: ratio, mobile: false });
   await send("Page.navigate", { url: `http://127.0.0.1:${server.address().port}/` });
-  await until(width => document.querySelector("#sky")?.width === width, width);
+  await until(width => document.querySelector("#sky")?.width === width, width * ratio);
 }
 
 // Takes these steps in a new tab, and then stops the browser and the server.
