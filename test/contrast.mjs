@@ -10,15 +10,15 @@ const leastButtonContrast = 3;
 // On a coarser screen, few pixels are wholly inside a small letter.
 const ratio = 2;
 
-// Where each piece of text under `root` is, leaving out what's only for a screen reader.
+// Where each piece of text under `root` is, but for what's scrolled away or only for a screen reader.
 function findWords(root) {
   const walker = document.createTreeWalker(document.querySelector(root), NodeFilter.SHOW_TEXT);
-  const found = [];
+  const found = [], { bottom } = walker.root.getBoundingClientRect();
   while (walker.nextNode()) {
     const node = walker.currentNode, range = new Range();
     range.selectNode(node);
     const box = range.getBoundingClientRect().toJSON();
-    const isShown = box.width > 0 && box.bottom <= innerHeight && !node.parentElement.closest(".sr-only");
+    const isShown = box.width > 0 && box.bottom <= bottom && !node.parentElement.closest(".sr-only");
     if (isShown && node.data.trim()) found.push({ text: node.data, box });
   }
 
@@ -97,8 +97,11 @@ async function checkWords(where, root) {
 }
 
 async function check(theme, width, height) {
-  const where = `a ${theme} theme at ${width} by ${height}`;
-  const features = [{ name: "forced-colors", value: "active" }, { name: "prefers-color-scheme", value: theme }];
+  const where = `${theme ? `a ${theme} theme` : "the usual colors"} at ${width} by ${height}`;
+  const features = [
+    { name: "forced-colors", value: theme ? "active" : "none" },
+    { name: "prefers-color-scheme", value: theme ?? "light" },
+  ];
   await send("Emulation.setEmulatedMedia", { features });
   await open(width, height, ratio);
 
@@ -109,8 +112,19 @@ async function check(theme, width, height) {
   if (!(buttons.length === 2 && buttons.every(contrast => contrast >= leastButtonContrast))) {
     report(where, `the buttons that are on differ from one that's off by ${buttons.map(one => one.toFixed(1))}`);
   }
+
+  const { x, y } = await inPage(() => document.querySelector("[aria-label=Sound]").getBoundingClientRect().toJSON());
+  await send("Input.dispatchMouseEvent", { type: "mouseMoved", x: x + 15, y: y + 15 });
+  await until(() => document.querySelector("[role=tooltip]")?.checkVisibility());
+  await checkWords(where, "[role=tooltip]");
+
+  await send("Input.dispatchMouseEvent", { type: "mouseMoved", x: 1, y: height / 2 });
+  await inPage(() => document.querySelector("[aria-label='How to play']").click());
+  await until(() => document.querySelector("dialog")?.open);
+  await checkWords(where, "dialog");
 }
 
 await inTab(async () => {
   for (const theme of ["light", "dark"]) await check(theme, 1280, 800);
+  for (const theme of ["light", null]) await check(theme, 640, 360);
 });
