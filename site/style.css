@@ -53,6 +53,10 @@ h1 { justify-self: start; margin: 0; font-size: clamp(1rem, 4.8vmin, 2.2rem); fo
    that too, each letter has a dark edge. */
 h1, #hint, #harvests, .tally, main > footer { -webkit-text-stroke: 6px var(--night); paint-order: stroke }
 
+/* A high contrast theme can't recolor the canvas, so what lies over that keeps its own colors too.
+   Otherwise a letter and its edge would get the same one. */
+main > header, #terraces, main > footer { forced-color-adjust: none }
+
 .buttons { display: flex; gap: clamp(0.2rem, 1vw, 0.5rem); pointer-events: auto }
 
 .buttons button {
