@@ -23,22 +23,25 @@ const server = createServer((request, response) => {
 }).listen(0, "127.0.0.1");
 await once(server, "listening");
 
-// Chromium won't start its sandbox as root.
-const profile = mkdtempSync(join(tmpdir(), "cloud-wringer-"));
-const flags = ["--headless", "--remote-debugging-pipe", `--user-data-dir=${profile}`];
-if (process.getuid() === 0) flags.push("--no-sandbox");
-
-// It gets a process group, so that its helpers end with it and don't go on writing to the profile.
-const stdio = ["ignore", "ignore", "ignore", "pipe", "pipe"];
-const browser = spawn(chromium, flags, { stdio, detached: true });
-
 const waiting = new Map();
-let lastId = 0, unread = "", sessionId;
-browser.stdio[4].setEncoding("utf8").on("data", text => {
-  const messages = (unread + text).split("\0");
-  unread = messages.pop();
-  for (const reply of messages.map(JSON.parse)) waiting.get(reply.id)?.(reply);
-});
+let browser, lastId = 0, sessionId;
+
+function launch(profile, moreFlags) {
+  // Chromium won't start its sandbox as root.
+  const flags = ["--headless", "--remote-debugging-pipe", `--user-data-dir=${profile}`, ...moreFlags];
+  if (process.getuid() === 0) flags.push("--no-sandbox");
+
+  // It gets a process group, so that its helpers end with it and don't go on writing to the profile.
+  const stdio = ["ignore", "ignore", "ignore", "pipe", "pipe"];
+  browser = spawn(chromium, flags, { stdio, detached: true });
+
+  let unread = "";
+  browser.stdio[4].setEncoding("utf8").on("data", text => {
+    const messages = (unread + text).split("\0");
+    unread = messages.pop();
+    for (const reply of messages.map(JSON.parse)) waiting.get(reply.id)?.(reply);
+  });
+}
 
 export async function send(method, params) {
   const id = ++lastId;
@@ -70,8 +73,10 @@ export async function open(width, height, ratio = 1) {
   await until(width => document.querySelector("#sky")?.width === width, width * ratio);
 }
 
-// Takes these steps in a new tab, and then stops the browser and the server.
-export async function inTab(steps) {
+// Takes these steps in a new browser, and then stops the browser and the server.
+export async function inTab(steps, flags = []) {
+  const profile = mkdtempSync(join(tmpdir(), "cloud-wringer-"));
+  launch(profile, flags);
   try {
     const { targetId } = await send("Target.createTarget", { url: "about:blank" });
     ({ sessionId } = await send("Target.attachToTarget", { targetId, flatten: true }));
