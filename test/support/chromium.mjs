@@ -22,6 +22,7 @@ const server = createServer((request, response) => {
   response.writeHead(200, { "content-type": types[extname(file)] ?? "" }).end(readFileSync(file));
 }).listen(0, "127.0.0.1");
 await once(server, "listening");
+server.unref();
 
 const waiting = new Map();
 let browser, lastId = 0, sessionId;
@@ -73,16 +74,16 @@ export async function open(width, height, ratio = 1) {
   await until(width => document.querySelector("#sky")?.width === width, width * ratio);
 }
 
-// Takes these steps in a new browser, and then stops the browser and the server.
+// Takes these steps in a new browser, and then stops it.
 export async function inTab(steps, flags = []) {
   const profile = mkdtempSync(join(tmpdir(), "cloud-wringer-"));
   launch(profile, flags);
+  sessionId = undefined;
   try {
     const { targetId } = await send("Target.createTarget", { url: "about:blank" });
     ({ sessionId } = await send("Target.attachToTarget", { targetId, flatten: true }));
     await steps();
   } finally {
-    server.close();
     process.kill(-browser.pid, "SIGKILL");
     await once(browser, "exit");
     rmSync(profile, { recursive: true, force: true, maxRetries: 10 });
