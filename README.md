@@ -61,7 +61,7 @@ Three rice terraces stand on the far bank, at first at a quarter, a half and thr
 
 The title, the counts, their labels, the harvests and the advice can be read whatever is behind them. The pearl still follows you there, and wears a ring so that you can find it. In high contrast they and the buttons keep their own colors, as the picture does, while the help and the tooltips take the theme's.
 
-The buttons at the top hand the pearl back to the dragon (D), pause (P), turn the sound on (S) and show the help (?). A fresh press of an arrow ends a pause and takes the pearl back, but one that's still held does neither. If your device asks for less motion, the dragon hovers and waits for you. On a finer screen the picture sharpens within a second, up to about four million pixels. Nothing is saved, so a reload starts afresh.
+The buttons at the top hand the pearl back to the dragon (D), pause (P), turn the sound on (S) and show the help (?). A fresh press of an arrow ends a pause and takes the pearl back, but one that's still held does neither. If your device asks for less motion, the dragon hovers and waits for you. On a finer screen the picture sharpens within a second, up to about four million pixels. If the browser resets its graphics, the picture comes back by itself, paused or not. Nothing is saved, so a reload starts afresh.
 
 ## The rules that it keeps
 
@@ -109,7 +109,7 @@ That a loop around two clouds has no waist or kink, and makes them one mass befo
 
 These are only tested too: how the dragon flies itself, the advice, the controls, the body's weight and spring, its hovering, the flutter of its fins, how a squeezed cloud gathers, darkens and bulges, and the rising of mist.
 
-Page tests read pixels of the pearl, the head, the body, the fins, the clouds, the cloud that spills over the coils, the rain, the mist, the river, its ripples, the carp, a lotus, the rainbow, the lightning, the terraces in each color, the knot, its mark, the lanterns, the spray, the drips and the tint under water. test/words.mjs measures the words' contrast in screenshots, with the pearl behind each, and test/contrast.mjs does so in Chromium's emulation of high contrast. The rest of the drawing, such as the legs, the tail and the mountains, was checked by eye. The sound runs in the tests, but nobody has listened to it.
+Page tests read pixels of the pearl, the head, the body, the fins, the clouds, the cloud that spills over the coils, the rain, the mist, the river, its ripples, the carp, a lotus, the rainbow, the lightning, the terraces in each color, the knot, its mark, the lanterns, the spray, the drips and the tint under water. test/words.mjs measures the words' contrast in screenshots, with the pearl behind each, and test/contrast.mjs does so in Chromium's emulation of high contrast. test/graphics.mjs crashes Chromium's emulated GPU, and wipes each canvas in turn. The rest of the drawing, such as the legs, the tail and the mountains, was checked by eye. The sound runs in the tests, but nobody has listened to it.
 
 ## The code
 

@@ -21,6 +21,9 @@ var spray = Spray(@world)
 var reins = Reins()
 var tap: Tap? = none
 var pixel_ratio = window.device_pixel_ratio
+
+// How many times the browser has handed back a canvas that it had lost.
+var restorations = 0
 pub var is_paused = false
 pub var advice = Advice.no_catch
 
@@ -136,13 +139,19 @@ task watch_screen {
 }
 
 task animate {
-  restart on viewport.width, viewport.height, @pixel_ratio, @is_paused
+  restart on viewport.width, viewport.height, @pixel_ratio, @restorations, @is_paused
 
   // The counts move with their terraces, and have to be in place before their veils are painted.
   @world.resize(Sky.for_window(viewport.width, viewport.height))
   @spray.resize(@world)
   await next_draw()
   canvases = Canvases.find() else return
+
+  // A canvas that's restored is blank, and its pen has forgotten its scale.
+  for pen in [canvases.back, canvases.front, canvases.depths] {
+    pen.canvas.on_contextrestored(_ => @restorations += 1)
+  }
+
   canvases.fit(@world.sky, F64(max(viewport.width, 1)), F64(max(viewport.height, 1)), @pixel_ratio)
   canvases.draw(@world, @scenery, @spray)
 
@@ -153,6 +162,9 @@ task animate {
     last_frame = now
     canvases.draw(@world, @scenery, @spray)
   }
+
+  // The listeners last only as long as this task.
+  await until not @is_paused
 }
 
 fn advance(seconds: F64) {

@@ -159,7 +159,12 @@ pub fn World.toggle_knot(edit self) {
   claim identical(@dragon, old @dragon) and identical(@water, old @water)
   claim identical(@bank, old @bank)
 
-  @knot = if @is_tied() or @grips.is_empty() { none } else { Knot(@grips, @water, @dragon.snout(), @pearl) }
+  @knot = if @is_tied() or @grips.is_empty() {
+    none
+  } else {
+    Knot(@grips, @water, @dragon.snout(), @pearl)
+  }
+
   @knot_failed = none
   @check_knot(@sky)
 }

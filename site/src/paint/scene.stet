@@ -19,8 +19,8 @@ import ./wonders
 // More pixels than this would slow the frames for little gain.
 const most_pixels = 4_200_000.0
 
-// `back` is painted when the window or its screen changes, and `front` on every frame. `depths`
-// isn't on the page: what's under water is tinted there, and then copied to the front.
+// `back` is painted when the canvases are fitted, and `front` on every frame. `depths` isn't on the
+// page: what's under water is tinted there, and then copied to the front.
 pub data Canvases { back: Pen, front: Pen, depths: Pen }
 
 pub fn Canvases.find() -> Canvases? {
