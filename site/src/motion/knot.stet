@@ -127,7 +127,7 @@ pub fn Knot.tow(
   snout = dragon.haul(seconds, pearl)
 
   // A head that's far behind is in a hurry, even if the pearl has stopped.
-  haste = max(@haste(pearl), dragon.speed / 6.0)
+  haste = max(@haste(pearl), dragon.speed / 9.0)
   swing = @swing(before, snout, load, water, air, haste, seconds)
   carry(edit dragon, edit water, load, swing)
   @loosen(edit dragon, water, before, pearl, air.y, seconds)
