@@ -29,7 +29,7 @@ While the body holds cloud, click or tap the pearl, or press C, to tie a knot. D
 - A load that's lowered to the river settles on it and eases aside, away from a near edge of the window. It goes two or three times as fast as a slowly sinking pearl, and the head waits for it. In a narrow window, it can then hold the head a little off the pearl.
 - Puffs that a towed loop sweeps up are caught too, but it pushes aside any that are partly out of the window or in the river, or that would make the load too wide. If it's too small for its vapor, it rains as it travels.
 - A carry is gentle while the pearl goes at less than 400 pixels a second in a window of 1280 by 800. That shrinks with the picture, to 225 on a phone of 390 by 844 and 165 on one of 320 by 568.
-- On a gentle carry, a loop that's nearly full nudges other puffs aside, mist included, so a cloud that fits its loop arrives dry, however snug that is. A loop that's already too small when it's tied gives by about a fifteenth, and then loses only what still doesn't fit. That's 30 drops at most, unless it was tied with some 40 or more too many.
+- On a gentle carry, a loop that's nearly full nudges other puffs aside, mist included, so a cloud that fits its loop arrives dry, however snug that is. A loop that's already too small when it's tied gives by about a fifteenth, and then loses only what still doesn't fit. So it can lose more than 30 drops only if it was tied with more than that too many.
 - A hard swing outruns the nudge, and a loop that was pulled tight sweeps up all that it meets. That's one which is quite full when it's tied, and has either a second coil or a head that's been drawn about 200 pixels away, in a window of 1280 by 800.
 - Once it's untied, a pull wrings the cloud where it now is. Freed puffs drift home.
 - The knot comes undone when no cloud is left in it, when its load becomes too wide, or when you hand the pearl to the dragon.
@@ -45,7 +45,7 @@ Lead the dragon into the river, and it makes a splash. It's the same when it fli
 - Spray and drips fall as rain does, in the same wind, and each makes a small ripple. A pause holds them where they are. With the sound on, a plunge is a soft splash.
 - They aren't rain. They're still counted as the river's, so they change none of the counts, water no terrace and bring no carp.
 - What's below the surface is tinted by the river, but for the pearl.
-- A dragon that hovers throws no spray, however its tail sways or the river rises, and what sways out of the water doesn't drip until it flies on. Its splashing dies away after the pearl was last moved or a knot was tied, and it's hovering within a second and a half. A hand's tremble isn't a move. A resize throws no spray either.
+- A dragon that hovers throws no spray, however its tail sways or the river rises, and what sways out of the water doesn't drip until it flies on. Its splashing dies away after the pearl was last moved or a knot was tied, and it's hovering within a second and a half. A hand's tremble isn't a move. A resize throws no spray either, but for the known limit below.
 - A long thrash makes thinner spray, so that there's about as much to draw as in a downpour. Each fast plunge of the head still splashes, however often it's dipped at one place, and the oldest ripples and droplets give way to it.
 
 ### Terraces
@@ -71,7 +71,7 @@ The proofs are about the game's state, and not the picture. That the page shows 
 - Places are proved to within rounding, and only up to about seven ordinary windows' widths away.
 - Nothing is proved of a frame that crashes.
 
-REVIEWS.md lists the known cases where a rule that's only tested is broken.
+Three rules that are only tested have known limits, which are listed below.
 
 **Cloud, rain and river always total 2,000 drops.**
 - Proved: this always holds, and none of the three goes below zero. Resizing the window moves no drop between them.
@@ -110,6 +110,14 @@ That a loop around two clouds has no waist or kink, and makes them one mass befo
 These are only tested too: how the dragon flies itself, the advice, the controls, the body's weight and spring, its hovering, the flutter of its fins, how a squeezed cloud gathers, darkens and bulges, and the rising of mist.
 
 Page tests read pixels of the pearl, the head, the body, the fins, the clouds, the cloud that spills over the coils, the rain, the mist, the river, its ripples, the carp, a lotus, the rainbow, the lightning, the terraces in each color, the knot, its mark, the lanterns, the spray, the drips and the tint under water. test/words.mjs measures the words' contrast in screenshots, with the pearl behind each, and test/contrast.mjs does so in Chromium's emulation of high contrast. test/graphics.mjs crashes Chromium's emulated GPU, and wipes each canvas in turn. The rest of the drawing, such as the legs, the tail and the mountains, was checked by eye. The sound runs in the tests, but nobody has listened to it.
+
+## Known limits
+
+REVIEWS.md has the input for each of these, under its number there.
+
+- The dragon that flies itself can, rarely, stick at the top of a short window, such as 844 by 340, until you take the pearl (bug 2).
+- A resize can throw spray while the dragon flies itself with a knot tied (bug 4).
+- With large fonts in a short window, such as a font of 24 in 640 by 360, some words lie over each other (bug 8).
 
 ## The code
 

@@ -1,5 +1,7 @@
 # Reviews
 
+Bugs 1, 3, 5, 6 and 7 have since been fixed, and README.md lists the other three as known limits. On the slow dip, the owner decided that it's the body's speed that counts.
+
 ## 2027-01-08, at 8cbaf43
 
 I drove the built page in Chromium, a frame at a time: plunges, slow dips, knots around one cloud and two, turning a phone, and the keys with the help open. In 740 random steps of mouse, fingers, keys, pauses and resizes, the counts always made 2,000, no terrace's count fell before a harvest, and nothing panicked. On the world alone I played about 650 random games, tied loops around each pair of clouds in windows of many shapes, and left the dragon to fly itself for some hours.
