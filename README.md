@@ -24,7 +24,7 @@ Rain that lands makes ripples, and with every 70 drops a carp leaps beside the s
 While the body holds cloud, click or tap the pearl, or press C, to tie a knot. Do it again to untie it. A drag, a key's repeat, and a press that takes the pearl or ends a pause do neither, and nothing ties or unties during a pause. A press is a drag once it strays by 12 pixels, or by 40 for a quick click of a mouse that's still moving.
 
 - While it's tied, pulling doesn't tighten the loops that hold cloud. They keep their coils, and their room to within a tenth. The dragon tows them at any speed, and they swing with their weight. They can reach any terrace, and the cloud stays in the window and above the river, however many loops there are.
-- A load is too wide if two of its puffs are further apart than the window is wide, or than the river is below the window's top, less a margin of about 18 pixels in a window of 1280 by 800. That comes to about 665 pixels there, and 320 on a phone that's on its side. Then the knot won't tie, or comes undone, as it may when a phone is turned, and the advice says why for five seconds.
+- A load is too wide if two of its puffs are further apart than the window is wide, or than the river is below the window's top, less a margin of about 18 pixels in a window of 1280 by 800. That comes to about 665 pixels there, and 320 on a phone that's on its side. Then the knot won't tie, or comes undone, as it may when a phone is turned, and the advice says why for five seconds. It says so too in place of offering a knot that wouldn't tie.
 - The load hangs below the pearl, from a gold knot. The body slips through that until the neck is short. A mark on the bank shows where the rain would land, and loops that are side by side have one each.
 - A load that's lowered to the river settles on it and eases aside, away from a near edge of the window. It goes two or three times as fast as a slowly sinking pearl, and the head waits for it. In a narrow window, it can then hold the head a little off the pearl.
 - Puffs that a towed loop sweeps up are caught too, but it pushes aside any that are partly out of the window or in the river, or that would make the load too wide. If it's too small for its vapor, it rains as it travels.
@@ -37,7 +37,7 @@ While the body holds cloud, click or tap the pearl, or press C, to tie a knot. D
 
 ### Diving
 
-Lead the dragon into the river, and it makes a splash. It's the same when it flies itself, and with a knot tied or not. It moves just as it would if it were dry.
+Lead the dragon into the river, and it makes a splash. It's the same when it flies itself, and with a knot tied or not. Being wet doesn't change how it moves, though the river buoys it up, and drags on a tied load.
 
 - Where the body plunges in or bursts out, it throws up spray, which is higher and thicker the faster it goes. A thin tail or a glancing blow throws less. A stretch that goes through at less than about 180 pixels a second, in a window of 1280 by 800, makes only ripples.
 - It's the body's speed that counts, and not the pearl's. A tail that whips through the surface throws spray and is heard, even out of sight, however slowly the pearl moves.
@@ -59,7 +59,7 @@ Three rice terraces stand on the far bank, at first at a quarter, a half and thr
 
 ### The page
 
-The title, the counts, their labels, the harvests and the advice can be read whatever is behind them. The pearl still follows you there, and wears a ring so that you can find it. In high contrast they and the buttons keep their own colors, as the picture does, while the help and the tooltips take the theme's.
+The title, the counts, their labels, the harvests and the advice can be read whatever is behind them. The pearl still follows you there, and wears a ring so that you can find it. In high contrast those words and the buttons keep their own colors, as the picture does, while the help and the tooltips take the theme's.
 
 The buttons at the top hand the pearl back to the dragon (D), pause (P), turn the sound on (S) and show the help (?). A fresh press of an arrow ends a pause and takes the pearl back, but one that's still held does neither. If your device asks for less motion, the dragon hovers and waits for you. On a finer screen the picture sharpens within a second, up to about four million pixels. If the browser resets its graphics, the picture comes back by itself, paused or not. Nothing is saved, so a reload starts afresh.
 
