@@ -1,5 +1,5 @@
 import ../rules/plane { direction, point }
-import ./player { Player }
+import ./player { Player, tied_after }
 
 test "the advice follows a cloud from its catch to its last drop" {
   var player = Player(), heard = List<Advice>()
@@ -8,7 +8,7 @@ test "the advice follows a cloud from its catch to its last drop" {
   // It finishes the loop and pulls away, and this ends before fresh mist rises into the loop.
   for step in 1..=400 {
     on_circle = point(650, 210) + direction(1.57 + 0.065 * F64(min(step, 30))) * 160.0
-    player.move(0.01, _ => on_circle + point(9, -1) * F64((step - 30).clamp(0, 60)))
+    player.step_to(on_circle + point(9, -1) * F64((step - 30).clamp(0, 60)))
     if heard.last() != Advice.of(player.world) { heard.push(Advice.of(player.world)) }
   }
 
@@ -16,9 +16,7 @@ test "the advice follows a cloud from its catch to its last drop" {
 }
 
 test "the advice says when a tied cloud is over a terrace" {
-  var player = Player()
-  player.circle_top_cloud(1.3)
-  player.world.toggle_knot()
+  var player = tied_after(1.3)
   for (x, advice) in [(480.0, Advice.tied), (320.0, :aimed)] {
     player.move_to(1, x, 160)
     player.wait(3)
@@ -27,9 +25,7 @@ test "the advice says when a tied cloud is over a terrace" {
 }
 
 test "the advice says why a knot has come undone, for five seconds or until one is tied" {
-  var player = Player()
-  player.circle_top_cloud(1.3)
-  player.world.toggle_knot()
+  var player = tied_after(1.3)
   player.resize(8000, 60)
   expect not player.world.is_tied() and Advice.of(player.world) == :too_wide
 

@@ -1,19 +1,10 @@
 import math { tau }
 import random
 import ./advice { Advice }
-import ./player { Player }
+import ./player { Player, tied_after }
 import ./sky { Sky, cloud_count }
-import ./spray { Spray }
 import ./wake { Wake }
 import ./world { World }
-
-fn tied_after(laps: F64, seed: Int = 1, frame_rate: Int = 60) -> Player {
-  var player = Player(seed: seed, frame_rate: frame_rate)
-  player.circle_top_cloud(laps)
-  player.world.toggle_knot()
-  expect player.world.is_tied()
-  player
-}
 
 fn mark_of(player: Player) -> F64 { player.world.marks()[0] / player.scale() }
 
@@ -55,13 +46,9 @@ fn Catch.is_kept_in(self, world: World) -> Bool {
   world.is_tied() and is_in_air and has_room and coils.max() == @coils
 }
 
-// Moves the pointer along a line, and checks each catch on every frame.
-fn whip(edit player: Player, held: [Catch], seconds: F64, goal: Point) {
-  (start, frames) = (player.at, (seconds * F64(player.frame_rate)).ceil().to_int_clamped())
-  for frame in 1..=frames {
-    player.move(0.001, _ => start.mix(goal, F64(frame) / F64(frames)))
-    expect held.all(one => one.is_kept_in(player.world))
-  }
+// Expects each catch to be as it was tied.
+fn expect_kept(held: [Catch], player: Player) {
+  expect held.all(one => one.is_kept_in(player.world))
 }
 
 test "nothing is tied while no cloud is caught" {
@@ -77,7 +64,8 @@ test "the top cloud is carried dry to the left terrace, at any height, and wrung
   held = catches(player.world)
   carry_to(edit player, 320, each(60.0, 160.0, 300.0))
   expect mark_of(player).is_near(320, 8)
-  expect held.all(one => one.is_kept_in(player.world)) and player.world.wrung == 0
+  expect_kept(held, player)
+  expect player.world.wrung == 0
 
   player.world.toggle_knot()
   player.move_to(1, 60, 600)
@@ -102,11 +90,11 @@ test "a double coil that's whipped about keeps its coils, its room and its cloud
   var player = tied_after(2.2, frame_rate: each(10, 60, 144))
   held = catches(player.world)
   expect held.map(one => one.coils) == [2]
-  for goal in [point(1200, 100), point(80, 100), point(640, 780)] {
-    whip(edit player, held, 0.5, goal)
+  for (x, y) in [(1200.0, 100.0), (80.0, 100.0), (640.0, 780.0)] {
+    player.move_to(0.5, x, y, now => expect_kept(held, now))
   }
 
-  whip(edit player, held, 2, player.at)
+  player.wait(2, now => expect_kept(held, now))
 }
 
 // Circles any cloud with an unsteady hand, in any window, and may pull a little.
@@ -139,12 +127,9 @@ test "any tangle that's tied keeps its catches, however it's whipped and the win
   held = catches(player.world)
   for leg in 0..5 {
     if leg == 3 { player.resize(800, 800) }
-    whip(
-      edit player,
-      held,
-      0.1 + 0.7 * rng.float(),
-      point(rng.float(), rng.float()) * player.window,
-    )
+    seconds = 0.1 + 0.7 * rng.float()
+    goal = point(rng.float(), rng.float()) * player.window
+    player.move_to(seconds, goal.x, goal.y, now => expect_kept(held, now))
   }
 }
 
@@ -271,7 +256,7 @@ test "on any gentle carry, a loop that wasn't pulled loses no drop that fitted w
   while player.world.time < 15.0 {
     goal = point(rng.float(), rng.float()) * player.window
     speed = if rng.chance(0.5) { 150.0 } else { 80.0 }
-    whip(edit player, held, distance(player.at, goal) / speed, goal)
+    player.move_to(distance(player.at, goal) / speed, goal.x, goal.y, now => expect_kept(held, now))
     if rng.chance(0.2) { player.resize(800, 800) }
   }
 
@@ -305,22 +290,13 @@ test "a snug loop that's tied with over 30 drops too many gives a little, and lo
 
   player.world.toggle_knot()
   held = catches(player.world)
-  whip(edit player, held, 3, point(800, 100))
+  player.move_to(3, 800, 100, now => expect_kept(held, now))
   expect 0 < player.world.wrung <= 30
 }
 
 // Circles one place and then another counterclockwise, on a fresh page, and asks for a knot.
 fn around_both(seed: Int, window: (Int, Int), one: Point, other: Point, radius: F64) -> Player {
-  world = World(Sky.for_window(window.0, window.1), seed)
-  size = point(F64(window.0), F64(window.1))
-  var player = Player {
-    spray: Spray(world),
-    world,
-    window: size,
-    frame_rate: 50,
-    at: size * point(0.58, 0.66),
-  }
-
+  var player = Player.in_window(window.0, window.1, seed: seed, frame_rate: 50)
   player.wait(4)
   player.move_to(0.6, one.x, one.y + radius)
   player.circle(one, radius, -1, 1)
@@ -379,7 +355,7 @@ test "any number of loops are carried in the air in any window, unless they're t
   var fits = not player.world.grips.is_empty() and not is_past_limit(player.world, player.world.sky)
   for _ in 0..4 {
     goal = point(rng.float(), rng.float()) * player.window
-    player.watch_to(0.2 + 1.3 * rng.float(), goal.x, goal.y, now => {
+    player.move_to(0.2 + 1.3 * rng.float(), goal.x, goal.y, now => {
       fits = fits and not is_past_limit(now.world, now.world.sky)
       expect now.world.is_tied() == fits
     })
@@ -399,9 +375,9 @@ test "two neighbors are tied and carried, in a short window and on a phone that'
   (one, other) = (sky.home(first, 6) * pixel, sky.home(first + 1, 6) * pixel)
   var player = around_both(2, (width, height), one, other, 131.0 * pixel)
   held = catches(player.world)
-  whip(edit player, held, 3, player.window * point(0.6, 0.15))
+  player.move_to(3, 0.6 * F64(width), 0.15 * F64(height), now => expect_kept(held, now))
   player.resize(height, width)
-  whip(edit player, held, 4, player.at)
+  player.wait(4, now => expect_kept(held, now))
   expect distance(player.world.dragon.snout(), player.world.pearl) < 31.0
 }
 
@@ -411,7 +387,7 @@ fn lower(edit player: Player, seconds: F64, y: F64, fastest: F64) {
   frame = 1.0 / F64(player.frame_rate)
   var wake = Wake(player.world), mark = mark_of(player), lowest = 0.0
   for time in [seconds, 3.0] {
-    player.watch_to(time, player.at.x, y, now => {
+    player.move_to(time, player.at.x, y, now => {
       load = now.world.load() else panic("the knot has come undone")
       expect (mark_of(now) - mark).abs() <= fastest * frame and load.cloud.y > lowest - 70.0
       (mark, lowest) = (mark_of(now), max(lowest, load.cloud.y))

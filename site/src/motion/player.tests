@@ -1,6 +1,7 @@
-// Someone with a mouse, for the tests that follow a whole game. Places are in the window's pixels.
+// Someone with a mouse, who leads the dragon in any test of a whole world. Places are in the
+// window's pixels. A move takes whole frames, and calls `look` after each.
 import math { tau }
-import ../rules/plane { Point, point }
+import ../rules/plane { Point, direction, point }
 import ./reins { Reins }
 import ./scenery { Happening }
 import ./sky { Sky }
@@ -14,15 +15,22 @@ pub data Player {
   reins: Reins = Reins(),
   spray: Spray,
   news: List<Happening> = [],
-  at: Point = point(800, 550),
+  at: Point,
   // How far across each drop was when it landed.
   landings: List<F64> = [],
 }
 
+// A fresh page, whose pearl has been taken where it starts.
+pub fn Player.in_window(width: Int, height: Int, seed: Int = 1, frame_rate: Int = 60) -> Player {
+  (world, window) = (World(Sky.for_window(width, height), seed), point(F64(width), F64(height)))
+  at = world.pearl * (window.x / world.sky.width)
+  Player { spray: Spray(world), world, window, frame_rate, at }
+}
+
 // A fresh page of 1280 by 800, just after a click at (800, 550).
 pub fn Player.new(seed: Int = 1, frame_rate: Int = 60) -> Player {
-  world = World(Sky.for_window(1280, 800), seed)
-  var player = Player { spray: Spray(world), world, window: point(1280, 800), frame_rate }
+  var player = Player.in_window(1280, 800, seed: seed, frame_rate: frame_rate)
+  player.at = point(800, 550)
   player.wait(0.2)
   player
 }
@@ -30,57 +38,61 @@ pub fn Player.new(seed: Int = 1, frame_rate: Int = 60) -> Player {
 // How many of the sky's units a pixel is.
 pub fn Player.scale(self) -> F64 { @world.sky.width / @window.x }
 
-pub fn Player.move(edit self, seconds: F64, path: fn(F64) -> Point) {
+// Puts the mouse at `spot`, and plays one frame.
+pub fn Player.step_to(edit self, spot: Point) {
+  seconds = 1.0 / F64(@frame_rate)
+  @at = spot
+  @reins.move(@at.x / @window.x, @at.y / @window.y, none)
+  @world.advance(seconds, @reins.lead(@world, seconds))
+  @news.append(@spray.follow(@world, seconds))
+  for drop in @world.splashes { @landings.push(drop.position.x / @scale()) }
+  expect @world.water.cloud() + @world.water.rain.size + @world.water.river == 2000
+  expect @has_load_in_air()
+}
+
+pub fn look_away(player: Player) {}
+
+// `path` is given how much of the move is done, from 0 to 1.
+pub fn Player.move(edit self, seconds: F64, path: fn(F64) -> Point, look: fn(Player) = look_away) {
   frames = (seconds * F64(@frame_rate)).ceil().to_int_clamped()
   for frame in 1..=frames {
-    @at = path(F64(frame) / F64(frames))
-    @reins.move(@at.x / @window.x, @at.y / @window.y, none)
-    @world.advance(1.0 / F64(@frame_rate), @reins.lead(@world, 1.0 / F64(@frame_rate)))
-    @news.append(@spray.follow(@world, 1.0 / F64(@frame_rate)))
-    for drop in @world.splashes { @landings.push(drop.position.x / @scale()) }
-    expect @world.water.cloud() + @world.water.rain.size + @world.water.river == 2000
-    expect @has_load_in_air()
-  }
-}
-
-pub fn Player.move_to(edit self, seconds: F64, x: F64, y: F64) {
-  start = @at
-  @move(seconds, part => start.mix(point(x, y), part))
-}
-
-// The same, but it calls `look` after each frame.
-pub fn Player.watch_to(edit self, seconds: F64, x: F64, y: F64, look: fn(Player)) {
-  (start, frames) = (@at, (seconds * F64(@frame_rate)).round().to_int_clamped())
-  for frame in 1..=frames {
-    @move(0.001, _ => start.mix(point(x, y), F64(frame) / F64(frames)))
+    @step_to(path(F64(frame) / F64(frames)))
     look(self)
   }
 }
 
-pub fn Player.wait(edit self, seconds: F64) { @move_to(seconds, @at.x, @at.y) }
+pub fn Player.move_to(edit self, seconds: F64, x: F64, y: F64, look: fn(Player) = look_away) {
+  start = @at
+  @move(seconds, part => start.mix(point(x, y), part), look)
+}
+
+pub fn Player.wait(edit self, seconds: F64, look: fn(Player) = look_away) {
+  @move_to(seconds, @at.x, @at.y, look)
+}
 
 pub fn Player.wait_for_last_drop(edit self) {
   @wait(0.5)
   while not @world.water.rain.is_empty() { @wait(0.1) }
 }
 
-// Goes clockwise around the cloud at (650, 210), from below it.
-pub fn Player.circle_top_cloud(edit self, laps: F64, approach: F64 = 0.4) {
-  @move_to(approach, 650, 370)
-  @move(1.6 * laps, part => point(650, 210) + plane.direction((0.25 + part * laps) * tau) * 160.0)
-}
-
 // Goes around `center` from below it, clockwise unless `laps` is negative.
 pub fn Player.circle(edit self, center: Point, radius: F64, laps: F64, seconds: F64) {
-  @move(seconds, part => center + plane.direction((0.25 + part * laps) * tau) * radius)
+  @move(seconds, part => center + direction((0.25 + part * laps) * tau) * radius)
 }
 
-// Whether the middle of each tied puff is in the window and above the river.
-fn Player.has_load_in_air(self) -> Bool {
-  spots = @world.water.spots()
-  not @world.is_tied() or @world.grips.all(grip => grip.caught.all(index => {
-    0.0 < spots[index].x < @world.sky.width and 0.0 < spots[index].y < @world.surface()
-  }))
+// This is for a window of 1280 by 800.
+pub fn Player.circle_top_cloud(edit self, laps: F64) {
+  @move_to(0.4, 650, 370)
+  @circle(point(650, 210), 160, laps, 1.6 * laps)
+}
+
+// A fresh page of 1280 by 800, just after the top cloud was circled and tied.
+pub fn tied_after(laps: F64, seed: Int = 1, frame_rate: Int = 60) -> Player {
+  var player = Player(seed: seed, frame_rate: frame_rate)
+  player.circle_top_cloud(laps)
+  player.world.toggle_knot()
+  expect player.world.is_tied()
+  player
 }
 
 pub fn Player.resize(edit self, width: Int, height: Int) {
@@ -93,6 +105,14 @@ pub fn Player.resize(edit self, width: Int, height: Int) {
 }
 
 pub fn Player.counts(self) -> List<Int> { @world.bank.terraces.map(terrace => terrace.drops) }
+
+// Whether the middle of each tied puff is in the window and above the river.
+fn Player.has_load_in_air(self) -> Bool {
+  spots = @world.water.spots()
+  not @world.is_tied() or @world.grips.all(grip => grip.caught.all(index => {
+    0.0 < spots[index].x < @world.sky.width and 0.0 < spots[index].y < @world.surface()
+  }))
+}
 
 test "the top cloud's rain waters the middle terrace, drop for drop" {
   var player = Player(seed: each(1, 2), frame_rate: each(30, 60))
@@ -125,7 +145,7 @@ test "through a plunge and a climb, the body is where it was before there was an
     (0.6, point(1200, 100), point(16_761_879.597, 34_305_734.586)),
     (3.0, point(1200, 100), point(39_641_232.002, 50_573_694.149)),
   ] {
-    player.watch_to(seconds, goal.x, goal.y, now => {
+    player.move_to(seconds, goal.x, goal.y, now => {
       for joint in now.world.dragon.body() { total += joint }
     })
 

@@ -1,7 +1,7 @@
 // Places are in the pixels of a window of 1280 by 800, as the player's are.
 import random
 import ./pilot { Pilot, show }
-import ./player { Player }
+import ./player { Player, tied_after }
 import ./world { flood }
 
 fn high_above_river(frame_rate: Int = 60) -> Player {
@@ -27,8 +27,8 @@ fn Splash.note(edit self, player: Player, x: F64) {
 
 fn plunge_in(seconds: F64, frame_rate: Int) -> Splash {
   var player = high_above_river(frame_rate), splash = Splash {}
-  player.watch_to(seconds, 800, 780, now => splash.note(now, 800))
-  player.watch_to(1, 800, 780, now => splash.note(now, 800))
+  player.move_to(seconds, 800, 780, now => splash.note(now, 800))
+  player.move_to(1, 800, 780, now => splash.note(now, 800))
   splash
 }
 
@@ -47,7 +47,7 @@ test "there's spray where the head comes out" {
   player.move_to(0.3, 800, 780)
   player.wait(each(1.0, 5.0))
   var exit: F64? = none
-  player.watch_to(0.6, 1200, 100, now => {
+  player.move_to(0.6, 1200, 100, now => {
     snout = now.world.dragon.snout()
     if exit is none and snout.y < now.world.surface() - 14.0 {
       exit = snout.x
@@ -73,7 +73,7 @@ test "the head and neck drip on the way up, and are dry within three seconds" {
   player.move_to(0.3, 800, 780)
   player.wait(each(1.0, 5.0))
   var drips = 0, left = player.world.time
-  player.watch_to(0.6, 1200, 100, now => {
+  player.move_to(0.6, 1200, 100, now => {
     if now.world.dragon.joints[..12].any(joint => joint.position.y > now.world.surface()) {
       left = now.world.time
     }
@@ -83,7 +83,7 @@ test "the head and neck drip on the way up, and are dry within three seconds" {
 
   expect drips >= 8
   var last = 0.0
-  player.watch_to(5, 1200, 100, now => {
+  player.move_to(5, 1200, 100, now => {
     if dripping(now).any(joint => joint < 12) { last = now.world.time }
   })
 
@@ -95,7 +95,7 @@ test "a stretch that has stayed out of the river doesn't drip" {
   for x in [100.0, 1200.0, 200.0] { player.move_to(1, x, 80) }
   player.wait(3)
   for (seconds, y) in [(0.5, 760.0), (0.2, 760.0), (0.15, 600.0)] {
-    player.watch_to(seconds, 200, y, now => {
+    player.move_to(seconds, 200, y, now => {
       surface = now.world.surface()
       under = now.world.dragon.body().find_last_where(spot => spot.y > surface)
       deepest = max(deepest, under else 0)
@@ -103,7 +103,7 @@ test "a stretch that has stayed out of the river doesn't drip" {
     })
   }
 
-  player.watch_to(1, 200, 600, now => { drips += dripping(now).size })
+  player.move_to(1, 200, 600, now => { drips += dripping(now).size })
   expect deepest < 30 and drips > 10
 }
 
@@ -122,30 +122,25 @@ test "a droplet falls just as a raindrop does, and leaves a small ripple where i
   expect spray.ripples[0].x == drop.position.x and spray.ripples[0].size < 1.0
 }
 
-fn tied_player() -> Player {
-  var player = Player()
-  player.circle_top_cloud(1.3)
-  player.world.toggle_knot()
-  player.wait(2)
-  expect player.world.is_tied()
-  player
-}
-
 fn is_in_river(player: Player) -> Bool {
   player.world.dragon.joints.any(joint => joint.position.y > player.world.surface())
 }
 
 test "a dragon that hovers in the river has no spray, tied or not, and a resize makes none" {
   set_time_limit(3m)
-  var player = if each(false, true) { tied_player() } else { high_above_river() }
+  is_tied = each(false, true)
+  var player = if is_tied { tied_after(1.3) } else { high_above_river() }
+  if is_tied { player.wait(2) }
+  expect player.world.is_tied() == is_tied
+
   (x, y) = each((800.0, 780.0), (30.0, 790.0), (300.0, 740.0))
   var splash = Splash {}
-  player.watch_to(0.3, x, y, now => splash.note(now, x))
-  player.watch_to(5, x, y, now => splash.note(now, x))
+  player.move_to(0.3, x, y, now => splash.note(now, x))
+  player.move_to(5, x, y, now => splash.note(now, x))
   expect is_in_river(player) and splash.droplets > 0
   for (width, height) in [(1280, 800), (390, 800), (844, 390)] {
     player.resize(width, height)
-    player.watch_to(2, player.at.x, player.at.y, now => { expect now.spray.droplets.is_empty() })
+    player.wait(2, now => { expect now.spray.droplets.is_empty() })
   }
 }
 
@@ -188,14 +183,14 @@ test "through a long thrash the specks stay few, and the last plunge still splas
   var player = Player(frame_rate: 30), rng = random.new(each(1, 2)), most = 0
   for lap in 0..120 {
     (x, y) = (rng.float() * 1280.0, if lap % 2 == 0 { 790.0 } else { 450.0 + rng.float() * 200.0 })
-    player.watch_to(0.25, x, y, now => { most = max(most, now.spray.specks()) })
+    player.move_to(0.25, x, y, now => { most = max(most, now.spray.specks()) })
   }
 
   expect 200 < most <= 320
   var splash = Splash {}
   player.move_to(0.4, 640, 300)
-  player.watch_to(0.2, 640, 780, _ => {})
-  player.watch_to(0.4, 640, 780, now => splash.note(now, 640))
+  player.move_to(0.2, 640, 780)
+  player.move_to(0.4, 640, 780, now => splash.note(now, 640))
   expect splash.droplets >= 30 and splash.height >= 60.0
 }
 
@@ -231,7 +226,7 @@ data Plunge { time: F64, place: Point, speed: F64, droplets: Int = 0 }
 fn plunges_along(edit player: Player, legs: [(F64, F64, F64)]) -> List<Plunge> {
   var plunges = List<Plunge>(), before = player.world.dragon.snout()
   for (seconds, x, y) in legs {
-    player.watch_to(seconds, x, y, now => {
+    player.move_to(seconds, x, y, now => {
       (snout, surface) = (now.world.dragon.snout(), now.world.surface())
       if before.y <= surface < snout.y {
         speed = (snout.y - before.y) * F64(now.frame_rate) / now.scale()
