@@ -2,8 +2,7 @@
 import math { tau }
 import ../rules/plane { Point, direction, distance, point, turn_between }
 import ../rules/water { Form }
-import ./reins { Reins }
-import ./sky { Sky }
+import ./player { Player }
 import ./world { World }
 
 // How far inside a band stretched around the loop its deepest corner is.
@@ -50,42 +49,24 @@ fn is_one_mass(forms: [Form]) -> Bool {
 const deepest_dent = 16.0
 const sharpest_turn = 40.0.to_radians()
 
-// A pointer that leads the pearl, and checks after each frame what has become of two clouds.
-type Hand {
-  world: World,
+// Two clouds, and what has become of them so far.
+type Pair {
   clouds: (Int, Int),
-  frame_rate: Int = 60,
-  reins: Reins = Reins(),
-  at: Point = plane.origin,
-  // This is the waist that the hand drew, and is none until the loop closes around both clouds.
+  // This is the waist that the player drew, and is none until the loop closes around both clouds.
   first_waist: F64? = none,
 }
 
-fn Hand.move(edit self, seconds: F64, path: fn(F64) -> Point) {
-  frames = (seconds * F64(@frame_rate)).ceil().to_int_clamped()
-  for frame in 1..=frames {
-    @at = @world.sky.nearest_to(path(F64(frame) / F64(frames)))
-    @reins.press(@at.x / @world.sky.width, @at.y / @world.sky.height, none)
-    @world.advance(1.0 / F64(@frame_rate), @reins.lead(@world, 1.0 / F64(@frame_rate)))
-    @watch()
-  }
-}
-
-fn Hand.move_to(edit self, seconds: F64, goal: Point) {
-  start = @at
-  @move(seconds, part => start.mix(goal, part))
-}
-
 // The puffs that a grip holds of the two clouds, which began with 14 each.
-fn Hand.held_by(self, grip: Grip) -> List<Form> {
-  forms = grip.caught.map(index => @world.water.puffs[index].form)
+fn Pair.held_by(self, grip: Grip, world: World) -> List<Form> {
+  forms = grip.caught.map(index => world.water.puffs[index].form)
   forms.filter(form => form.haze == 0.0 and (form.home == @clouds.0 or form.home == @clouds.1))
 }
 
-fn Hand.watch(edit self) {
+// Call this after each frame.
+fn Pair.check(edit self, world: World) {
   // While the head runs alongside the tail, the two may cross and part again.
-  grip = @world.grips.first_where(grip => @held_by(grip).size >= 22) else {
-    expect @world.wrung == 0
+  grip = world.grips.first_where(grip => @held_by(grip, world).size >= 22) else {
+    expect world.wrung == 0
     return
   }
 
@@ -93,34 +74,33 @@ fn Hand.watch(edit self) {
   first_waist = @first_waist else waist
   @first_waist = first_waist
   expect waist < max(deepest_dent, first_waist + 5.0)
-  if @world.wrung > 0 {
-    expect is_one_mass(@held_by(grip))
+  if world.wrung > 0 {
+    expect is_one_mass(@held_by(grip, world))
     expect waist < deepest_dent
   }
 
   expect sharpest_bend(grip.noose) < sharpest_turn
 }
 
-// A place in a window of 1280 by 800, which is mirrored about x = 650 if `side` is -1.
-fn pixel(x: F64, y: F64, side: F64) -> Point { point(650.0 + (x - 650.0) * side, y) * 1.125 }
+// This is mirrored about x = 650 if `side` is -1.
+fn mirrored(x: F64, side: F64) -> F64 { 650.0 + (x - 650.0) * side }
+
+fn around_lower_clouds(angle: F64, side: F64) -> Point {
+  point(mirrored(650.0 - angle.sin() * 390.0, side), 410.0 + angle.cos() * 130.0)
+}
 
 test "an oval around the two lower clouds stays round, and makes them one before it rains" {
   set_time_limit(2m)
   side = each(1.0, -1.0)
-  world = World(Sky.for_window(1280, 800), 1)
-  var hand = Hand { world, clouds: (1, 3), frame_rate: each(30, 60, 144) }
-  hand.move(0.3, _ => pixel(800, 550, 1))
-  hand.move_to(0.3, pixel(700, 540, side))
-  hand.move_to(each(0.0, 0.5), hand.at)
-  hand.move(2, part => {
-    angle = part * 1.2 * tau
-    pixel(650.0 - angle.sin() * 390.0, 410.0 + angle.cos() * 130.0, side)
-  })
-
-  hand.move_to(1, pixel(1200, 100, side))
-  hand.move_to(1, hand.at)
-  expect hand.world.wrung > 100
-  expect hand.first_waist is some(waist) and waist < deepest_dent
+  var player = Player(frame_rate: each(30, 60, 144)), pair = Pair { clouds: (1, 3) }
+  player.wait(0.1, now => pair.check(now.world))
+  player.move_to(0.3, mirrored(700, side), 540, now => pair.check(now.world))
+  player.wait(each(0.0, 0.5), now => pair.check(now.world))
+  player.move(2, part => around_lower_clouds(part * 1.2 * tau, side), now => pair.check(now.world))
+  player.move_to(1, mirrored(1200, side), 100, now => pair.check(now.world))
+  player.wait(1, now => pair.check(now.world))
+  expect player.world.wrung > 100
+  expect pair.first_waist is some(waist) and waist < deepest_dent
 }
 
 // The clouds that have no other between them, in a wide window and then a tall one.
@@ -129,36 +109,46 @@ const neighbors = [
   (390, 0, 1), (390, 0, 2), (390, 0, 3), (390, 0, 4), (390, 1, 3), (390, 2, 4), (390, 3, 4),
 ]
 
+// The oval that the player draws around two clouds. With a pinch, it follows their outline in
+// between them.
+data Course { center: Point, axis: Point, size: Point, pinch: F64 }
+
+fn Course.at(self, angle: F64) -> Point {
+  swell = point(1, 1.0 + @pinch * (0.5 + (2.0 * angle).cos()))
+  @center + (direction(angle) * @size * swell).rotate(@axis)
+}
+
 test "a loop around any two neighbors gathers them, in each window, direction, shape and speed" {
   set_time_limit(5m)
   (width, one, other) = neighbors[each(0..neighbors.size)]
-  (spin, speed) = (each(1.0, -1.0), each(500.0, 1200.0))
+  var player = Player.in_window(width, 800), pair = Pair { clouds: (one, other) }
+  unit = 1.0 / player.scale()
+  (spin, speed) = (each(1.0, -1.0), each(500.0, 1200.0) * unit)
 
-  // With a pinch, the hand follows the clouds' outline in between them.
-  pinch = each(0.0, 0.3)
-
-  sky = Sky.for_window(width, 800)
-  (from, to) = (sky.home(one, 3), sky.home(other, 3))
+  (from, to) = (player.home_of(one, 3), player.home_of(other, 3))
   (center, axis) = (from.mix(to, 0.5), (to - from).normalize_or_zero())
-  size = point(distance(from, to) / 2.0 + 155.0, 150)
+  size = point(distance(from, to) / 2.0 + 155.0 * unit, 150.0 * unit)
+  course = Course { center, axis, size, pinch: each(0.0, 0.3) }
 
   // It comes from a corner, so that its turn there isn't part of the loop, and joins on a tangent.
-  world = World(sky, 1)
-  var hand = Hand { at: world.pearl, world, clouds: (one, other) }
-  hand.move_to(1, sky.at(0.98, 0.85))
-  seen = (hand.at - center).rotate(axis * point(1, -1)) / size
+  player.move_to(1, 0.98 * F64(width), 680, now => pair.check(now.world))
+  seen = (player.at - center).rotate(axis * point(1, -1)) / size
   start = plane.angle_of(seen) + spin * (1.0 / seen.length()).acos()
-  entry = center + (direction(start) * size).rotate(axis)
-  hand.move_to(distance(hand.at, entry) / speed, entry)
-  hand.move(1.2 * tau * size.length() / 1.5 / speed, part => {
-    angle = start + spin * part * 1.2 * tau
-    swell = point(1, 1.0 + pinch * (0.5 + (2.0 * angle).cos()))
-    center + (direction(angle) * size * swell).rotate(axis)
-  })
+  player.head_for(
+    center + (direction(start) * size).rotate(axis),
+    speed,
+    now => pair.check(now.world),
+  )
+  seconds = 1.2 * tau * size.length() / 1.5 / speed
+  player.move(
+    seconds,
+    part => course.at(start + spin * part * 1.2 * tau),
+    now => pair.check(now.world),
+  )
 
   // It pulls straight on.
   onward = (direction(start + spin * 1.45 * tau) * size).rotate(axis).normalize_or_zero()
-  hand.move_to(800.0 / speed, hand.at + onward * 800.0)
-  hand.move_to(0.5, hand.at)
-  expect hand.world.wrung > 0
+  player.head_for(player.at + onward * (800.0 * unit), speed, now => pair.check(now.world))
+  player.wait(0.5, now => pair.check(now.world))
+  expect player.world.wrung > 0
 }

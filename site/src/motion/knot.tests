@@ -102,7 +102,7 @@ fn after_scribble(edit rng: random.Rng) -> Player {
   var player = Player(frame_rate: [20, 50, 120][rng.below(3)])
   (width, height) = [(1280, 800), (390, 800), (844, 390)][rng.below(3)]
   player.resize(width, height)
-  center = player.world.sky.home(rng.below(cloud_count), 2) / player.scale()
+  center = player.home_of(rng.below(cloud_count), 2)
   radius = (120.0 + rng.float() * 100.0) / player.scale()
   (start, wobble) = (rng.float() * tau, rng.float() * 0.25)
   laps = (1.2 + rng.float() * 1.7) * (if rng.chance(0.5) { 1.0 } else { -1.0 })
@@ -233,7 +233,7 @@ fn tied_anywhere(edit rng: random.Rng, radius: F64) -> Player {
   player.resize(width, height)
   laps = (1.3 + 0.2 * rng.float()) * (if rng.chance(0.5) { 1.0 } else { -1.0 })
   while not player.world.is_tied() {
-    center = player.world.sky.home(rng.below(cloud_count), player.world.time) / player.scale()
+    center = player.home_of(rng.below(cloud_count), player.world.time)
     player.move_to(0.6, center.x, center.y + radius / player.scale())
     player.circle(center, radius / player.scale(), laps, 1.6 * laps.abs())
     player.world.toggle_knot()
@@ -256,7 +256,7 @@ test "on any gentle carry, a loop that wasn't pulled loses no drop that fitted w
   while player.world.time < 15.0 {
     goal = point(rng.float(), rng.float()) * player.window
     speed = if rng.chance(0.5) { 150.0 } else { 80.0 }
-    player.move_to(distance(player.at, goal) / speed, goal.x, goal.y, now => expect_kept(held, now))
+    player.head_for(goal, speed, now => expect_kept(held, now))
     if rng.chance(0.2) { player.resize(800, 800) }
   }
 
@@ -346,7 +346,7 @@ test "any number of loops are carried in the air in any window, unless they're t
   (radius, spin) = (130.0 / player.scale(), if rng.chance(0.5) { 1.0 } else { -1.0 })
   for done in 0..12 {
     if done >= 2 and player.world.grips.size >= 2 { break }
-    center = player.world.sky.home(rng.below(cloud_count), player.world.time) / player.scale()
+    center = player.home_of(rng.below(cloud_count), player.world.time)
     player.move_to(0.5, center.x, center.y + radius)
     player.circle(center, radius, 1.1 * spin, 1)
   }

@@ -1,7 +1,7 @@
 // Someone with a mouse, who leads the dragon in any test of a whole world. Places are in the
 // window's pixels. A move takes whole frames, and calls `look` after each.
 import math { tau }
-import ../rules/plane { Point, direction, point }
+import ../rules/plane { Point, direction, distance, point }
 import ./reins { Reins }
 import ./scenery { Happening }
 import ./sky { Sky }
@@ -38,6 +38,9 @@ pub fn Player.new(seed: Int = 1, frame_rate: Int = 60) -> Player {
 // How many of the sky's units a pixel is.
 pub fn Player.scale(self) -> F64 { @world.sky.width / @window.x }
 
+// Where a cloud gathers at the world's `time`.
+pub fn Player.home_of(self, cloud: Int, time: F64) -> Point { @world.sky.home(cloud, time) / @scale() }
+
 // Puts the mouse at `spot`, and plays one frame.
 pub fn Player.step_to(edit self, spot: Point) {
   seconds = 1.0 / F64(@frame_rate)
@@ -64,6 +67,11 @@ pub fn Player.move(edit self, seconds: F64, path: fn(F64) -> Point, look: fn(Pla
 pub fn Player.move_to(edit self, seconds: F64, x: F64, y: F64, look: fn(Player) = look_away) {
   start = @at
   @move(seconds, part => start.mix(point(x, y), part), look)
+}
+
+// The same, at `speed` pixels a second.
+pub fn Player.head_for(edit self, goal: Point, speed: F64, look: fn(Player) = look_away) {
+  @move_to(distance(@at, goal) / speed, goal.x, goal.y, look)
 }
 
 pub fn Player.wait(edit self, seconds: F64, look: fn(Player) = look_away) {
@@ -149,6 +157,6 @@ test "through a plunge and a climb, the body is where it was before there was an
       for joint in now.world.dragon.body() { total += joint }
     })
 
-    expect plane.distance(total, recorded) < 0.01
+    expect distance(total, recorded) < 0.01
   }
 }
