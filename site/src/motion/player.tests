@@ -41,6 +41,9 @@ pub fn Player.scale(self) -> F64 { @world.sky.width / @window.x }
 // Where a cloud gathers at the world's `time`.
 pub fn Player.home_of(self, cloud: Int, time: F64) -> Point { @world.sky.home(cloud, time) / @scale() }
 
+// The place in the window that's nearest to `spot`.
+pub fn Player.nearest_to(self, spot: Point) -> Point { spot.max(plane.origin).min(@window) }
+
 // Puts the mouse at `spot`, and plays one frame.
 pub fn Player.step_to(edit self, spot: Point) {
   seconds = 1.0 / F64(@frame_rate)
@@ -83,9 +86,10 @@ pub fn Player.wait_for_last_drop(edit self) {
   while not @world.water.rain.is_empty() { @wait(0.1) }
 }
 
-// Goes around `center` from below it, clockwise unless `laps` is negative.
-pub fn Player.circle(edit self, center: Point, radius: F64, laps: F64, seconds: F64) {
-  @move(seconds, part => center + direction((0.25 + part * laps) * tau) * radius)
+// Goes around `center`, clockwise unless `laps` is negative. It begins `from` that share of a lap
+// past the right of it, which is below it unless you say.
+pub fn Player.circle(edit self, center: Point, radius: F64, laps: F64, seconds: F64, from: F64 = 0.25) {
+  @move(seconds, part => center + direction((from + part * laps) * tau) * radius)
 }
 
 // This is for a window of 1280 by 800.
