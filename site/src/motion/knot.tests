@@ -1,7 +1,7 @@
 import math { tau }
 import random
 import ./advice { Advice }
-import ./player { Player, tied_after }
+import ./player { Player, counts_in, tied_after }
 import ./sky { Sky, cloud_count }
 import ./wake { Wake }
 import ./world { World }
@@ -70,7 +70,7 @@ test "the top cloud is carried dry to the left terrace, at any height, and wrung
   player.world.toggle_knot()
   player.move_to(1, 60, 600)
   player.wait_for_last_drop()
-  expect player.landings.size > 100 and 2 * player.counts()[0] >= player.landings.size
+  expect player.landings.size > 100 and 2 * counts_in(player.world)[0] >= player.landings.size
 }
 
 test "the rain lands around the mark, from high in a tall window too" {

@@ -116,7 +116,7 @@ pub fn Player.resize(edit self, width: Int, height: Int) {
   expect @has_load_in_air()
 }
 
-pub fn Player.counts(self) -> List<Int> { @world.bank.terraces.map(terrace => terrace.drops) }
+pub fn counts_in(world: World) -> List<Int> { world.bank.terraces.map(terrace => terrace.drops) }
 
 // Whether the middle of each tied puff is in the window and above the river.
 fn Player.has_load_in_air(self) -> Bool {
@@ -124,43 +124,4 @@ fn Player.has_load_in_air(self) -> Bool {
   not @world.is_tied() or @world.grips.all(grip => grip.caught.all(index => {
     0.0 < spots[index].x < @world.sky.width and 0.0 < spots[index].y < @world.surface()
   }))
-}
-
-test "the top cloud's rain waters the middle terrace, drop for drop" {
-  var player = Player(seed: each(1, 2), frame_rate: each(30, 60))
-  player.circle_top_cloud(2.2)
-  player.move_to(1, 120, 120)
-  player.wait_for_last_drop()
-
-  on_terrace = player.landings.count(x => 560.0 <= x <= 720.0)
-  expect 225 <= player.landings.size <= 255 and 150 < on_terrace < player.landings.size
-  expect player.counts() == [0, on_terrace, 0]
-}
-
-test "a resize keeps the counts, and each terrace's share of the way across" {
-  var player = Player()
-  player.circle_top_cloud(2.2)
-  player.wait(2)
-  before = copy player.world.bank
-  player.resize(390, 800)
-  expect player.counts()[1] > 0 and player.world.bank == before
-}
-
-// The totals were recorded before the dragon could get wet. A change to how it moves changes them.
-test "through a plunge and a climb, the body is where it was before there was any spray" {
-  var player = Player(), total = point(0, 0)
-  for (seconds, goal, recorded) in [
-    (1.0, point(800, 200), point(523_708.284, 5_879_868.751)),
-    (3.0, point(800, 200), point(7_490_964.78, 23_281_231.353)),
-    (0.3, point(800, 780), point(8_467_378.726, 24_949_192.616)),
-    (1.0, point(800, 780), point(13_320_257.258, 30_716_195.146)),
-    (0.6, point(1200, 100), point(16_761_879.597, 34_305_734.586)),
-    (3.0, point(1200, 100), point(39_641_232.002, 50_573_694.149)),
-  ] {
-    player.move_to(seconds, goal.x, goal.y, now => {
-      for joint in now.world.dragon.body() { total += joint }
-    })
-
-    expect distance(total, recorded) < 0.01
-  }
 }

@@ -1,7 +1,7 @@
 // Places are in the pixels of a window of 1280 by 800, as the player's are.
 import random
 import ./pilot { Pilot, show }
-import ./player { Player, tied_after }
+import ./player { Player, counts_in, tied_after }
 import ./world { flood }
 
 fn high_above_river(frame_rate: Int = 60) -> Player {
@@ -175,7 +175,26 @@ test "spray isn't rain: it changes no count, and waters no terrace" {
   player.wait(0.3)
   expect player.spray.droplets.size > 30 and player.world.water.rain.is_empty()
   player.wait(2)
-  expect player.counts() == [0, 0, 0] and player.world.wrung == 0
+  expect counts_in(player.world) == [0, 0, 0] and player.world.wrung == 0
+}
+
+// The totals were recorded before the dragon could get wet. A change to how it moves changes them.
+test "through a plunge and a climb, the body is where it was before there was any spray" {
+  var player = Player(), total = point(0, 0)
+  for (seconds, goal, recorded) in [
+    (1.0, point(800, 200), point(523_708.284, 5_879_868.751)),
+    (3.0, point(800, 200), point(7_490_964.78, 23_281_231.353)),
+    (0.3, point(800, 780), point(8_467_378.726, 24_949_192.616)),
+    (1.0, point(800, 780), point(13_320_257.258, 30_716_195.146)),
+    (0.6, point(1200, 100), point(16_761_879.597, 34_305_734.586)),
+    (3.0, point(1200, 100), point(39_641_232.002, 50_573_694.149)),
+  ] {
+    player.move_to(seconds, goal.x, goal.y, now => {
+      for joint in now.world.dragon.body() { total += joint }
+    })
+
+    expect plane.distance(total, recorded) < 0.01
+  }
 }
 
 test "through a long thrash the specks stay few, and the last plunge still splashes" {

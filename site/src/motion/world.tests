@@ -2,7 +2,7 @@ import math { tau }
 import ../rules/plane { distance }
 import ../rules/shapes
 import ./advice { Advice }
-import ./player { Player }
+import ./player { Player, counts_in }
 import ./scenery { Scenery }
 
 const hand_speed = 700.0
@@ -371,7 +371,25 @@ test "whirling on and on lays the coils side by side, and doesn't roll the drago
   expect body.count(joint => distance(joint, plane.middle(body)) < 75.0) < body.size / 2
 }
 
-fn World.counts(self) -> List<Int> { @bank.terraces.map(terrace => terrace.drops) }
+test "the top cloud's rain waters the middle terrace, drop for drop" {
+  var player = Player(seed: each(1, 2), frame_rate: each(30, 60))
+  player.circle_top_cloud(2.2)
+  player.move_to(1, 120, 120)
+  player.wait_for_last_drop()
+
+  on_terrace = player.landings.count(x => 560.0 <= x <= 720.0)
+  expect 225 <= player.landings.size <= 255 and 150 < on_terrace < player.landings.size
+  expect counts_in(player.world) == [0, on_terrace, 0]
+}
+
+test "a resize keeps the counts, and each terrace's share of the way across" {
+  var player = Player()
+  player.circle_top_cloud(2.2)
+  player.wait(2)
+  before = copy player.world.bank
+  player.resize(390, 800)
+  expect counts_in(player.world)[1] > 0 and player.world.bank == before
+}
 
 // Makes this many raindrops at the foot of a terrace, out of a puff that keeps its last drop.
 fn World.sprinkle(edit self, terrace: Int, drops: Size) {
@@ -397,7 +415,7 @@ test "12 drops ripen a terrace that had 295, and the river gains them all" {
   world.sprinkle(1, 12)
   river = world.water.river
   world.advance(0.02, world.pearl)
-  expect world.counts() == [40, 300, 7] and world.water.river == river + 12
+  expect counts_in(world) == [40, 300, 7] and world.water.river == river + 12
 }
 
 test "a harvest sends up lanterns once, and five seconds later there are new terraces" {
@@ -412,9 +430,9 @@ test "a harvest sends up lanterns once, and five seconds later there are new ter
   }
 
   world.advance(4.95, world.pearl)
-  expect world.counts() == [300, 300, 300] and Advice.of(world) == :harvest
+  expect counts_in(world) == [300, 300, 300] and Advice.of(world) == :harvest
   world.advance(0.05, world.pearl)
-  expect world.counts() == [0, 0, 0] and world.bank.harvests == 1
+  expect counts_in(world) == [0, 0, 0] and world.bank.harvests == 1
   expect world.bank.terraces.map(terrace => terrace.middle) == [18, 40, 64]
 
   // The last lantern leaves after two and a half seconds, and rises for nine.
