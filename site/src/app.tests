@@ -1,21 +1,16 @@
-import math { tau }
 import test_tabs { BoundingBox, BrowserTab, TestColor, css, open_blank_tab, open_tab, wait }
+import ./page { Pointer, after_first_mist, at_start, hint, ledger, open_calm_sky }
+import ./rules/plane { point }
 
 with test_tabs
-
-fn hint_in(tab: BrowserTab) -> Text { tab.texts(css("#hint"))[0] }
-
-// The drops in cloud, rain and river, and then their total.
-fn ledger(tab: BrowserTab) -> List<Int> {
-  tab.texts(css("footer dd")).map(text => text.replace(",", "").to_int() else panic("not a number"))
-}
 
 test "the ledger starts with five clouds, and the first mist comes out of the river" {
   tab = open_tab("/")
   expect tab.texts(css("footer dt")) == ["Cloud", "Rain", "River", "Drops"]
-  expect ledger(tab) == [1400, 0, 600, 2000]
+  expect tab.texts(css(".rain dt")) == ["Rain"] and tab.texts(css(".river dt")) == ["River"]
+  expect ledger(tab) == at_start
   wait(1s)
-  expect ledger(tab) == [1418, 0, 582, 2000]
+  expect ledger(tab) == after_first_mist
 }
 
 // Whether the pearl's white is at this place in the window.
@@ -40,31 +35,13 @@ test "the pearl comes to the mouse after a click, and then follows it" {
   expect shows_pearl(tab, 1100, 600)
 }
 
-// Moves the pointer along a line in ten steps, and calls `look` after each.
-fn sweep(tab: BrowserTab, from: (F64, F64), to: (F64, F64), look: fn()) {
-  for step in 1..=10 {
-    part = F64(step) / 10.0
-    tab.point_at(css("#sky"), from.0 + (to.0 - from.0) * part, from.1 + (to.1 - from.1) * part)
-    wait(80ms)
-    look()
-  }
+// Takes the pearl, and starts toward the top cloud by way of the one at (860, 410). That draws the
+// tail clear of the window's left edge.
+fn from_far_right(tab: BrowserTab) -> Pointer {
+  var mouse = Pointer.mouse(tab, 1100, 560)
+  mouse.move_to(0.4, 875, 465)
+  mouse
 }
-
-// Takes the pearl clockwise around the cloud at (660, 210). A whole turn ends below it, heading
-// left.
-fn circle_cloud(tab: BrowserTab, turns: F64) {
-  tab.point_at(css("#sky"), 800, 550)
-  tab.pointer_down()
-  tab.pointer_up()
-  sweep(tab, (1100, 560), (660, 360), () => {})
-  for step in 1..=(20.0 * turns).to_int_clamped() {
-    angle = F64(step) * tau / 20.0
-    tab.point_at(css("#sky"), 660.0 - angle.sin() * 170.0, 210.0 + angle.cos() * 150.0)
-    wait(66ms)
-  }
-}
-
-fn pull_away(tab: BrowserTab, look: fn()) { sweep(tab, (660, 360), (120, 520), look) }
 
 // How many of every third pixel along a level line have a color that's wanted.
 fn count_along(
@@ -106,48 +83,49 @@ fn shows_river_of(tab: BrowserTab, drops: Int) -> Bool {
 
 test "a loop darkens its cloud and rains once it's pulled, and the rain ends in the river" {
   set_time_limit(3m)
-  tab = open_tab("/")
-  tab.set_frame_rate(15)
+  tab = open_calm_sky()
   tab.click("Sound")
-  circle_cloud(tab, 1)
+  var mouse = from_far_right(tab)
+  mouse.circle_top_cloud(1)
   before = ledger(tab)
-  expect before[1] == 0 and shows_river_of(tab, before[2])
+  expect before.rain == 0 and shows_river_of(tab, before.river)
   expect tab.color_at(css("#sky"), 660, 210).r > 200
   expect count_along(tab, 560, 760, 250, is_storm) == 0
   expect count_along(tab, 720, 790, 680, is_petal) == 0
 
-  pull_away(tab, () => {})
+  mouse.move_to(0.8, 120, 520)
   wait(1s)
   raining = ledger(tab)
-  expect raining[1] > 30 and raining[0] < before[0] - 30
-  expect raining[0] + raining[1] + raining[2] == 2000 and raining[3] == 2000
-  expect hint_in(tab) == "Rain! A second coil would squeeze harder."
+  expect raining.rain > 30 and raining.cloud < before.cloud - 30
+  expect raining.cloud + raining.rain + raining.river == 2000 and raining.total == 2000
+  expect hint(tab) == "Rain! A second coil would squeeze harder."
   expect count_along(tab, 560, 760, 250, is_storm) > 15
   expect count_along(tab, 560, 760, 250, is_dragon) > 0
   expect count_along(tab, 560, 760, 400, is_rain) > 0
 
   wait(4s)
-  expect ledger(tab)[2] > before[2] + 80 and shows_river_of(tab, ledger(tab)[2])
+  expect ledger(tab).river > before.river + 80 and shows_river_of(tab, ledger(tab).river)
   expect count_along(tab, 720, 790, 680, is_petal) > 5
 }
 
 test "going around twice makes a double coil, which pours and flashes" {
   set_time_limit(3m)
-  tab = open_tab("/")
-  tab.set_frame_rate(15)
-  circle_cloud(tab, 2)
+  tab = open_calm_sky()
+  var mouse = Pointer.mouse(tab)
+  mouse.circle_top_cloud(2)
 
   // Lightning strikes under the cloud, and is soon gone.
   var flashes = List<Bool>()
-  pull_away(tab, () => flashes.push(count_along(tab, 560, 760, 310, is_bolt) > 0))
+  mouse.move_to(0.8, 120, 520, () => flashes.push(count_along(tab, 560, 760, 310, is_bolt) > 0))
   expect flashes.has(true) and flashes.last() == false
-  expect hint_in(tab) == "A double coil. It’s pouring!"
-  expect ledger(tab)[1] > 90
+  expect hint(tab) == "A double coil. It’s pouring!"
+  expect ledger(tab).rain > 90
 
   // The gauge is 384 pixels wide.
-  for index, part in ["cloud", "rain", "river"] {
+  drops = ledger(tab)
+  for (part, count) in [("cloud", drops.cloud), ("rain", drops.rain), ("river", drops.river)] {
     width = tab.bounding_box(css(".gauge .{part}")).width
-    expect width.is_near(384.0 * F64(ledger(tab)[index]) / 2000.0, 1)
+    expect width.is_near(384.0 * F64(count) / 2000.0, 1)
   }
 }
 
@@ -188,9 +166,9 @@ fn is_dark_cloud(color: TestColor) -> Bool {
 
 test "before the body has crossed itself, no cloud covers its hide" {
   set_time_limit(3m)
-  tab = open_tab("/")
-  tab.set_frame_rate(15)
-  circle_cloud(tab, 0.75)
+  tab = open_calm_sky()
+  var mouse = from_far_right(tab)
+  mouse.circle_top_cloud(0.75)
 
   // It has flown through the cloud at (860, 410) on its way.
   for y in 420..=450 by 15 {
@@ -202,11 +180,11 @@ test "before the body has crossed itself, no cloud covers its hide" {
 
 test "while it pours, dark cloud covers some of the coils' hide" {
   set_time_limit(3m)
-  tab = open_tab("/")
-  tab.set_frame_rate(15)
-  circle_cloud(tab, 2)
-  pull_away(tab, () => {})
-  expect hint_in(tab) == "A double coil. It’s pouring!"
+  tab = open_calm_sky()
+  var mouse = Pointer.mouse(tab)
+  mouse.circle_top_cloud(2)
+  mouse.move_to(0.8, 120, 520)
+  expect hint(tab) == "A double coil. It’s pouring!"
   var overlaps = 0
   for y in 260..=320 by 6 {
     overlaps += overlaps_in(row_of(tab, 580, 700, y), is_dark_cloud)
@@ -225,25 +203,25 @@ fn ripples_under_cloud(tab: BrowserTab) -> Int {
 
 test "there are ripples under the cloud once its rain lands, and none before" {
   set_time_limit(3m)
-  tab = open_tab("/")
-  tab.set_frame_rate(15)
-  circle_cloud(tab, 2)
-  expect ledger(tab)[1] > 0 and ledger(tab)[2] == 582
+  tab = open_calm_sky()
+  var mouse = Pointer.mouse(tab)
+  mouse.circle_top_cloud(2)
+  expect ledger(tab).rain > 0 and ledger(tab).river == 582
   expect ripples_under_cloud(tab) == 0
 
-  pull_away(tab, () => {})
+  mouse.move_to(0.8, 120, 520)
   wait(1s)
-  expect ledger(tab)[2] > 600
+  expect ledger(tab).river > 600
   expect ripples_under_cloud(tab) > 20
 }
 
-fn surface_in(tab: BrowserTab) -> F64 { surface_of(ledger(tab)[2]) }
+fn surface_in(tab: BrowserTab) -> F64 { surface_of(ledger(tab).river) }
 
 // Lets a frame pass, and returns how many drops landed. Mist may take 18 in the same frame.
 fn landing_in_frame(tab: BrowserTab) -> Int {
-  before = ledger(tab)[2]
+  before = ledger(tab).river
   wait(67ms)
-  gain = ledger(tab)[2] - before
+  gain = ledger(tab).river - before
   if gain < 0 { gain + 18 } else { gain }
 }
 
@@ -265,13 +243,13 @@ fn carp_in(tab: BrowserTab) -> Int? {
 
 test "once 70 drops have landed a carp leaps, beside the shower" {
   set_time_limit(3m)
-  tab = open_tab("/")
-  tab.set_frame_rate(15)
-  circle_cloud(tab, 2)
+  tab = open_calm_sky()
+  var mouse = Pointer.mouse(tab)
+  mouse.circle_top_cloud(2)
   tab.point_at(css("#sky"), 120, 520)
 
   // None has landed yet, since the river has only lost mist.
-  expect ledger(tab)[2] == 582
+  expect ledger(tab).river == 582
   var landed = 0
   for _ in 0..45 {
     if landed < 70 { landed += landing_in_frame(tab) }
@@ -293,26 +271,20 @@ test "once 70 drops have landed a carp leaps, beside the shower" {
 test "two clouds in one loop are drawn as one mass from the first drop" {
   set_time_limit(3m)
   side = each(1.0, -1.0)
-  tab = open_tab("/")
-  tab.set_frame_rate(15)
-  tab.point_at(css("#sky"), 800, 550)
-  tab.pointer_down()
-  tab.pointer_up()
-  sweep(tab, (800, 550), (650.0 + 50.0 * side, 540), () => {})
-  for step in 0..=30 {
-    angle = F64(step) * 1.2 * tau / 30.0
-    tab.point_at(css("#sky"), 650.0 - angle.sin() * 390.0 * side, 410.0 + angle.cos() * 130.0)
-    wait(66ms)
-  }
+  tab = open_calm_sky()
+  var mouse = Pointer.mouse(tab)
+  mouse.move_to(0.8, 650.0 + 50.0 * side, 540)
+  mouse.step_to(point(650, 540))
+  mouse.circle(point(650, 410), point(390, 130), 1.2 * side, 2.0 / 1.2)
 
   // The clouds began on each side of this line.
-  sweep(tab, (650.0 - 371.0 * side, 450), (650.0 + 550.0 * side, 100), () => {
-    if ledger(tab)[1] > 0 {
+  mouse.move_to(0.8, 650.0 + 550.0 * side, 100, () => {
+    if ledger(tab).rain > 0 {
       expect count_along(tab, 590, 710, 415, color => color.a < 255) == 0
     }
   })
 
-  expect ledger(tab)[1] > 10
+  expect ledger(tab).rain > 10
 }
 
 test "the world waits while its tab is hidden" {
@@ -322,7 +294,7 @@ test "the world waits while its tab is hidden" {
   wait(1m)
   tab.show()
   wait(50ms)
-  expect ledger(tab) == [1400, 0, 600, 2000]
+  expect ledger(tab) == at_start
 }
 
 test "an arrow takes the pearl, which stays inside the window and doesn't stick to a lifted key" {
@@ -363,8 +335,8 @@ test "pausing stops the world, and a press on the sky starts it again" {
   tab.set_frame_rate(10)
   tab.click("Pause")
   wait(1m)
-  expect ledger(tab) == [1400, 0, 600, 2000]
-  expect hint_in(tab) == "Paused. Press the sky to go on."
+  expect ledger(tab) == at_start
+  expect hint(tab) == "Paused. Press the sky to go on."
 
   // A new size wipes the canvas, which has to be painted again although nothing is moving.
   tab.resize(640, 400)
@@ -373,8 +345,8 @@ test "pausing stops the world, and a press on the sky starts it again" {
 
   tab.click(css("#sky"))
   wait(1200ms)
-  expect ledger(tab) == [1418, 0, 582, 2000]
-  expect hint_in(tab) == "Circle a cloud until the dragon crosses its own body."
+  expect ledger(tab) == after_first_mist
+  expect hint(tab) == "Circle a cloud until the dragon crosses its own body."
 }
 
 test "the pearl can be handed back to the dragon, by button or key" {
@@ -385,7 +357,7 @@ test "the pearl can be handed back to the dragon, by button or key" {
   tab.click(button)
   tab.point_at(css("#sky"), 300, 300)
   expect tab.attribute(button, "aria-pressed") == "true"
-  expect hint_in(tab) == "Wring clouds over the terraces. Press the sky to take the pearl."
+  expect hint(tab) == "Wring clouds over the terraces. Press the sky to take the pearl."
   tab.press("d")
   expect tab.attribute(button, "aria-pressed") == "false"
 }
@@ -401,13 +373,13 @@ test "a held arrow doesn't undo Pause, and a fresh press does" {
     wait(500ms)
   }
 
-  expect hint_in(tab) == "Paused. Press the sky to go on."
-  expect shows_pearl(tab, 742, 528) and ledger(tab) == [1400, 0, 600, 2000]
+  expect hint(tab) == "Paused. Press the sky to go on."
+  expect shows_pearl(tab, 742, 528) and ledger(tab) == at_start
 
   tab.key_up("left")
   tab.key_down("left")
   wait(1200ms)
-  expect not shows_pearl(tab, 742, 528) and ledger(tab) == [1418, 0, 582, 2000]
+  expect not shows_pearl(tab, 742, 528) and ledger(tab) == after_first_mist
 }
 
 test "a held arrow doesn't take the pearl back from the dragon, and a fresh press does" {

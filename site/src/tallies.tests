@@ -1,55 +1,8 @@
 // These read the terraces back from the page.
-import math { tau }
 import test_tabs { BrowserTab, TestColor, becomes_true, css, open_blank_tab, wait }
+import ./page { Pointer, open_calm_sky, tallies }
 
 with test_tabs
-
-// With less motion the dragon waits where it starts.
-pub fn open_calm_sky(width: Int = 1280, height: Int = 800) -> BrowserTab {
-  tab = open_blank_tab()
-  tab.resize(width, height)
-  tab.set_reduced_motion(true)
-  tab.set_frame_rate(15)
-  tab.visit("/")
-  wait(100ms)
-  tab
-}
-
-pub fn click_at(tab: BrowserTab, x: F64, y: F64) {
-  tab.point_at(css("#sky"), x, y)
-  tab.pointer_down()
-  tab.pointer_up()
-}
-
-// Calls `move` with each place along a line, on each frame for this many seconds.
-pub fn glide(from: (F64, F64), to: (F64, F64), seconds: F64, move: fn(F64, F64)) {
-  frames = (seconds * 15.0).to_int_clamped()
-  for frame in 1..=frames {
-    part = F64(frame) / F64(frames)
-    move(from.0 + (to.0 - from.0) * part, from.1 + (to.1 - from.1) * part)
-    wait(67ms)
-  }
-}
-
-// Goes from (800, 550) to below the cloud at (650, 210), and clockwise around it. Returns the end.
-pub fn circle_top_cloud(laps: F64, move: fn(F64, F64)) -> (F64, F64) {
-  glide((800, 550), (650, 370), 0.4, move)
-  var at = (650.0, 370.0)
-  for frame in 1..=(24.0 * laps).round().to_int_clamped() {
-    angle = F64(frame) * tau / 24.0
-    at = (650.0 - angle.sin() * 160.0, 210.0 + angle.cos() * 160.0)
-    move(at.0, at.1)
-    wait(67ms)
-  }
-
-  at
-}
-
-pub fn tallies(tab: BrowserTab) -> List<Int> {
-  tab.texts(css(".tally")).map(text => {
-    text.strip_suffix(" / 300")?.to_int() else panic("not a count")
-  })
-}
 
 fn is_earth(color: TestColor) -> Bool { color == TestColor { r: 182, g: 136, b: 96, a: 255 } }
 
@@ -100,9 +53,9 @@ test "three bare terraces stand at a quarter, a half and three quarters of the w
 test "rain turns the terrace under it green, and leaves the others bare" {
   set_time_limit(3m)
   tab = open_calm_sky()
-  click_at(tab, 800, 550)
-  at = circle_top_cloud(2.2, (x, y) => tab.point_at(css("#sky"), x, y))
-  glide(at, (120, 120), 1, (x, y) => tab.point_at(css("#sky"), x, y))
+  var mouse = Pointer.mouse(tab)
+  mouse.circle_top_cloud(2.2)
+  mouse.move_to(1, 120, 120)
   wait(5s)
   expect tallies(tab) is [0, 151..=240, 0]
   expect count_on(tab, 1, is_green) > 20 and count_on(tab, 1, is_earth) == 0

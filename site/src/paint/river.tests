@@ -1,24 +1,19 @@
 // These dive into the river on the page. Its surface is near y = 684.
 import test_tabs { BrowserTab, TestColor, css, wait }
-import ../tallies { click_at, glide, open_calm_sky }
+import ../page { Pointer, click_at, open_calm_sky }
 
 with test_tabs
 
-fn lead(tab: BrowserTab, from: (F64, F64), to: (F64, F64), seconds: F64) {
-  glide(from, to, seconds, (x, y) => tab.point_at(css("#sky"), x, y))
-}
-
 // Takes the pearl, and rests it at (800, 200).
-fn open_high_above_river() -> BrowserTab {
-  tab = open_calm_sky()
-  click_at(tab, 800, 550)
-  lead(tab, (800, 550), (800, 200), 1)
+fn high_above_river(tab: BrowserTab) -> Pointer {
+  var mouse = Pointer.mouse(tab)
+  mouse.move_to(1, 800, 200)
   wait(3s)
-  tab
+  mouse
 }
 
-fn plunge(tab: BrowserTab) { lead(tab, (800, 200), (800, 780), 0.3) }
-fn climb(tab: BrowserTab) { lead(tab, (800, 780), (1200, 100), 0.6) }
+fn plunge(edit mouse: Pointer) { mouse.move_to(0.3, 800, 780) }
+fn climb(edit mouse: Pointer) { mouse.move_to(0.6, 1200, 100) }
 
 // The colors of every fourth pixel between two corners.
 fn colors_in(tab: BrowserTab, from: (Int, Int), to: (Int, Int)) -> List<TestColor> {
@@ -39,15 +34,16 @@ fn is_sunken_hide(color: TestColor) -> Bool {
 
 test "the head is tinted under water and the pearl isn't, and it comes out in its own colors" {
   set_time_limit(3m)
-  tab = open_high_above_river()
-  plunge(tab)
+  tab = open_calm_sky()
+  var mouse = high_above_river(tab)
+  plunge(edit mouse)
   wait(1s)
   sunken = colors_in(tab, (780, 688), (840, 728))
   expect sunken.count(is_sunken_hide) > 30 and not sunken.any(is_dry_hide)
   expect colors_in(tab, (780, 600), (860, 640)).count(is_dry_hide) > 10
   expect tab.color_at(css("#sky"), 802, 780) == TestColor { r: 255, g: 248, b: 240, a: 255 }
 
-  climb(tab)
+  climb(edit mouse)
   wait(500ms)
   risen = colors_in(tab, (1130, 130), (1190, 190))
   expect risen.count(is_dry_hide) > 20 and risen.count(is_sunken_hide) < 5
@@ -81,9 +77,10 @@ fn ripples_beside_plunge(tab: BrowserTab) -> Int {
 
 test "a plunge throws up spray, which a pause holds, and which then falls and leaves ripples" {
   set_time_limit(5m)
-  tab = open_high_above_river()
+  tab = open_calm_sky()
+  var mouse = high_above_river(tab)
   expect ripples_beside_plunge(tab) == 0
-  plunge(tab)
+  plunge(edit mouse)
   wait(400ms)
   tab.press("p")
   wait(100ms)
@@ -100,8 +97,9 @@ test "a plunge throws up spray, which a pause holds, and which then falls and le
 
 test "there's no spray over a head that rests in the river, before a resize or after it" {
   set_time_limit(5m)
-  tab = open_high_above_river()
-  plunge(tab)
+  tab = open_calm_sky()
+  var mouse = high_above_river(tab)
+  plunge(edit mouse)
   wait(5s)
   expect not colors_in(tab, (760, 660), (860, 684)).any(is_droplet)
 
@@ -119,10 +117,11 @@ fn under_risen_head(tab: BrowserTab) -> List<TestColor> { colors_in(tab, (1100, 
 
 test "drips fall from a head that has come out, and later there are none" {
   set_time_limit(5m)
-  tab = open_high_above_river()
-  plunge(tab)
+  tab = open_calm_sky()
+  var mouse = high_above_river(tab)
+  plunge(edit mouse)
   wait(1s)
-  climb(tab)
+  climb(edit mouse)
   wait(800ms)
   expect under_risen_head(tab).count(is_droplet) >= 3
   wait(3s)

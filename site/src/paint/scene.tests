@@ -1,17 +1,9 @@
 // These read the picture back from the page. In the usual window, a pixel is 9/8 of the sky's unit.
 import test_tabs { BrowserTab, TestColor, css, becomes_true, open_blank_tab, wait }
+import ../page { click_at, ledger, open_calm_sky }
 import ../rules/plane { direction, point }
 
 with test_tabs
-
-// With less motion the dragon hovers where it starts, and wrings nothing.
-fn open_calm_sky() -> BrowserTab {
-  tab = open_blank_tab()
-  tab.set_reduced_motion(true)
-  tab.set_frame_rate(10)
-  tab.visit("/")
-  tab
-}
 
 fn pixel(tab: BrowserTab, x: Int, y: Int) -> TestColor { tab.color_at(css("#sky"), F64(x), F64(y)) }
 
@@ -35,7 +27,7 @@ fn fin_height(tab: BrowserTab) -> Int {
 
 test "the fins rise and fall on the back of a dragon that's hovering" {
   set_time_limit(3m)
-  tab = open_calm_sky()
+  tab = open_calm_sky(frame_rate: 10)
   var lowest = 100, highest = 0
   for _ in 0..9 {
     wait(200ms)
@@ -65,7 +57,7 @@ fn mist_depth(tab: BrowserTab) -> Int? {
 
 test "mist appears on the river, and rises slowly toward a cloud" {
   set_time_limit(3m)
-  tab = open_calm_sky()
+  tab = open_calm_sky(frame_rate: 10)
   wait(300ms)
   expect mist_depth(tab) is none
 
@@ -105,10 +97,6 @@ fn rainbow_places(tab: BrowserTab) -> Int {
   places
 }
 
-fn river_drops(tab: BrowserTab) -> Int {
-  tab.texts(css(".river dd"))[0].replace(",", "").to_int() else panic("not a number")
-}
-
 test "a rainbow appears once the dragon has wrung out enough to open the last lotus" {
   set_time_limit(3m)
 
@@ -117,10 +105,10 @@ test "a rainbow appears once the dragon has wrung out enough to open the last lo
   tab.resize(640, 400)
   tab.set_frame_rate(10)
   tab.visit("/")
-  expect becomes_true(1m, () => river_drops(tab) >= 1100)
-  expect river_drops(tab) < 1170 and rainbow_places(tab) == 0
+  expect becomes_true(1m, () => ledger(tab).river >= 1100)
+  expect ledger(tab).river < 1170 and rainbow_places(tab) == 0
 
-  expect becomes_true(1m, () => river_drops(tab) >= 1200)
+  expect becomes_true(1m, () => ledger(tab).river >= 1200)
   wait(2s)
 
   // Clouds and the dragon hide some of it.
@@ -129,7 +117,7 @@ test "a rainbow appears once the dragon has wrung out enough to open the last lo
 
 test "in a window of a new shape, the pearl is still round" {
   set_time_limit(60s)
-  tab = open_calm_sky()
+  tab = open_calm_sky(frame_rate: 10)
   tab.resize(400, 810)
   wait(200ms)
 
@@ -154,7 +142,7 @@ fn canvas_sizes(tab: BrowserTab) -> List<Int> {
 
 test "on a finer screen the picture sharpens within a second, and everything keeps its place" {
   set_time_limit(2m)
-  tab = open_calm_sky()
+  tab = open_calm_sky(frame_rate: 10)
   wait(200ms)
   expect canvas_sizes(tab) == [1280, 800, 1280, 800]
 
@@ -167,7 +155,7 @@ test "on a finer screen the picture sharpens within a second, and everything kee
 
 test "after any change of window or screen, paused or not, the canvases have the screen's pixels" {
   set_time_limit(3m)
-  tab = open_calm_sky()
+  tab = open_calm_sky(frame_rate: 10)
   if each(false, true) { tab.click("Pause") }
   for (width, ratio) in [(400, 1.0), (400, 3.0), (400, 1.5), (600, 2.0), (300, 2.0), (300, 1.0)] {
     tab.resize(width, 200, pixel_ratio: ratio)
@@ -181,12 +169,6 @@ test "after any change of window or screen, paused or not, the canvases have the
 }
 
 fn is_pearl(color: TestColor) -> Bool { color.r == 255 and color.g >= 244 and color.b >= 236 }
-
-fn take_pearl(tab: BrowserTab) {
-  tab.point_at(css("#sky"), 800, 550)
-  tab.pointer_down()
-  tab.pointer_up()
-}
 
 fn rest_at(tab: BrowserTab, x: F64, y: F64) {
   tab.point_at(css("#sky"), x, y)
@@ -203,8 +185,8 @@ test "the dragon is dimmed where it passes behind the words, and the pearl isn't
     ("#hint", 700.0, 20, 90, 45),
     ("h1", 700.0, 10, 38, 45),
   )
-  tab = open_calm_sky()
-  take_pearl(tab)
+  tab = open_calm_sky(frame_rate: 10)
+  click_at(tab, 800, 550)
   rest_at(tab, from, F64(y))
   rest_at(tab, F64(to), F64(y))
   expect is_pearl(pixel(tab, to, y))
@@ -236,8 +218,8 @@ fn count_around(tab: BrowserTab, x: Int, y: Int, is_wanted: fn(TestColor) -> Boo
 
 test "the head is just behind the pearl, and faces the way that it flew" {
   set_time_limit(2m)
-  tab = open_calm_sky()
-  take_pearl(tab)
+  tab = open_calm_sky(frame_rate: 10)
+  click_at(tab, 800, 550)
   for (x, behind) in [(1000, -1), (300, 1)] {
     rest_at(tab, F64(x), 550)
 
