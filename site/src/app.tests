@@ -1,5 +1,9 @@
 import test_tabs { BoundingBox, BrowserTab, TestColor, css, open_blank_tab, open_tab, wait }
 import ./page { Pointer, after_first_mist, at_start, hint, ledger, open_calm_sky }
+import ./paint/pixels {
+  is_bolt, is_carp, is_dark_cloud, is_dry_flank, is_hide, is_ink, is_pearl, is_petal, is_rain,
+  is_ripple, is_storm, is_white_cloud, pixel, row_of, surface_in,
+}
 import ./rules/plane { point }
 
 with test_tabs
@@ -13,26 +17,20 @@ test "the ledger starts with five clouds, and the first mist comes out of the ri
   expect ledger(tab) == after_first_mist
 }
 
-// Whether the pearl's white is at this place in the window.
-fn shows_pearl(tab: BrowserTab, x: F64, y: F64) -> Bool {
-  color = tab.color_at(css("#sky"), x, y)
-  color.r == 255 and color.g >= 248 and color.b >= 240
-}
-
 test "the pearl comes to the mouse after a click, and then follows it" {
   tab = open_tab("/")
   tab.point_at(css("#sky"), 100, 600)
   wait(300ms)
-  expect not shows_pearl(tab, 100, 600)
+  expect not is_pearl(pixel(tab, 100, 600))
 
   tab.pointer_down()
   tab.pointer_up()
   wait(300ms)
-  expect shows_pearl(tab, 100, 600)
+  expect is_pearl(pixel(tab, 100, 600))
 
   tab.point_at(css("#sky"), 1100, 600)
   wait(300ms)
-  expect shows_pearl(tab, 1100, 600)
+  expect is_pearl(pixel(tab, 1100, 600))
 }
 
 // Takes the pearl, and starts toward the top cloud by way of the one at (860, 410). That draws the
@@ -43,42 +41,10 @@ fn from_far_right(tab: BrowserTab) -> Pointer {
   mouse
 }
 
-// How many of every third pixel along a level line have a color that's wanted.
-fn count_along(
-  tab: BrowserTab,
-  from: Int,
-  to: Int,
-  y: F64,
-  is_wanted: fn(TestColor) -> Bool,
-) -> Int {
-  var count = 0
-  for x in from..to by 3 {
-    if is_wanted(tab.color_at(css("#sky"), F64(x), y)) { count += 1 }
-  }
-
-  count
-}
-
-fn is_storm(color: TestColor) -> Bool {
-  color.a == 255 and color.r < 120 and color.b > color.r + 30
-}
-
-fn is_rain(color: TestColor) -> Bool { color == TestColor { r: 174, g: 224, b: 255, a: 255 } }
-fn is_dragon(color: TestColor) -> Bool { color == TestColor { r: 226, g: 67, b: 46, a: 255 } }
-
-fn is_bolt(color: TestColor) -> Bool {
-  color.a > 150 and color.r > 235 and color.g > 230 and color.b > 220
-}
-
-fn is_petal(color: TestColor) -> Bool { color.r > 235 and color.b > color.g + 10 }
-
-// An empty river is 712 pixels down this window, and it rises by 96 with all 2,000 drops.
-fn surface_of(drops: Int) -> F64 { 712.0 - 96.0 * F64(drops) / 2000.0 }
-
-fn shows_river_of(tab: BrowserTab, drops: Int) -> Bool {
-  surface = surface_of(drops)
-  above = tab.color_at(css("#sky"), 5, surface - 3.0)
-  above.a == 0 and tab.color_at(css("#sky"), 5, surface + 3.0).a == 255
+// Whether the river is as high as the ledger says.
+fn shows_river(tab: BrowserTab) -> Bool {
+  surface = surface_in(tab)
+  pixel(tab, 5, surface - 3.0).a == 0 and pixel(tab, 5, surface + 3.0).a == 255
 }
 
 test "a loop darkens its cloud and rains once it's pulled, and the rain ends in the river" {
@@ -88,10 +54,10 @@ test "a loop darkens its cloud and rains once it's pulled, and the rain ends in 
   var mouse = from_far_right(tab)
   mouse.circle_top_cloud(1)
   before = ledger(tab)
-  expect before.rain == 0 and shows_river_of(tab, before.river)
-  expect tab.color_at(css("#sky"), 660, 210).r > 200
-  expect count_along(tab, 560, 760, 250, is_storm) == 0
-  expect count_along(tab, 720, 790, 680, is_petal) == 0
+  expect before.rain == 0 and shows_river(tab)
+  expect pixel(tab, 660, 210).r > 200
+  expect row_of(tab, 560, 760, 250).count(is_storm) == 0
+  expect row_of(tab, 720, 790, 680).count(is_petal) == 0
 
   mouse.move_to(0.8, 120, 520)
   wait(1s)
@@ -99,13 +65,13 @@ test "a loop darkens its cloud and rains once it's pulled, and the rain ends in 
   expect raining.rain > 30 and raining.cloud < before.cloud - 30
   expect raining.cloud + raining.rain + raining.river == 2000 and raining.total == 2000
   expect hint(tab) == "Rain! A second coil would squeeze harder."
-  expect count_along(tab, 560, 760, 250, is_storm) > 15
-  expect count_along(tab, 560, 760, 250, is_dragon) > 0
-  expect count_along(tab, 560, 760, 400, is_rain) > 0
+  expect row_of(tab, 560, 760, 250).count(is_storm) > 15
+  expect row_of(tab, 560, 760, 250).count(is_dry_flank) > 0
+  expect row_of(tab, 560, 760, 400).count(is_rain) > 0
 
   wait(4s)
-  expect ledger(tab).river > before.river + 80 and shows_river_of(tab, ledger(tab).river)
-  expect count_along(tab, 720, 790, 680, is_petal) > 5
+  expect ledger(tab).river > before.river + 80 and shows_river(tab)
+  expect row_of(tab, 720, 790, 680).count(is_petal) > 5
 }
 
 test "going around twice makes a double coil, which pours and flashes" {
@@ -116,7 +82,7 @@ test "going around twice makes a double coil, which pours and flashes" {
 
   // Lightning strikes under the cloud, and is soon gone.
   var flashes = List<Bool>()
-  mouse.move_to(0.8, 120, 520, () => flashes.push(count_along(tab, 560, 760, 310, is_bolt) > 0))
+  mouse.move_to(0.8, 120, 520, () => flashes.push(row_of(tab, 560, 760, 310).count(is_bolt) > 0))
   expect flashes.has(true) and flashes.last() == false
   expect hint(tab) == "A double coil. It’s pouring!"
   expect ledger(tab).rain > 90
@@ -128,13 +94,6 @@ test "going around twice makes a double coil, which pours and flashes" {
     expect width.is_near(384.0 * F64(count) / 2000.0, 1)
   }
 }
-
-// Whether this is the red of the dragon's side or back, or the cream of its belly.
-fn is_hide(color: TestColor) -> Bool {
-  is_dragon(color) or (color.r, color.g, color.b) is (185, 42, 39) | (255, 233, 184)
-}
-
-fn is_ink(color: TestColor) -> Bool { color.b < color.r < 150 }
 
 // How often, along a row of pixels, a stretch of cloud gives way to hide with no outline between
 // them. Wherever the body is in front, it has one.
@@ -153,17 +112,6 @@ fn overlaps_rightward(row: [TestColor], is_cloud: fn(TestColor) -> Bool) -> Int 
   count
 }
 
-fn row_of(tab: BrowserTab, from: Int, to: Int, y: Int) -> List<TestColor> {
-  List.filled_by(to - from, i => tab.color_at(css("#sky"), F64(from + i), F64(y)))
-}
-
-fn is_white_cloud(color: TestColor) -> Bool { color.a == 255 and color.r > 225 and color.b > 195 }
-
-// This takes in its pale edges, and leaves out rain, which is greener.
-fn is_dark_cloud(color: TestColor) -> Bool {
-  color.a == 255 and color.b > color.r + 25 and (color.g - color.r).abs() < 12
-}
-
 test "before the body has crossed itself, no cloud covers its hide" {
   set_time_limit(3m)
   tab = open_calm_sky()
@@ -172,7 +120,7 @@ test "before the body has crossed itself, no cloud covers its hide" {
 
   // It has flown through the cloud at (860, 410) on its way.
   for y in 420..=450 by 15 {
-    row = row_of(tab, 730, 930, y)
+    row = row_of(tab, 730, 930, F64(y), step: 1)
     expect row.count(is_hide) > 10 and row.count(is_white_cloud) > 30
     expect overlaps_in(row, is_white_cloud) + overlaps_in(row, is_dark_cloud) == 0
   }
@@ -187,18 +135,16 @@ test "while it pours, dark cloud covers some of the coils' hide" {
   expect hint(tab) == "A double coil. It’s pouring!"
   var overlaps = 0
   for y in 260..=320 by 6 {
-    overlaps += overlaps_in(row_of(tab, 580, 700, y), is_dark_cloud)
+    overlaps += overlaps_in(row_of(tab, 580, 700, F64(y), step: 1), is_dark_cloud)
   }
 
   expect overlaps >= 4
 }
 
-fn is_ripple(color: TestColor) -> Bool { color.b > 190 and color.b > color.r + 10 }
-
 // This looks between two lotuses, and too deep for a raindrop to reach.
 fn ripples_under_cloud(tab: BrowserTab) -> Int {
   surface = surface_in(tab)
-  [8.0, 11.0, 14.0][..].sum(depth => count_along(tab, 590, 710, surface + depth, is_ripple))
+  [8.0, 11.0, 14.0][..].sum(depth => row_of(tab, 590, 710, surface + depth).count(is_ripple))
 }
 
 test "there are ripples under the cloud once its rain lands, and none before" {
@@ -215,8 +161,6 @@ test "there are ripples under the cloud once its rain lands, and none before" {
   expect ripples_under_cloud(tab) > 20
 }
 
-fn surface_in(tab: BrowserTab) -> F64 { surface_of(ledger(tab).river) }
-
 // Lets a frame pass, and returns how many drops landed. Mist may take 18 in the same frame.
 fn landing_in_frame(tab: BrowserTab) -> Int {
   before = ledger(tab).river
@@ -225,17 +169,11 @@ fn landing_in_frame(tab: BrowserTab) -> Int {
   if gain < 0 { gain + 18 } else { gain }
 }
 
-// Mist may pale it a little.
-fn is_carp(color: TestColor) -> Bool { color.r > 250 and 130 < color.g < 180 and color.b < 140 }
-
 // Where a carp is, if it's near the top of its leap. The dragon's scales are orange too, but thin.
 fn carp_in(tab: BrowserTab) -> Int? {
   y = surface_in(tab) - 62.0
   for x in 300..1000 by 6 {
-    if is_carp(tab.color_at(css("#sky"), F64(x), y))
-        and count_along(tab, x, x + 9, y, is_carp) == 3 {
-      return x
-    }
+    if is_carp(pixel(tab, F64(x), y)) and row_of(tab, x, x + 9, y).count(is_carp) == 3 { return x }
   }
 
   none
@@ -262,10 +200,10 @@ test "once 70 drops have landed a carp leaps, beside the shower" {
   x = carp_in(tab) else panic("no carp is leaping")
   surface = surface_in(tab)
   for above in 30..=100 by 7 {
-    expect count_along(tab, x - 45, x + 45, surface - F64(above), is_rain) == 0
+    expect row_of(tab, x - 45, x + 45, surface - F64(above)).count(is_rain) == 0
   }
 
-  expect count_along(tab, x - 300, x + 300, surface - 64.0, is_rain) > 0
+  expect row_of(tab, x - 300, x + 300, surface - 64.0).count(is_rain) > 0
 }
 
 test "two clouds in one loop are drawn as one mass from the first drop" {
@@ -280,7 +218,7 @@ test "two clouds in one loop are drawn as one mass from the first drop" {
   // The clouds began on each side of this line.
   mouse.move_to(0.8, 650.0 + 550.0 * side, 100, () => {
     if ledger(tab).rain > 0 {
-      expect count_along(tab, 590, 710, 415, color => color.a < 255) == 0
+      expect row_of(tab, 590, 710, 415).all(color => color.a == 255)
     }
   })
 
@@ -304,13 +242,13 @@ test "an arrow takes the pearl, which stays inside the window and doesn't stick 
   tab.key_down("left")
   tab.key_down("up")
   wait(2500ms)
-  expect shows_pearl(tab, 1, 1)
+  expect is_pearl(pixel(tab, 1, 1))
 
   tab.key_up("up")
   tab.key_up("left")
   tab.key_down("down")
   wait(2500ms)
-  expect shows_pearl(tab, 1, 798)
+  expect is_pearl(pixel(tab, 1, 798))
 }
 
 test "a finger leads the pearl, and another can after the first is interrupted" {
@@ -322,12 +260,12 @@ test "a finger leads the pearl, and another can after the first is interrupted" 
   tab.finger_move(css("#sky"), 100, 500)
   tab.finger_move(css("#sky"), 1000, 600, finger: 2)
   wait(300ms)
-  expect shows_pearl(tab, 100, 500)
+  expect is_pearl(pixel(tab, 100, 500))
 
   tab.cancel_touch()
   tab.finger_down(css("#sky"), 1100, 600, finger: 3)
   wait(300ms)
-  expect shows_pearl(tab, 1100, 600)
+  expect is_pearl(pixel(tab, 1100, 600))
 }
 
 test "pausing stops the world, and a press on the sky starts it again" {
@@ -341,7 +279,7 @@ test "pausing stops the world, and a press on the sky starts it again" {
   // A new size wipes the canvas, which has to be painted again although nothing is moving.
   tab.resize(640, 400)
   wait(100ms)
-  expect tab.color_at(css("#sky"), 335, 104).r > 200
+  expect pixel(tab, 335, 104).r > 200
 
   tab.click(css("#sky"))
   wait(1200ms)
@@ -374,12 +312,12 @@ test "a held arrow doesn't undo Pause, and a fresh press does" {
   }
 
   expect hint(tab) == "Paused. Press the sky to go on."
-  expect shows_pearl(tab, 742, 528) and ledger(tab) == at_start
+  expect is_pearl(pixel(tab, 742, 528)) and ledger(tab) == at_start
 
   tab.key_up("left")
   tab.key_down("left")
   wait(1200ms)
-  expect not shows_pearl(tab, 742, 528) and ledger(tab) == after_first_mist
+  expect not is_pearl(pixel(tab, 742, 528)) and ledger(tab) == after_first_mist
 }
 
 test "a held arrow doesn't take the pearl back from the dragon, and a fresh press does" {
@@ -424,7 +362,7 @@ test "a held arrow goes on steering after the mouse is nudged" {
   tab.point_at(css("#sky"), 742, 528)
   tab.key_repeat("left")
   wait(2500ms)
-  expect shows_pearl(tab, 1, 528)
+  expect is_pearl(pixel(tab, 1, 528))
 }
 
 test "sound is off until it's asked for" {
@@ -469,7 +407,7 @@ test "an arrow that's held when the help opens stops steering" {
   tab.key_down("left")
   tab.press("?")
   wait(1s)
-  expect shows_pearl(tab, 742, 528)
+  expect is_pearl(pixel(tab, 742, 528))
 }
 
 test "there's no opening show for someone who has asked for less motion" {

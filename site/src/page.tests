@@ -80,9 +80,8 @@ pub const at_start = Drops { cloud: 1400, rain: 0, river: 600, total: 2000 }
 pub const after_first_mist = Drops { cloud: 1418, rain: 0, river: 582, total: 2000 }
 
 pub fn ledger(tab: BrowserTab) -> Drops {
-  counts = tab.texts(css("footer dd")).map(text => {
-    text.replace(",", "").to_int() else panic("not a number")
-  })
+  counts = tab.texts(css("footer dd"))
+    .map(text => { text.replace(",", "").to_int() else panic("not a number") })
 
   [cloud, rain, river, total] = counts else panic("the ledger has four counts")
   Drops { cloud, rain, river, total }

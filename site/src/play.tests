@@ -1,6 +1,7 @@
 // These tie and untie the knot on the page.
-import test_tabs { BrowserTab, TestColor, css, wait }
+import test_tabs { BrowserTab, css, wait }
 import ./page { Pointer, click_at, hint, ledger, open_calm_sky, tallies }
+import ./paint/pixels { is_cord, row_of }
 import ./rules/plane { Point }
 
 with test_tabs
@@ -16,17 +17,6 @@ fn catch_top_cloud(tab: BrowserTab) -> Pointer {
   mouse
 }
 
-// How many of every fourth pixel along a level line are the gold of the cord and the mark.
-fn gold_along(tab: BrowserTab, from: Int, to: Int, y: F64) -> Int {
-  var count = 0
-  for x in from..to by 4 {
-    color = tab.color_at(css("#sky"), F64(x), y)
-    count += Int(color == TestColor { r: 255, g: 200, b: 87, a: 255 })
-  }
-
-  count
-}
-
 test "the knot shows under the head and its mark on the bank, until it's untied" {
   set_time_limit(3m)
   tab = open_calm_sky()
@@ -34,12 +24,14 @@ test "the knot shows under the head and its mark on the bank, until it's untied"
   tab.press("c")
   mouse.move_to(0.3, 480, 130)
   wait(3s)
-  expect gold_along(tab, 400, 520, 305) >= 5
-  expect gold_along(tab, 440, 510, 668) >= 3 and gold_along(tab, 240, 420, 668) == 0
+  expect row_of(tab, 400, 520, 305, step: 4).count(is_cord) >= 5
+  expect row_of(tab, 440, 510, 668, step: 4).count(is_cord) >= 3
+    and row_of(tab, 240, 420, 668, step: 4).count(is_cord) == 0
 
   tab.press("c")
   wait(100ms)
-  expect gold_along(tab, 400, 520, 305) <= 1 and gold_along(tab, 440, 510, 668) == 0
+  expect row_of(tab, 400, 520, 305, step: 4).count(is_cord) <= 1
+    and row_of(tab, 440, 510, 668, step: 4).count(is_cord) == 0
 }
 
 test "a click and C tie nothing while no cloud is caught" {

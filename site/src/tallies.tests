@@ -1,16 +1,9 @@
 // These read the terraces back from the page.
 import test_tabs { BrowserTab, TestColor, becomes_true, css, open_blank_tab, wait }
 import ./page { Pointer, open_calm_sky, tallies }
+import ./paint/pixels { is_earth, is_green_rice, is_lantern, is_ripe_rice, pixel }
 
 with test_tabs
-
-fn is_earth(color: TestColor) -> Bool { color == TestColor { r: 182, g: 136, b: 96, a: 255 } }
-
-fn is_green(color: TestColor) -> Bool {
-  color.a == 255 and color.g > color.r + 10 and color.b < 150
-}
-
-fn is_gold(color: TestColor) -> Bool { color.r > 215 and color.g > 170 and color.b < 110 }
 
 // How many of 60 places on a terrace have a color that's wanted.
 fn count_on(tab: BrowserTab, terrace: Int, is_wanted: fn(TestColor) -> Bool) -> Int {
@@ -19,7 +12,7 @@ fn count_on(tab: BrowserTab, terrace: Int, is_wanted: fn(TestColor) -> Bool) -> 
   for column in 0..5 {
     for row in 0..12 {
       (across, down) = (0.3 + 0.1 * F64(column), 0.4 + 0.045 * F64(row))
-      color = tab.color_at(css("#sky"), box.x + box.width * across, box.y + box.height * down)
+      color = pixel(tab, box.x + box.width * across, box.y + box.height * down)
       count += Int(is_wanted(color))
     }
   }
@@ -41,13 +34,13 @@ test "three bare terraces stand at a quarter, a half and three quarters of the w
 
     // The painted foot has the same edges.
     solid = [-2.0, 2.0, width - 2.0, width + 2.0][..].map(x => {
-      tab.color_at(css("#sky"), left + x, box.y + box.height - 3.0).a == 255
+      pixel(tab, left + x, box.y + box.height - 3.0).a == 255
     })
 
     expect solid == [false, true, true, false]
   }
 
-  expect count_on(tab, 2, is_earth) > 10 and count_on(tab, 2, is_green) == 0
+  expect count_on(tab, 2, is_earth) > 10 and count_on(tab, 2, is_green_rice) == 0
 }
 
 test "rain turns the terrace under it green, and leaves the others bare" {
@@ -58,8 +51,8 @@ test "rain turns the terrace under it green, and leaves the others bare" {
   mouse.move_to(1, 120, 120)
   wait(5s)
   expect tallies(tab) is [0, 151..=240, 0]
-  expect count_on(tab, 1, is_green) > 20 and count_on(tab, 1, is_earth) == 0
-  expect count_on(tab, 1, is_gold) == 0
+  expect count_on(tab, 1, is_green_rice) > 20 and count_on(tab, 1, is_earth) == 0
+  expect count_on(tab, 1, is_ripe_rice) == 0
 
   // The tail lies across the left one.
   expect count_on(tab, 2, is_earth) > 10
@@ -83,17 +76,13 @@ test "in any window the terraces are above the river and the ledger, and their c
 
 fn harvests(tab: BrowserTab) -> Text { tab.texts(css("#harvests"))[0] }
 
-fn is_lantern(color: TestColor) -> Bool {
-  color.a == 255 and color.r == 255 and 120 < color.g < 135 and 65 < color.b < 85
-}
-
 // How many places in a band of the sky have the color of a lantern's paper.
 fn lanterns_between(tab: BrowserTab, top: Int, bottom: Int) -> Int {
   var count = 0
   for box in tab.bounding_boxes(css("#terraces li")) {
     for across in 0..15 {
       for y in top..bottom by 4 {
-        count += Int(is_lantern(tab.color_at(css("#sky"), box.x + F64(across) * 4.0, F64(y))))
+        count += Int(is_lantern(pixel(tab, box.x + F64(across) * 4.0, F64(y))))
       }
     }
   }
@@ -120,7 +109,7 @@ test "left alone, the dragon brings a harvest, which waits out a pause and gives
   expect lanterns_between(tab, 200, 270) > 0
 
   // The dragon may be in front of one.
-  expect [0, 1, 2].count(terrace => count_on(tab, terrace, is_gold) > 15) >= 2
+  expect [0, 1, 2].count(terrace => count_on(tab, terrace, is_ripe_rice) > 15) >= 2
 
   // This stops the dragon too, though the rain that it has begun may reach the new terraces.
   tab.press("d")

@@ -39,7 +39,9 @@ pub fn Player.new(seed: Int = 1, frame_rate: Int = 60) -> Player {
 pub fn Player.scale(self) -> F64 { @world.sky.width / @window.x }
 
 // Where a cloud gathers at the world's `time`.
-pub fn Player.home_of(self, cloud: Int, time: F64) -> Point { @world.sky.home(cloud, time) / @scale() }
+pub fn Player.home_of(self, cloud: Int, time: F64) -> Point {
+  @world.sky.home(cloud, time) / @scale()
+}
 
 // The place in the window that's nearest to `spot`.
 pub fn Player.nearest_to(self, spot: Point) -> Point { spot.max(plane.origin).min(@window) }
@@ -88,7 +90,14 @@ pub fn Player.wait_for_last_drop(edit self) {
 
 // Goes around `center`, clockwise unless `laps` is negative. It begins `from` that share of a lap
 // past the right of it, which is below it unless you say.
-pub fn Player.circle(edit self, center: Point, radius: F64, laps: F64, seconds: F64, from: F64 = 0.25) {
+pub fn Player.circle(
+  edit self,
+  center: Point,
+  radius: F64,
+  laps: F64,
+  seconds: F64,
+  from: F64 = 0.25,
+) {
   @move(seconds, part => center + direction((from + part * laps) * tau) * radius)
 }
 

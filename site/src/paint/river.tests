@@ -1,6 +1,7 @@
 // These dive into the river on the page. Its surface is near y = 684.
-import test_tabs { BrowserTab, TestColor, css, wait }
+import test_tabs { BrowserTab, TestColor, wait }
 import ../page { Pointer, click_at, open_calm_sky }
+import ./pixels { colors_in, is_droplet, is_dry_flank, is_just, is_ripple, is_sunken_flank, pixel }
 
 with test_tabs
 
@@ -15,23 +16,6 @@ fn high_above_river(tab: BrowserTab) -> Pointer {
 fn plunge(edit mouse: Pointer) { mouse.move_to(0.3, 800, 780) }
 fn climb(edit mouse: Pointer) { mouse.move_to(0.6, 1200, 100) }
 
-// The colors of every fourth pixel between two corners.
-fn colors_in(tab: BrowserTab, from: (Int, Int), to: (Int, Int)) -> List<TestColor> {
-  var colors = List<TestColor>()
-  for x in from.0..to.0 by 4 {
-    for y in from.1..to.1 by 4 { colors.push(tab.color_at(css("#sky"), F64(x), F64(y))) }
-  }
-
-  colors
-}
-
-fn is_dry_hide(color: TestColor) -> Bool { color == TestColor { r: 226, g: 67, b: 46, a: 255 } }
-
-// This is bluer than the hide or a terrace's earth, and still far redder than the river.
-fn is_sunken_hide(color: TestColor) -> Bool {
-  140 < color.r < 185 and 80 < color.g < 125 and color.g - 15 < color.b < 125
-}
-
 test "the head is tinted under water and the pearl isn't, and it comes out in its own colors" {
   set_time_limit(3m)
   tab = open_calm_sky()
@@ -39,14 +23,14 @@ test "the head is tinted under water and the pearl isn't, and it comes out in it
   plunge(edit mouse)
   wait(1s)
   sunken = colors_in(tab, (780, 688), (840, 728))
-  expect sunken.count(is_sunken_hide) > 30 and not sunken.any(is_dry_hide)
-  expect colors_in(tab, (780, 600), (860, 640)).count(is_dry_hide) > 10
-  expect tab.color_at(css("#sky"), 802, 780) == TestColor { r: 255, g: 248, b: 240, a: 255 }
+  expect sunken.count(is_sunken_flank) > 30 and not sunken.any(is_dry_flank)
+  expect colors_in(tab, (780, 600), (860, 640)).count(is_dry_flank) > 10
+  expect is_just(pixel(tab, 802, 780), 255, 248, 240)
 
   climb(edit mouse)
   wait(500ms)
   risen = colors_in(tab, (1130, 130), (1190, 190))
-  expect risen.count(is_dry_hide) > 20 and risen.count(is_sunken_hide) < 5
+  expect risen.count(is_dry_flank) > 20 and risen.count(is_sunken_flank) < 5
 }
 
 test "on a fine phone's screen, the dragon is tinted from the surface down" {
@@ -58,16 +42,12 @@ test "on a fine phone's screen, the dragon is tinted from the surface down" {
   click_at(tab, 200, 790)
   wait(3s)
   (over, under) = (colors_in(tab, (170, 660), (230, 682)), colors_in(tab, (170, 688), (230, 710)))
-  expect over.any(is_dry_hide) and not over.any(is_sunken_hide)
-  expect under.any(is_sunken_hide) and not under.any(is_dry_hide)
+  expect over.any(is_dry_flank) and not over.any(is_sunken_flank)
+  expect under.any(is_sunken_flank) and not under.any(is_dry_flank)
 }
-
-fn is_droplet(color: TestColor) -> Bool { color == TestColor { r: 210, g: 248, b: 244, a: 255 } }
 
 // The air from 60 to 100 pixels over the place where the head goes in.
 fn over_plunge(tab: BrowserTab) -> List<TestColor> { colors_in(tab, (760, 584), (860, 624)) }
-
-fn is_ripple(color: TestColor) -> Bool { color.b > 190 and color.b > color.r + 10 }
 
 // This looks to the right of the head, and short of a lotus.
 fn ripples_beside_plunge(tab: BrowserTab) -> Int {
@@ -109,7 +89,7 @@ test "there's no spray over a head that rests in the river, before a resize or a
     expect not colors_in(tab, (210, 660), (280, 684)).any(is_droplet)
   }
 
-  expect colors_in(tab, (220, 688), (270, 728)).any(is_sunken_hide)
+  expect colors_in(tab, (220, 688), (270, 728)).any(is_sunken_flank)
 }
 
 // The air under the head, which has climbed far out of the spray's reach.

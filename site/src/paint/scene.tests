@@ -1,14 +1,10 @@
 // These read the picture back from the page. In the usual window, a pixel is 9/8 of the sky's unit.
-import test_tabs { BrowserTab, TestColor, css, becomes_true, open_blank_tab, wait }
+import test_tabs { BrowserTab, TestColor, becomes_true, css, open_blank_tab, wait }
 import ../page { click_at, ledger, open_calm_sky }
 import ../rules/plane { direction, point }
+import ./pixels { colors_in, is_fin, is_just, is_mist, is_pearl, is_red, pixel, row_of }
 
 with test_tabs
-
-fn pixel(tab: BrowserTab, x: Int, y: Int) -> TestColor { tab.color_at(css("#sky"), F64(x), F64(y)) }
-
-fn is_hide(color: TestColor) -> Bool { color.a == 255 and color.r > 160 and color.g < 80 }
-fn is_fin(color: TestColor) -> Bool { color.a > 127 and color.r < 90 and color.g > 100 }
 
 // How far the tallest fin on the hump at x = 235 stands above the back under its tip. The body
 // ripples too, so it isn't enough to see that a fin has moved.
@@ -16,9 +12,9 @@ fn fin_height(tab: BrowserTab) -> Int {
   var back = 490, height = 0
   for x in reverse 205..255 {
     back -= 2
-    while not is_hide(pixel(tab, x, back)) and back < 560 { back += 1 }
+    while not is_red(pixel(tab, F64(x), F64(back))) and back < 560 { back += 1 }
     for above in height + 1..=(if height == 0 { 12 } else { height + 3 }) {
-      if is_fin(pixel(tab, x, back - above)) { height = above }
+      if is_fin(pixel(tab, F64(x), F64(back - above))) { height = above }
     }
   }
 
@@ -39,16 +35,12 @@ test "the fins rise and fall on the back of a dragon that's hovering" {
   expect lowest > 12 and highest >= lowest + 5
 }
 
-fn is_mist(color: TestColor) -> Bool {
-  40 < color.a < 230 and color.r > 245 and color.g > 240 and 228 < color.b < 248
-}
-
 // How far down the window the mist is, between the leftmost cloud and the river.
 fn mist_depth(tab: BrowserTab) -> Int? {
   var rows = List<Int>()
   for x in 60..340 by 20 {
     for y in 370..680 by 10 {
-      if is_mist(pixel(tab, x, y)) { rows.push(y) }
+      if is_mist(pixel(tab, F64(x), F64(y))) { rows.push(y) }
     }
   }
 
@@ -73,7 +65,7 @@ test "mist appears on the river, and rises slowly toward a cloud" {
 // The color at this angle and distance from the rainbow's center, in a window of 640 by 400.
 fn along_rainbow(tab: BrowserTab, degrees: Int, radius: F64) -> TestColor {
   spot = point(332.8, 356) + direction(F64(degrees).to_radians()) * radius
-  tab.color_at(css("#sky"), spot.x, spot.y)
+  pixel(tab, spot.x, spot.y)
 }
 
 // At how many of 19 places along the top of its arc the rainbow's bands show, in their order.
@@ -122,12 +114,8 @@ test "in a window of a new shape, the pearl is still round" {
   wait(200ms)
 
   // It's at (231, 534) and its white is 9.5 pixels wide, since a pixel is now two units.
-  var across = 0, down = 0
-  for offset in -12..=12 {
-    across += Int(is_pearl(pixel(tab, 231 + offset, 534)))
-    down += Int(is_pearl(pixel(tab, 231, 534 + offset)))
-  }
-
+  across = colors_in(tab, (219, 534), (244, 535), step: 1).count(is_pearl)
+  down = colors_in(tab, (231, 522), (232, 547), step: 1).count(is_pearl)
   expect 8 <= across <= 10 and 8 <= down <= 10
 }
 
@@ -150,7 +138,7 @@ test "on a finer screen the picture sharpens within a second, and everything kee
   wait(1s)
   expect canvas_sizes(tab) == [2560, 1600, 2560, 1600]
   expect is_pearl(pixel(tab, 742, 528)) and pixel(tab, 660, 210).a == 255
-  expect tab.color_at(css("#landscape"), 666, 520) == TestColor { r: 255, g: 240, b: 207, a: 255 }
+  expect is_just(tab.color_at(css("#landscape"), 666, 520), 255, 240, 207)
 }
 
 test "after any change of window or screen, paused or not, the canvases have the screen's pixels" {
@@ -167,8 +155,6 @@ test "after any change of window or screen, paused or not, the canvases have the
     expect pixel(tab, 5, 195).a == 255
   }
 }
-
-fn is_pearl(color: TestColor) -> Bool { color.r == 255 and color.g >= 244 and color.b >= 236 }
 
 fn rest_at(tab: BrowserTab, x: F64, y: F64) {
   tab.point_at(css("#sky"), x, y)
@@ -189,16 +175,13 @@ test "the dragon is dimmed where it passes behind the words, and the pearl isn't
   click_at(tab, 800, 550)
   rest_at(tab, from, F64(y))
   rest_at(tab, F64(to), F64(y))
-  expect is_pearl(pixel(tab, to, y))
+  expect is_pearl(pixel(tab, F64(to), F64(y)))
 
   // This starts outside the pearl's glow.
   box = tab.bounding_box(css(words))
-  var behind = List<TestColor>()
-  for x in to + 55..to + 295 by 6 {
-    for down in [0.1, 0.5, 0.9] {
-      behind.push(tab.color_at(css("#sky"), F64(x), box.y + box.height * down))
-    }
-  }
+  behind = [0.1, 0.5, 0.9][..].flat_map(down => {
+    row_of(tab, to + 55, to + 295, box.y + box.height * down, step: 6)
+  })
 
   expect behind.all(color => color.r < 80 and color.g < 100 and color.b < 120)
 
@@ -206,14 +189,9 @@ test "the dragon is dimmed where it passes behind the words, and the pearl isn't
   expect behind.any(color => color.r > red)
 }
 
-// How many of every other pixel within 12 of this place have a color that's wanted.
-fn count_around(tab: BrowserTab, x: Int, y: Int, is_wanted: fn(TestColor) -> Bool) -> Int {
-  var count = 0
-  for across in -12..=12 by 2 {
-    for down in -12..=12 by 2 { count += Int(is_wanted(pixel(tab, x + across, y + down))) }
-  }
-
-  count
+// Every other pixel within 12 of this place.
+fn colors_around(tab: BrowserTab, x: Int, y: Int) -> List<TestColor> {
+  colors_in(tab, (x - 12, y - 12), (x + 13, y + 13), step: 2)
 }
 
 test "the head is just behind the pearl, and faces the way that it flew" {
@@ -224,15 +202,10 @@ test "the head is just behind the pearl, and faces the way that it flew" {
     rest_at(tab, F64(x), 550)
 
     // The eye has a white and a pupil, and the red snout is ahead of it, in the pearl's glow.
-    eye = x + behind * 60
-    expect count_around(
-      tab,
-      eye,
-      533,
-      color => color == TestColor { r: 255, g: 251, b: 232, a: 255 },
-    ) >= 4
-    expect count_around(tab, eye, 533, color => color == TestColor { r: 39, g: 16, b: 15, a: 255 })
-      >= 4
-    expect count_around(tab, x + behind * 30, 540, color => color.r > 200 and color.g < 130) >= 20
+    eye = colors_around(tab, x + behind * 60, 533)
+    expect eye.count(color => is_just(color, 255, 251, 232)) >= 4
+    expect eye.count(color => is_just(color, 39, 16, 15)) >= 4
+    snout = colors_around(tab, x + behind * 30, 540)
+    expect snout.count(color => color.r > 200 and color.g < 130) >= 20
   }
 }
