@@ -2,6 +2,7 @@
 // Opens the page with forced colors, as in a high contrast theme, and checks in screenshots that
 // its words have distinct letters and that a button shows when it's on. A page test can't force them.
 import { inPage, inTab, open, send, until } from "./support/chromium.mjs";
+import { inPictures, lightness, screenshot, spotsIn } from "./support/pictures.mjs";
 
 // These are WCAG's least contrasts for ordinary text, and for the state of a control.
 const leastContrast = 4.5;
@@ -26,7 +27,7 @@ function findWords(root) {
 }
 
 // With a color, the letters are drawn in just that, to show where they are.
-async function screenshot(color) {
+async function screenshotWithLetters(color) {
   await inPage(async color => {
     for (const { style } of document.querySelectorAll("body *")) {
       style.forcedColorAdjust = color && "none";
@@ -38,27 +39,14 @@ async function screenshot(color) {
     await Promise.allSettled(document.getAnimations().map(animation => animation.finished));
     for (const _ of [1, 2]) await new Promise(requestAnimationFrame);
   }, color);
-  return (await send("Page.captureScreenshot")).data;
+  return screenshot();
 }
 
 // This runs in the page.
-async function measure(words, pictures, ratio) {
-  const [marked, blank, seen] = await Promise.all(pictures.map(async png => {
-    const image = await createImageBitmap(new Blob([Uint8Array.from(atob(png), c => c.charCodeAt())]));
-    const pen = new OffscreenCanvas(image.width, image.height).getContext("2d");
-    pen.drawImage(image, 0, 0);
-    const { data } = pen.getImageData(0, 0, image.width, image.height);
-    return ([x, y]) => [0, 1, 2].map(part => data[4 * (y * image.width + x) + part]);
-  }));
-
-  const light = spot => 0.05 + seen(spot).reduce((sum, part, i) => {
-    return sum + [0.2126, 0.7152, 0.0722][i] * ((part / 255 + 0.055) / 1.055) ** 2.4;
-  }, 0);
+function measure([marked, blank, seen], words, ratio) {
+  const light = spot => lightness(seen(spot));
   const contrast = (one, other) => Math.max(one / other, other / one);
   const isNear = (color, other, by) => color.every((part, i) => Math.abs(part - other[i]) < by);
-  const spotsIn = (left, top, width, height) => Array.from({ length: width * height }, (_, i) => {
-    return [left + i % width, top + Math.floor(i / width)];
-  });
 
   // The inside of the letters is compared with the gaps in and around them, all but the worst tenth.
   const letters = words.map(({ text, box }) => {
@@ -85,9 +73,10 @@ function report(where, fault) {
 }
 
 async function checkWords(where, root) {
-  const pictures = [await screenshot("magenta"), await screenshot("transparent"), await screenshot("")];
+  const pictures = [];
+  for (const color of ["magenta", "transparent", ""]) pictures.push(await screenshotWithLetters(color));
   const words = await inPage(findWords, root);
-  const { letters, buttons } = await inPage(measure, words, pictures, ratio);
+  const { letters, buttons } = await inPictures(pictures, measure, words, ratio);
   if (letters.length === 0) report(where, `${root} has no words`);
   for (const [text, contrast] of letters) {
     if (!(contrast >= leastContrast)) report(where, `"${text}" has a contrast of ${contrast.toFixed(1)}`);

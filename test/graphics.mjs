@@ -2,7 +2,8 @@
 // Has Chromium lose and restore the page's canvases, as when a graphics driver restarts, and checks
 // that the picture comes back by itself.
 import assert from "node:assert/strict";
-import { inPage, inTab, open, send, until } from "./support/chromium.mjs";
+import { click, inPage, inTab, open, send, until } from "./support/chromium.mjs";
+import { inPictures, screenshot } from "./support/pictures.mjs";
 
 // These put the canvases on an emulated GPU.
 const flags = [
@@ -10,15 +11,9 @@ const flags = [
   "--enable-gpu-rasterization",
 ];
 
-// Reading a canvas itself would take it off the GPU, so this reads a screenshot.
+// This is for a screen with a pixel ratio of 1.
 async function colorsAt(spots) {
-  const { data } = await send("Page.captureScreenshot");
-  return inPage(async (png, spots) => {
-    const image = await createImageBitmap(new Blob([Uint8Array.from(atob(png), c => c.charCodeAt())]));
-    const pen = new OffscreenCanvas(image.width, image.height).getContext("2d", { willReadFrequently: true });
-    pen.drawImage(image, 0, 0);
-    return spots.map(([x, y]) => [...pen.getImageData(x * devicePixelRatio, y * devicePixelRatio, 1, 1).data]);
-  }, data, spots);
+  return inPictures([await screenshot()], ([colorAt], spots) => spots.map(colorAt), spots);
 }
 
 // Waits for this many frames, and for this long at least.
@@ -27,12 +22,6 @@ function wait(frames, milliseconds = 2000) {
     const end = performance.now() + milliseconds;
     for (let frame = 0; frame < frames || performance.now() < end; frame++) await new Promise(requestAnimationFrame);
   }, frames, milliseconds);
-}
-
-async function click(x, y) {
-  for (const type of ["mousePressed", "mouseReleased"]) {
-    await send("Input.dispatchMouseEvent", { type, x, y, button: "left", clickCount: 1 });
-  }
 }
 
 async function crashGpu() {
@@ -86,8 +75,6 @@ function watch() {
   window.requestAnimationFrame = then => request(now => then(clock = window.isStill ? clock : now));
 }
 
-const screenshot = async () => (await send("Page.captureScreenshot", { optimizeForSpeed: true })).data;
-
 // A browser may restore its canvases at different times. So this wipes one at a time, as it would.
 async function checkEachCanvas(width, height, ratio, isPaused) {
   await open(width, height, ratio);
@@ -101,7 +88,7 @@ async function checkEachCanvas(width, height, ratio, isPaused) {
   }, isPaused);
   await wait(5);
 
-  const before = await screenshot();
+  const before = await screenshot({ optimizeForSpeed: true });
   for (const canvas of [1, 2, 3]) {
     await inPage(canvas => {
       pens.at(-canvas).reset();
@@ -109,7 +96,7 @@ async function checkEachCanvas(width, height, ratio, isPaused) {
     }, canvas);
     await wait(5, 0);
     const where = `${width} by ${height}${isPaused ? ", in a pause" : ""}`;
-    assert(await screenshot() === before, `in ${where}, canvas ${canvas} didn't come back as it was`);
+    assert(await screenshot({ optimizeForSpeed: true }) === before, `in ${where}, canvas ${canvas} didn't come back as it was`);
   }
 }
 

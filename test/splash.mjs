@@ -2,7 +2,7 @@
 // Plunges the dragon into the river, and listens to what the built site sends to the speakers,
 // which a page test can't do.
 import assert from "node:assert/strict";
-import { inPage, inTab, open, send, until } from "./support/chromium.mjs";
+import { click, inPage, inTab, open, send, until } from "./support/chromium.mjs";
 
 // This runs in the page. It silences the chimes and the endless noises, such as the wind, and keeps
 // the peak of what's left.
@@ -28,12 +28,6 @@ function listen() {
     ear?.getFloatTimeDomainData(samples);
     window.peak = Math.max(window.peak, ...samples);
   }, 100);
-}
-
-async function click(x, y) {
-  for (const type of ["mousePressed", "mouseReleased"]) {
-    await send("Input.dispatchMouseEvent", { type, x, y, button: "left", clickCount: 1 });
-  }
 }
 
 // Lets this much play go by, however slow the machine is. A frame counts for 100 ms at most.

@@ -2,7 +2,8 @@
 // Puts the pearl and the head behind each of the page's words, in three windows, and checks that
 // the words can be read and the pearl seen. A page test can read only a canvas's own pixels, so
 // this takes screenshots of the built site.
-import { inPage, inTab, open, send, until } from "./support/chromium.mjs";
+import { click, inPage, inTab, open, until } from "./support/chromium.mjs";
+import { inPictures, lightness, screenshot, spotsIn } from "./support/pictures.mjs";
 
 const windows = [[1280, 800], [390, 800], [844, 390]];
 const words = "h1, #hint, #harvests, .tally, footer dd, footer dt";
@@ -15,10 +16,7 @@ const leastPearlPixels = 50;
 
 // Presses the sky, gives the head time to follow the pearl there, and pauses.
 async function leadTo([x, y]) {
-  for (const type of ["mousePressed", "mouseReleased"]) {
-    await send("Input.dispatchMouseEvent", { type, x, y, button: "left", clickCount: 1 });
-  }
-
+  await click(x, y);
   await until((x, y) => {
     const [red, green, blue] = document.querySelector("#sky").getContext("2d").getImageData(x, y, 1, 1).data;
     return red === 255 && green > 240 && blue > 230;
@@ -33,43 +31,29 @@ async function screenshotWithLetters(color) {
     for (const word of document.querySelectorAll(words)) word.style.webkitTextFillColor = color;
     for (const _ of [1, 2]) await new Promise(requestAnimationFrame);
   }, words, color);
-  return (await send("Page.captureScreenshot")).data;
+  return screenshot();
 }
 
 // This runs in the page. One picture has the letters in magenta, to show where they are, and the
 // other shows what's behind them.
-async function measure(words, pictures, [pearlX, pearlY]) {
-  const [marked, behind] = await Promise.all(pictures.map(async png => {
-    const image = await createImageBitmap(new Blob([Uint8Array.from(atob(png), c => c.charCodeAt())]));
-    const pen = new OffscreenCanvas(image.width, image.height).getContext("2d");
-    pen.drawImage(image, 0, 0);
-    const { data } = pen.getImageData(0, 0, image.width, image.height);
-    return (x, y) => [0, 1, 2].map(part => data[4 * (y * image.width + x) + part]);
-  }));
-
-  const light = color => color.reduce((sum, part, i) => {
-    return sum + [0.2126, 0.7152, 0.0722][i] * ((part / 255 + 0.055) / 1.055) ** 2.4;
-  }, 0);
-  const isLetter = (x, y) => marked(x, y).some((part, i) => Math.abs(part - behind(x, y)[i]) > 80);
-  const spotsIn = (left, top, width, height) => Array.from({ length: width * height }, (_, i) => {
-    return [left + i % width, top + Math.floor(i / width)];
-  });
+function measure([marked, behind], words, [pearlX, pearlY]) {
+  const isLetter = spot => marked(spot).some((part, i) => Math.abs(part - behind(spot)[i]) > 80);
 
   // A word's contrast is its worst with the pixels under and next to its letters. That leaves out
   // one in 50, since an outline has a pinhole at the dot of an i.
   const contrasts = [...document.querySelectorAll(words)].map(word => {
     const { x, y, width, height } = word.getBoundingClientRect();
-    const ink = light(getComputedStyle(word).color.match(/\d+/g).slice(0, 3));
-    const letters = spotsIn(...[x, y, width, height].map(Math.round)).filter(spot => isLetter(...spot));
+    const ink = lightness(getComputedStyle(word).color.match(/\d+/g).slice(0, 3));
+    const letters = spotsIn(...[x, y, width, height].map(Math.round)).filter(isLetter);
     const around = letters.flatMap(([x, y]) => spotsIn(x - 1, y - 1, 3, 3));
-    const lights = around.map(spot => light(behind(...spot))).sort((a, b) => b - a);
+    const lights = around.map(spot => lightness(behind(spot))).sort((a, b) => b - a);
     const lightest = lights[Math.floor(lights.length / 50)];
-    return [word.textContent, letters.length === 0 ? 0 : (ink + 0.05) / (lightest + 0.05)];
+    return [word.textContent, letters.length === 0 ? 0 : ink / lightest];
   });
 
   // The pearl is white, and its flames and its ring are gold.
   const isPearl = ([red, green, blue]) => red > 245 && (blue > 235 || (green < 210 && blue < 110));
-  const shining = spotsIn(pearlX - 32, pearlY - 32, 65, 65).filter(spot => isPearl(behind(...spot)));
+  const shining = spotsIn(pearlX - 32, pearlY - 32, 65, 65).filter(spot => isPearl(behind(spot)));
   return { contrasts, pearlPixels: shining.length };
 }
 
@@ -83,7 +67,7 @@ async function check(width, height) {
   for (const spot of spots) {
     await leadTo(spot);
     const pictures = [await screenshotWithLetters("magenta"), await screenshotWithLetters("transparent")];
-    const { contrasts, pearlPixels } = await inPage(measure, words, pictures, spot);
+    const { contrasts, pearlPixels } = await inPictures(pictures, measure, words, spot);
     const faults = contrasts.filter(([, contrast]) => !(contrast >= leastContrast))
       .map(([text, contrast]) => `"${text}" has a contrast of ${contrast.toFixed(1)}`);
     if (pearlPixels < leastPearlPixels) faults.push(`only ${pearlPixels} pixels of the pearl show`);

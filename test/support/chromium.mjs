@@ -67,6 +67,12 @@ export async function until(code, ...args) {
   }
 }
 
+export async function click(x, y) {
+  for (const type of ["mousePressed", "mouseReleased"]) {
+    await send("Input.dispatchMouseEvent", { type, x, y, button: "left", clickCount: 1 });
+  }
+}
+
 // Loads the page afresh in a window of this size, and waits for its first picture.
 export async function open(width, height, ratio = 1) {
   await send("Emulation.setDeviceMetricsOverride", { width, height, deviceScaleFactor: ratio, mobile: false });
