@@ -1,7 +1,9 @@
 // These dive into the river on the page. Its surface is near y = 684.
 import test_tabs { BrowserTab, TestColor, wait }
-import ../page { Pointer, click_at, open_calm_sky }
-import ./pixels { colors_in, is_droplet, is_dry_flank, is_just, is_ripple, is_sunken_flank, pixel }
+import ./page { Pointer, click_at, open_calm_sky }
+import ./paint/pixels {
+  colors_in, is_droplet, is_dry_flank, is_just, is_ripple, is_sunken_flank, pixel,
+}
 
 with test_tabs
 
