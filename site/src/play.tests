@@ -1,153 +1,193 @@
-// These tie and untie the knot on the page.
-import test_tabs { BrowserTab, css, wait }
-import ./page { Pointer, click_at, hint, ledger, open_calm_sky, tallies }
-import ./paint/pixels { is_cord, row_of }
-import ./rules/plane { Point }
+// These work the page's controls, apart from the knot's, which are in carrying.tests.
+import test_tabs { BrowserTab, css, open_blank_tab, open_tab, wait }
+import ./page { after_first_mist, at_start, hint, ledger }
+import ./paint/pixels { is_pearl, pixel }
 
 with test_tabs
 
-fn is_tied(tab: BrowserTab) -> Bool {
-  words = hint(tab)
-  words.starts_with("Tied!") or words.starts_with("Over a terrace.")
-}
+// Leading the pearl
 
-fn catch_top_cloud(tab: BrowserTab) -> Pointer {
-  var mouse = Pointer.mouse(tab)
-  mouse.circle_top_cloud(1.3)
-  mouse
-}
+test "the pearl comes to the mouse after a click, and then follows it" {
+  tab = open_tab("/")
+  tab.point_at(css("#sky"), 100, 600)
+  wait(300ms)
+  expect not is_pearl(pixel(tab, 100, 600))
 
-test "the knot shows under the head and its mark on the bank, until it's untied" {
-  set_time_limit(3m)
-  tab = open_calm_sky()
-  var mouse = catch_top_cloud(tab)
-  tab.press("c")
-  mouse.move_to(0.3, 480, 130)
-  wait(3s)
-  expect row_of(tab, 400, 520, 305, step: 4).count(is_cord) >= 5
-  expect row_of(tab, 440, 510, 668, step: 4).count(is_cord) >= 3
-    and row_of(tab, 240, 420, 668, step: 4).count(is_cord) == 0
-
-  tab.press("c")
-  wait(100ms)
-  expect row_of(tab, 400, 520, 305, step: 4).count(is_cord) <= 1
-    and row_of(tab, 440, 510, 668, step: 4).count(is_cord) == 0
-}
-
-test "a click and C tie nothing while no cloud is caught" {
-  tab = open_calm_sky()
-  click_at(tab, 800, 550)
-  wait(200ms)
-  click_at(tab, 800, 550)
-  expect not is_tied(tab)
-  tab.press("c")
-  expect not is_tied(tab)
-}
-
-type Way = mouse | key | finger
-
-// The finger lifts, taps the pearl, and then takes it up again.
-fn Way.toggle_knot(self, tab: BrowserTab, at: Point) {
-  match self {
-    :mouse => click_at(tab, at.x, at.y)
-    :key => tab.press("c")
-    :finger => {
-      tab.finger_up()
-      wait(100ms)
-      tab.finger_down(css("#sky"), at.x + 10.0, at.y - 10.0)
-      tab.finger_up()
-      tab.finger_down(css("#sky"), at.x, at.y)
-    }
-  }
-}
-
-test "a mouse, the C key or a finger carries the top cloud to the left terrace" {
-  set_time_limit(10m)
-  way = each(Way.all)
-  tab = open_calm_sky()
-  var pointer = if way == :finger { Pointer.finger(tab) } else { Pointer.mouse(tab) }
-  pointer.circle_top_cloud(1.3)
-  way.toggle_knot(tab, pointer.at)
-  expect is_tied(tab)
-
-  pointer.move_to(3, 330, 160, () => { expect ledger(tab).rain == 0 })
-  wait(500ms)
-  expect hint(tab) == "Over a terrace. Tap the pearl to untie, then pull away."
-  way.toggle_knot(tab, pointer.at)
-  expect not is_tied(tab)
-
-  pointer.move_to(1, 60, 600)
-  wait(2s)
-  expect tallies(tab) is [100..=300, 0, 0]
-}
-
-test "a knot outlasts a held key, a pause and a resize, and comes undone for the dragon" {
-  set_time_limit(3m)
-  tab = open_calm_sky()
-  at = catch_top_cloud(tab).at
-  tab.key_down("c")
-  for _ in 0..3 {
-    tab.key_repeat("c")
-    expect is_tied(tab)
-  }
-
-  tab.key_up("c")
-  wait(200ms)
-  tab.press("p")
-  tab.press("c")
-  click_at(tab, at.x, at.y)
-  expect tab.attribute("Pause", "aria-pressed") == "false" and is_tied(tab)
-
-  tab.resize(800, 800)
-  wait(500ms)
-  expect is_tied(tab)
-
-  // The second press stops the dragon, and shows the advice again.
-  tab.press("d")
-  tab.press("d")
-  expect not is_tied(tab)
-}
-
-test "a drag, a canceled touch, a tap on the open sky and a press that takes the pearl don't tie" {
-  set_time_limit(3m)
-  tab = open_calm_sky()
-  at = catch_top_cloud(tab).at
-  (x, y) = (at.x, at.y)
   tab.pointer_down()
-  tab.point_at(css("#sky"), x + 60.0, y)
-  tab.point_at(css("#sky"), x, y)
   tab.pointer_up()
-  expect not is_tied(tab)
+  wait(300ms)
+  expect is_pearl(pixel(tab, 100, 600))
 
-  tab.finger_down(css("#sky"), x, y)
-  tab.cancel_touch()
-  expect not is_tied(tab)
-
-  tab.finger_down(css("#sky"), x + 100.0, y)
-  tab.finger_up()
-  expect not is_tied(tab)
-
-  tab.press("d")
-  click_at(tab, x, y)
-  expect not is_tied(tab)
-
-  // All this while, there was a cloud to tie.
-  click_at(tab, x, y)
-  expect is_tied(tab)
+  tab.point_at(css("#sky"), 1100, 600)
+  wait(300ms)
+  expect is_pearl(pixel(tab, 1100, 600))
 }
 
-test "two clouds at opposite ends of a phone won't tie, and the advice says why" {
-  set_time_limit(3m)
-  tab = open_calm_sky(844, 390)
-  var finger = Pointer.finger(tab, 490, 257)
-  wait(4s)
-  for (cloud, seconds, laps) in [(point(145, 132), 0.6, -1.0), (point(701, 114), 0.5, -1.1)] {
-    finger.move_to(seconds, cloud.x, cloud.y + 66.0)
-    finger.circle(cloud, point(66, 66), laps, 1)
+test "a finger leads the pearl, and another can after the first is interrupted" {
+  set_time_limit(60s)
+  tab = open_tab("/")
+  tab.set_frame_rate(10)
+  tab.finger_down(css("#sky"), 200, 600)
+  tab.finger_down(css("#sky"), 900, 600, finger: 2)
+  tab.finger_move(css("#sky"), 100, 500)
+  tab.finger_move(css("#sky"), 1000, 600, finger: 2)
+  wait(300ms)
+  expect is_pearl(pixel(tab, 100, 500))
+
+  tab.cancel_touch()
+  tab.finger_down(css("#sky"), 1100, 600, finger: 3)
+  wait(300ms)
+  expect is_pearl(pixel(tab, 1100, 600))
+}
+
+test "an arrow takes the pearl, which stays inside the window and doesn't stick to a lifted key" {
+  set_time_limit(60s)
+  tab = open_tab("/")
+  tab.set_frame_rate(10)
+  tab.key_down("left")
+  tab.key_down("up")
+  wait(2500ms)
+  expect is_pearl(pixel(tab, 1, 1))
+
+  tab.key_up("up")
+  tab.key_up("left")
+  tab.key_down("down")
+  wait(2500ms)
+  expect is_pearl(pixel(tab, 1, 798))
+}
+
+test "a held arrow goes on steering after the mouse is nudged" {
+  set_time_limit(60s)
+  tab = open_tab("/")
+  tab.set_frame_rate(10)
+  tab.key_down("left")
+  tab.point_at(css("#sky"), 742, 528)
+  tab.key_repeat("left")
+  wait(2500ms)
+  expect is_pearl(pixel(tab, 1, 528))
+}
+
+test "an arrow that's held when the help opens stops steering" {
+  tab = open_tab("/")
+  tab.set_frame_rate(10)
+  tab.key_down("left")
+  tab.press("?")
+  wait(1s)
+  expect is_pearl(pixel(tab, 742, 528))
+}
+
+// Pausing, and who has the pearl
+
+test "the world waits while its tab is hidden" {
+  tab = open_tab("/")
+  wait(50ms)
+  tab.hide()
+  wait(1m)
+  tab.show()
+  wait(50ms)
+  expect ledger(tab) == at_start
+}
+
+test "pausing stops the world, and a press on the sky starts it again" {
+  tab = open_tab("/")
+  tab.set_frame_rate(10)
+  tab.click("Pause")
+  wait(1m)
+  expect ledger(tab) == at_start
+  expect hint(tab) == "Paused. Press the sky to go on."
+
+  // A new size wipes the canvas, which has to be painted again although nothing is moving.
+  tab.resize(640, 400)
+  wait(100ms)
+  expect pixel(tab, 335, 104).r > 200
+
+  tab.click(css("#sky"))
+  wait(1200ms)
+  expect ledger(tab) == after_first_mist
+  expect hint(tab) == "Circle a cloud until the dragon crosses its own body."
+}
+
+test "the pearl can be handed back to the dragon, by button or key" {
+  tab = open_tab("/")
+  button = "Let the dragon fly itself"
+  tab.click(css("#sky"))
+  expect tab.attribute(button, "aria-pressed") == "false"
+  tab.click(button)
+  tab.point_at(css("#sky"), 300, 300)
+  expect tab.attribute(button, "aria-pressed") == "true"
+  expect hint(tab) == "Wring clouds over the terraces. Press the sky to take the pearl."
+  tab.press("d")
+  expect tab.attribute(button, "aria-pressed") == "false"
+}
+
+test "there's no opening show for someone who has asked for less motion" {
+  tab = open_blank_tab()
+  tab.set_reduced_motion(true)
+  tab.visit("/")
+  expect tab.attribute("Let the dragon fly itself", "aria-pressed") == "false"
+}
+
+test "sound is off until it's asked for" {
+  tab = open_tab("/")
+  for is_on in ["false", "true", "false", "true"] {
+    expect tab.attribute("Sound", "aria-pressed") == is_on
+    tab.click("Sound")
+    wait(50ms)
+  }
+}
+
+// A key that's still held
+
+test "a held arrow doesn't undo Pause, and a fresh press does" {
+  tab = open_tab("/")
+  tab.set_frame_rate(10)
+  tab.click(css("#sky"))
+  tab.key_down("left")
+  tab.click("Pause")
+  for _ in 0..3 {
+    tab.key_repeat("left")
+    wait(500ms)
   }
 
-  tab.press("c")
-  tab.resize(390, 844)
-  wait(1s)
-  expect hint(tab) == "Too wide to tie in this window. Wring it here, or catch less."
+  expect hint(tab) == "Paused. Press the sky to go on."
+  expect is_pearl(pixel(tab, 742, 528)) and ledger(tab) == at_start
+
+  tab.key_up("left")
+  tab.key_down("left")
+  wait(1200ms)
+  expect not is_pearl(pixel(tab, 742, 528)) and ledger(tab) == after_first_mist
+}
+
+test "a held arrow doesn't take the pearl back from the dragon, and a fresh press does" {
+  tab = open_tab("/")
+  button = "Let the dragon fly itself"
+  tab.click(css("#sky"))
+  tab.key_down("left")
+  tab.click(button)
+  tab.key_repeat("left")
+  expect tab.attribute(button, "aria-pressed") == "true"
+  tab.key_down("up")
+  expect tab.attribute(button, "aria-pressed") == "false"
+}
+
+fn buttons_down(tab: BrowserTab) -> List<Text?> {
+  ["Let the dragon fly itself", "Pause", "Sound"][..].map(
+    name => tab.attribute(name, "aria-pressed")
+  )
+}
+
+test "whichever key is held and whichever buttons are clicked, its repeat changes none of them" {
+  set_time_limit(3m)
+  held = each("left", "right", "up", "down", "d", "p", "s")
+  tab = open_tab("/")
+  tab.set_frame_rate(1)
+  tab.key_down(held)
+
+  // These clicks go through all four ways that the first two buttons can be.
+  for button in ["Pause", "Pause", "Let the dragon fly itself", "Pause", "Pause", "Sound"] {
+    tab.click(button)
+    before = buttons_down(tab)
+    tab.key_repeat(held)
+    expect buttons_down(tab) == before
+  }
 }
