@@ -1,10 +1,11 @@
 // Someone with a mouse, who leads the dragon in any test of a whole world. Places are in the
 // window's pixels. A move takes whole frames, and calls `look` after each.
 import math { tau }
+import random { Rng }
 import ../rules/plane { Point, direction, distance, point }
 import ./reins { Reins }
 import ./scenery { Happening }
-import ./sky { Sky }
+import ./sky { Sky, cloud_count }
 import ./spray { Spray }
 import ./world { World }
 
@@ -107,15 +108,6 @@ pub fn Player.circle_top_cloud(edit self, laps: F64) {
   @circle(point(650, 210), 160, laps, 1.6 * laps)
 }
 
-// A fresh page of 1280 by 800, just after the top cloud was circled and tied.
-pub fn tied_after(laps: F64, seed: Int = 1, frame_rate: Int = 60) -> Player {
-  var player = Player(seed: seed, frame_rate: frame_rate)
-  player.circle_top_cloud(laps)
-  player.world.toggle_knot()
-  expect player.world.is_tied()
-  player
-}
-
 pub fn Player.resize(edit self, width: Int, height: Int) {
   window = point(F64(width), F64(height))
   @at *= window / @window
@@ -125,6 +117,9 @@ pub fn Player.resize(edit self, width: Int, height: Int) {
   expect @has_load_in_air()
 }
 
+// How far across each mark is.
+pub fn Player.marks(self) -> List<F64> { @world.marks().map(x => x / @scale()) }
+
 pub fn counts_in(world: World) -> List<Int> { world.bank.terraces.map(terrace => terrace.drops) }
 
 // Whether the middle of each tied puff is in the window and above the river.
@@ -133,4 +128,29 @@ fn Player.has_load_in_air(self) -> Bool {
   not @world.is_tied() or @world.grips.all(grip => grip.caught.all(index => {
     0.0 < spots[index].x < @world.sky.width and 0.0 < spots[index].y < @world.surface()
   }))
+}
+
+// A fresh page of 1280 by 800, just after the top cloud was circled and tied.
+pub fn tied_after(laps: F64, seed: Int = 1, frame_rate: Int = 60) -> Player {
+  var player = Player(seed: seed, frame_rate: frame_rate)
+  player.circle_top_cloud(laps)
+  player.world.toggle_knot()
+  expect player.world.is_tied()
+  player
+}
+
+// Circles any cloud once, in any window, and ties it with no pull. `radius` is in the sky's units.
+pub fn tied_anywhere(edit rng: Rng, radius: F64) -> Player {
+  var player = Player(seed: rng.below(1000), frame_rate: [20, 50, 75][rng.below(3)])
+  (width, height) = [(1280, 800), (390, 800), (844, 390), (320, 568)][rng.below(4)]
+  player.resize(width, height)
+  laps = (1.3 + 0.2 * rng.float()) * (if rng.chance(0.5) { 1.0 } else { -1.0 })
+  while not player.world.is_tied() {
+    center = player.home_of(rng.below(cloud_count), player.world.time)
+    player.move_to(0.6, center.x, center.y + radius / player.scale())
+    player.circle(center, radius / player.scale(), laps, 1.6 * laps.abs())
+    player.world.toggle_knot()
+  }
+
+  player
 }
