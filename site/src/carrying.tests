@@ -136,6 +136,16 @@ test "a drag, a canceled touch, a tap on the open sky and a press that takes the
   expect is_tied(tab)
 }
 
+test "a click of the right button doesn't tie, and one of the left does" {
+  set_time_limit(3m)
+  tab = open_calm_sky()
+  at = catch_top_cloud(tab).at
+  tab.right_click(css("#sky"))
+  expect not is_tied(tab)
+  click_at(tab, at.x, at.y)
+  expect is_tied(tab)
+}
+
 test "two clouds at opposite ends of a phone won't tie, and the advice says why" {
   set_time_limit(3m)
   tab = open_calm_sky(844, 390)

@@ -1,7 +1,7 @@
 // These work the page's controls, apart from the knot's, which are in carrying.tests.
 import test_tabs { BrowserTab, css, open_blank_tab, open_tab, wait }
-import ./page { after_first_mist, at_start, hint, ledger }
-import ./paint/pixels { is_pearl, pixel }
+import ./page { after_first_mist, at_start, click_at, hint, ledger, open_calm_sky }
+import ./paint/pixels { colors_in, is_pearl, pixel }
 
 with test_tabs
 
@@ -76,6 +76,29 @@ test "an arrow that's held when the help opens stops steering" {
   expect is_pearl(pixel(tab, 742, 528))
 }
 
+// Which pixels have the pearl's white, straight down from (640, 400) to (640, 600).
+fn pearl_below_400(tab: BrowserTab) -> List<Bool> {
+  colors_in(tab, (640, 400), (641, 600), step: 1).map(is_pearl)
+}
+
+test "an arrow that's held when the window loses the focus stops steering" {
+  set_time_limit(2m)
+  tab = open_calm_sky()
+  click_at(tab, 640, 600)
+  wait(1s)
+  tab.key_down("up")
+  wait(300ms)
+
+  // Hiding the tab takes the focus away. The key's release never arrives.
+  tab.hide()
+  tab.show()
+  wait(2s)
+  stopped = pearl_below_400(tab)
+  expect stopped.has(true) and not stopped[0] and not is_pearl(pixel(tab, 640, 600))
+  wait(2s)
+  expect pearl_below_400(tab) == stopped
+}
+
 // Pausing, and who has the pearl
 
 test "the world waits while its tab is hidden" {
@@ -117,6 +140,26 @@ test "the pearl can be handed back to the dragon, by button or key" {
   expect tab.attribute(button, "aria-pressed") == "true"
   expect hint(tab) == "Wring clouds over the terraces. Press the sky to take the pearl."
   tab.press("d")
+  expect tab.attribute(button, "aria-pressed") == "false"
+}
+
+test "an arrow with Alt, Ctrl or Meta neither takes the pearl nor ends a pause" {
+  tab = open_tab("/")
+  (button, chords) = ("Let the dragon fly itself", ["alt+up", "ctrl+up", "meta+up"])
+  for chord in chords {
+    tab.press(chord)
+    expect tab.attribute(button, "aria-pressed") == "true"
+  }
+
+  tab.click("Pause")
+  for chord in chords {
+    tab.press(chord)
+    expect tab.attribute("Pause", "aria-pressed") == "true"
+    expect tab.attribute(button, "aria-pressed") == "true"
+  }
+
+  tab.press("up")
+  expect tab.attribute("Pause", "aria-pressed") == "false"
   expect tab.attribute(button, "aria-pressed") == "false"
 }
 

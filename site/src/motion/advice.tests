@@ -1,3 +1,4 @@
+import math { tau }
 import ../rules/plane { direction, point }
 import ./player { Player, tied_after }
 
@@ -13,6 +14,23 @@ test "the advice follows a cloud from its catch to its last drop" {
   }
 
   expect heard == [:no_catch, :loose, :raining(1), :spent]
+}
+
+test "the advice counts the coils of a cloudburst" {
+  var player = Player(seed: each(1, 2, 3))
+  player.move_to(0.4, 650, 330)
+  player.circle(point(650, 210), 120, 3.3, 3.3)
+  expect Advice.of(player.world).words() == "3 coils. A cloudburst!"
+}
+
+test "the advice says that a catch is too wide, in place of offering a knot" {
+  var player = Player.in_window(1280, 200, seed: each(1, 2, 3))
+  player.wait(4)
+  player.move_to(0.6, 540, 140)
+  player.move(3, part => point(540, 80) + direction((0.25 + part * 1.1) * tau) * point(165, 60))
+  expect player.world.knot_failed is none
+  expect Advice.of(player.world).words()
+    == "Too wide to tie in this window. Wring it here, or catch less."
 }
 
 test "the advice says when a tied cloud is over a terrace" {

@@ -4,7 +4,7 @@ import math { tau }
 import random
 import ../rules/plane { direction, distance, point }
 import ./catches { catches_in, expect_kept }
-import ./player { Player, counts_in, tied_after }
+import ./player { Player, around_both, counts_in, tied_after }
 import ./sky { cloud_count }
 
 // Leads the pearl level at height `y`, until the mark rests at `x`.
@@ -98,6 +98,18 @@ test "a load can be brought over the outermost terraces, in any window" {
     across = 100.0 * player.marks()[0] / F64(width)
     expect across.is_near(percent, player.world.sky.terrace_reach() / 2.0)
   }
+}
+
+test "two loops that are side by side have a mark each" {
+  player = around_both(each(1, 2, 3), (1366, 650), point(700, 170), point(915, 330), 108)
+  [left, right] = player.marks().sorted() else panic("expected two marks")
+  expect left.is_near(700, 10) and right.is_near(903, 10)
+}
+
+test "a double coil has one mark" {
+  player = tied_after(2.2, seed: each(1, 2, 3))
+  expect player.world.grips.any(grip => grip.coils == 2)
+  expect player.marks().size == 1 and player.marks()[0].is_near(606, 10)
 }
 
 test "the rain lands around the mark, from high in a tall window too" {

@@ -1,25 +1,12 @@
 // These try the limit on a load's width. The player checks on each frame, and after each resize,
 // that tied cloud is in the air.
 import random
-import ../rules/plane { Point, distance, point }
+import ../rules/plane { distance, point }
 import ./advice { Advice }
 import ./catches { catches_in, expect_kept }
-import ./player { Player }
+import ./player { Player, around_both }
 import ./sky { Sky, cloud_count }
 import ./world { World }
-
-// Circles one place and then another counterclockwise, on a fresh page, and asks for a knot.
-fn around_both(seed: Int, window: (Int, Int), one: Point, other: Point, radius: F64) -> Player {
-  var player = Player.in_window(window.0, window.1, seed: seed, frame_rate: 50)
-  player.wait(4)
-  player.move_to(0.6, one.x, one.y + radius)
-  player.circle(one, radius, -1, 1)
-  player.move_to(0.5, other.x, other.y + radius)
-  player.circle(other, radius, -1.1, 1.1)
-  expect player.world.grips.size >= 2
-  player.world.toggle_knot()
-  player
-}
 
 // Whether two caught puffs are further apart than README.md allows in a sky of that shape.
 fn is_past_limit(world: World, sky: Sky) -> Bool {

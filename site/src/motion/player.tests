@@ -154,3 +154,16 @@ pub fn tied_anywhere(edit rng: Rng, radius: F64) -> Player {
 
   player
 }
+
+// Circles one place and then another counterclockwise, on a fresh page, and asks for a knot.
+pub fn around_both(seed: Int, window: (Int, Int), one: Point, other: Point, radius: F64) -> Player {
+  var player = Player.in_window(window.0, window.1, seed: seed, frame_rate: 50)
+  player.wait(4)
+  player.move_to(0.6, one.x, one.y + radius)
+  player.circle(one, radius, -1, 1)
+  player.move_to(0.5, other.x, other.y + radius)
+  player.circle(other, radius, -1.1, 1.1)
+  expect player.world.grips.size >= 2
+  player.world.toggle_knot()
+  player
+}

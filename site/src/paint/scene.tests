@@ -141,6 +141,14 @@ test "on a finer screen the picture sharpens within a second, and everything kee
   expect is_just(tab.color_at(css("#landscape"), 666, 520), 255, 240, 207)
 }
 
+test "on a large fine screen, the canvases stop at about four million pixels" {
+  set_time_limit(2m)
+  tab = open_calm_sky(frame_rate: 2)
+  tab.resize(1920, 1080, pixel_ratio: 2)
+  wait(1s)
+  expect canvas_sizes(tab) == [2733, 1538, 2733, 1538]
+}
+
 test "after any change of window or screen, paused or not, the canvases have the screen's pixels" {
   set_time_limit(3m)
   tab = open_calm_sky(frame_rate: 10)
