@@ -9,9 +9,9 @@ const scale = [0, 2, 4, 7, 9]
 const lowest_note = 293.66
 
 // A downpour has too many drops for each to have a note.
-const seconds_between_drips = 0.11
+const seconds_between_plinks = 0.11
 
-// Nor does each of a thrashing dragon's plunges have a splash.
+// Nor is each of a thrashing dragon's splashes heard.
 const seconds_between_splashes = 0.25
 
 // `wind`, `rain` and `thunder` are the volumes of three kinds of noise, which never stop playing.
@@ -25,7 +25,7 @@ data Band {
 
 // A browser allows sound only after a press, so this is made when it's first turned on.
 var band: Band? = none
-var last_drip = 0.0
+var last_plink = 0.0
 var last_splash = (0.0, 0.0)
 pub var is_on = false
 
@@ -73,10 +73,10 @@ pub fn accompany(news: [Happening], speed: F64, raindrops: Int) {
   swell(players.rain, now, 0.07 * ramp(F64(raindrops), 0, 150).sqrt())
   for happening in news {
     match happening {
-      :splash(across) => drip(players.context, across)
+      :landing(across) => plink(players.context, across)
       :bloom(lotus) => chime(players.context, lotus, 0.16, 2.6)
       :thunder => swell(players.thunder, now, 1.8, fading: 0.5)
-      :plunge(force) => splash(players, force)
+      :splash(force) => splash(players, force)
     }
   }
 }
@@ -89,9 +89,9 @@ fn swell(volume: AudioParam, now: F64, level: F64, fading: F64 = 0.1) {
 }
 
 // Rain on the right of the river plays higher notes.
-fn drip(context: AudioContext, across: F64) {
-  if context.current_time < @last_drip + seconds_between_drips { return }
-  @last_drip = context.current_time
+fn plink(context: AudioContext, across: F64) {
+  if context.current_time < @last_plink + seconds_between_plinks { return }
+  @last_plink = context.current_time
   chime(context, 3 + (across * 6.0).to_int_clamped(0, 6) + Random.below(5), 0.05, 0.7)
 }
 

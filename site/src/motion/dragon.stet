@@ -31,7 +31,7 @@ const poise = 30.0
 const rounding = 3.0
 
 // A loop that holds cloud drags along this many joints on each side of its crossing.
-const knot_joints = 20.0
+const dragged_joints = 20.0
 
 // With less pull than this, the dragon hovers.
 const least_pull = 1.0
@@ -186,7 +186,7 @@ fn Dragon.dragging(self, index: Int, cinches: [Cinch]) -> Point {
   for cinch in cinches {
     shape = cinch.shape else continue
     beyond = max(cinch.first - index, index - cinch.last)
-    share = ramp(F64(beyond), knot_joints, 4) * wideness(shape)
+    share = ramp(F64(beyond), dragged_joints, 4) * wideness(shape)
     push += cinch.push_on(index, @track[index].position, @pull) * share
   }
 

@@ -54,7 +54,7 @@ pub fn Player.step_to(edit self, spot: Point) {
   @reins.move(@at.x / @window.x, @at.y / @window.y, none)
   @world.advance(seconds, @reins.lead(@world, seconds))
   @news.append(@spray.follow(@world, seconds))
-  for drop in @world.splashes { @landings.push(drop.position.x / @scale()) }
+  for drop in @world.landed { @landings.push(drop.position.x / @scale()) }
   expect @world.water.cloud() + @world.water.rain.size + @world.water.river == 2000
   expect @has_load_in_air()
 }

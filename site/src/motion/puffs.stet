@@ -30,7 +30,7 @@ pub fn drift(
   pull = point(to_home.x * 0.35, to_home.y * 1.1)
   homing = at_most(pull, 70)
   eddy = direction(time * (0.4 + form.quirk * 0.5) + form.quirk * tau) * 14.0
-  push = homing + eddy + jostling(form, others) + wake(form.position, dragon)
+  push = homing + eddy + jostling(form, others) + slipstream(form.position, dragon)
   move(edit form, push, 1.8, seconds)
 
   approach(edit form.radius, radius_for(puff.drops), seconds, 0.3)
@@ -106,7 +106,7 @@ fn herding(form: Form, corners: [Point]) -> Point {
 }
 
 // The air that the head drags along.
-fn wake(spot: Point, dragon: Dragon) -> Point {
+fn slipstream(spot: Point, dragon: Dragon) -> Point {
   nearness = ramp(distance(spot, dragon.snout()), 90, 20)
   spine.tangent(dragon.joints, 0) * (-nearness * min(dragon.speed, 900.0) * 0.7)
 }

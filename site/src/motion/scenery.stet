@@ -19,7 +19,7 @@ pub const leap_height = 75.0
 // With this much room on each side of its top, the whole of a leap is clear.
 const leap_room = 110.0
 
-const splashes_per_leap = 70
+const landings_per_leap = 70
 const seconds_between_bolts = 1.6
 const lanterns_per_terrace = 8
 
@@ -36,8 +36,9 @@ pub data Bolt { path: List<Point>, start: F64 }
 // A lantern waits on its terrace until `start`. `nearness` is from 0 to 1.
 pub data Lantern { across: F64, nearness: F64, start: F64 }
 
-// Something that has just happened, and could be heard.
-pub type Happening = splash(across: F64) | bloom(lotus: Int) | thunder | plunge(force: F64)
+// Something that has just happened, and could be heard. A landing is a raindrop's, and a splash is
+// the dragon's.
+pub type Happening = landing(across: F64) | bloom(lotus: Int) | thunder | splash(force: F64)
 
 pub type Scenery {
   pub readonly ripples: List<Ripple> = [],
@@ -48,7 +49,7 @@ pub type Scenery {
   pub readonly blooms: List<F64> = List.filled(lotus_marks.size, 0.0),
   pub readonly rainbow: F64 = 0.0,
   open_lotuses: Int = 0,
-  splashes: Int = 0,
+  landings: Int = 0,
   harvests: Int = 0,
   rng: Rng,
 }
@@ -60,9 +61,9 @@ pub fn Scenery.follow(edit self, world: World, seconds: F64) -> List<Happening> 
   var news = List<Happening>()
   @ripples.retain(ripple => world.time - ripple.start < ripple.life())
   @leaps.retain(leap => world.time - leap.start < leap_life)
-  for drop in world.splashes {
-    @splash(drop.position.x, world)
-    news.push(:splash(drop.position.x / world.sky.width))
+  for drop in world.landed {
+    @greet_raindrop(drop.position.x, world)
+    news.push(:landing(drop.position.x / world.sky.width))
   }
 
   @celebrate(world)
@@ -70,10 +71,10 @@ pub fn Scenery.follow(edit self, world: World, seconds: F64) -> List<Happening> 
   news + @flower(world.water.river, seconds)
 }
 
-fn Scenery.splash(edit self, x: F64, world: World) {
+fn Scenery.greet_raindrop(edit self, x: F64, world: World) {
   @ripples.push(Ripple { x, nearness: @rng.float().pow(2), start: world.time })
-  @splashes += 1
-  if @splashes % splashes_per_leap == 0 {
+  @landings += 1
+  if @landings % landings_per_leap == 0 {
     way = if @rng.chance(0.5) { 1.0 } else { -1.0 }
     place = open_water_near(x, world) else return
     @leaps.push(Leap { x: place, way, start: world.time })
@@ -81,8 +82,8 @@ fn Scenery.splash(edit self, x: F64, world: World) {
 }
 
 // Where a carp can be seen: clear of the rain above all, then of the dragon, and then near a
-// splash. There's none if a towed cloud has spread its rain all across the river.
-fn open_water_near(splash: F64, world: World) -> F64? {
+// landing. There's none if a towed cloud has spread its rain all across the river.
+fn open_water_near(landing: F64, world: World) -> F64? {
   body = world.dragon.body()
 
   // Rain from a cloud that has been carried low is still flying sideways as it nears the river.
@@ -95,7 +96,7 @@ fn open_water_near(splash: F64, world: World) -> F64? {
     top = point(x, world.surface() - leap_height)
     to_rain = wet.map(across => (across - x).abs()).min() else leap_room
     to_dragon = body.map(joint => distance(joint, top)).min() else leap_room
-    10.0 * min(to_rain, leap_room) + 4.0 * min(to_dragon, 50.0) - (x - splash).abs()
+    10.0 * min(to_rain, leap_room) + 4.0 * min(to_dragon, 50.0) - (x - landing).abs()
   })
 
   place = best else panic("there are no places")

@@ -17,7 +17,7 @@ test "a lotus is news only once, and closes when the river falls" {
   expect scenery.blooms[0] < 0.01
 }
 
-test "every drop that lands makes one splash, and only a double coil makes thunder" {
+test "every drop that lands is news once, and only a double coil makes thunder" {
   var world = World(Sky.for_window(390, 800), 3), pilot = Pilot(), scenery = Scenery()
   var news = List<Happening>()
   for _ in 0..1200 {
@@ -28,8 +28,8 @@ test "every drop that lands makes one splash, and only a double coil makes thund
   }
 
   expect news.has(:thunder)
-  expect news.count(one => one is :splash(_)) == world.wrung - world.water.rain.size
-  expect scenery.ripples.size < scenery.splashes / 2
+  expect news.count(one => one is :landing(_)) == world.wrung - world.water.rain.size
+  expect scenery.ripples.size < scenery.landings / 2
 }
 
 test "in any window, each carp tops its leap in view, near the shower and clear of its rain" {
@@ -42,8 +42,8 @@ test "in any window, each carp tops its leap in view, near the shower and clear 
     _ = scenery.follow(world, 0.02)
     for leap in scenery.leaps {
       if leap.start == world.time {
-        // A cloud that rains as it's towed makes a wide shower, which may reach far from a splash.
-        shower = world.splashes + world.water.rain
+        // A cloud that rains as it's towed makes a wide shower, which may reach far from a landing.
+        shower = world.landed + world.water.rain
         expect shower.any(drop => (drop.position.x - leap.x).abs() < 400.0)
         leaps += 1
       }

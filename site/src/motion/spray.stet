@@ -93,7 +93,7 @@ fn Spray.splash(edit self, world: World, seconds: F64) -> List<Happening> {
   for breach in @wake.follow(world, seconds) {
     @ruffle(breach, world.time, seconds)
     @throw(breach, world.surface(), seconds)
-    if breach.is_fresh and breach.force > 0.0 { news.push(:plunge(breach.force * heft(breach))) }
+    if breach.is_fresh and breach.force > 0.0 { news.push(:splash(breach.force * heft(breach))) }
   }
 
   news

@@ -234,7 +234,7 @@ test "a plunge is news once, for the sound, and a slow dip isn't" {
   player.move_to(seconds, 200, 780)
   player.wait(0.5)
   expect is_in_river(player) and player.news.size == plunges
-  expect player.news.all(one => one is :plunge(force) and 0.8 < force <= 1.0)
+  expect player.news.all(one => one is :splash(force) and 0.8 < force <= 1.0)
 }
 
 // When and where the head went under, how fast it was sinking in pixels a second, and how many

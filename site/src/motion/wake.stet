@@ -4,8 +4,8 @@ import ./easing { ramp }
 import ./world { World }
 
 // The body throws no spray at the first speed, and all that it can at the second.
-const gentle_speed = 200.0
-const wild_speed = 1600.0
+const sprayless_speed = 200.0
+const full_spray_speed = 1600.0
 
 // Speed along the surface counts for less than speed through it.
 const glancing = point(0.4, 1)
@@ -92,7 +92,7 @@ pub fn Wake.follow(edit self, world: World, seconds: F64) -> List<Breach> {
     // On a slow screen, the joint behind the head may have been going the other way a frame ago.
     mover = if heads == index { 0 } else { index }
     velocity = (body[mover] - @body[mover]) / seconds
-    force = ramp((velocity * glancing).length() * vigor, gentle_speed, wild_speed)
+    force = ramp((velocity * glancing).length() * vigor, sprayless_speed, full_spray_speed)
     is_fresh = heads == index or not carried_on.has(index)
     Breach { joint: index, x: body[index].x, velocity, force, is_fresh }
   })

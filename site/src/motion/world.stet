@@ -42,7 +42,7 @@ pub type World {
   pub readonly level: F64,
   // These count the drops that have ever been wrung out, and list those that have just landed.
   pub readonly wrung: Int = 0,
-  pub readonly splashes: List<Raindrop> = [],
+  pub readonly landed: List<Raindrop> = [],
   pub readonly shower: Shower? = none,
   // A puff of mist rises each time that this reaches 1.
   mist_due: F64 = 0.8,
@@ -174,7 +174,7 @@ pub fn World.surface(self) -> F64 { @sky.surface(@level) }
 // Lets `seconds` pass, while the pearl goes in a straight line to `pearl`.
 pub fn World.advance(edit self, seconds: F64, pearl: Point) {
   // Each drop that's falling or has just landed was falling before, or has just been wrung out.
-  claim @water.rain.size + @splashes.size == old @water.rain.size + @wrung - old @wrung
+  claim @water.rain.size + @landed.size == old @water.rain.size + @wrung - old @wrung
   claim @wrung >= old @wrung
 
   // Nobody's work is lost: no count falls unless there has been a harvest.
@@ -186,7 +186,7 @@ pub fn World.advance(edit self, seconds: F64, pearl: Point) {
     if 0.0 <= seconds <= 3600.0 { length <= 1.001 * longest_step }
   }
 
-  @splashes.clear()
+  @landed.clear()
   steps = (seconds / longest_step).ceil().to_int_clamped()
   for steps_left in reverse 1..=steps {
     invariant @bank.has_lost_nothing_of(old @bank)
@@ -237,13 +237,13 @@ fn has_beat(time: F64, seconds: F64) -> Bool {
 }
 
 spec fn World.keeps_count_since(self, earlier: World) -> Bool {
-  (fresh, landed) = (@wrung - earlier.wrung, @splashes.size - earlier.splashes.size)
+  (fresh, landed) = (@wrung - earlier.wrung, @landed.size - earlier.landed.size)
   fresh >= 0 and landed >= 0 and @water.rain.size == earlier.water.rain.size + fresh - landed
 }
 
 // Ripe terraces stay as they are, or give way to bare ones that this step's rain may reach.
 spec fn World.has_watered_since(self, earlier: World) -> Bool {
-  landings = @splashes[min(earlier.splashes.size, @splashes.size)..].map(
+  landings = @landed[min(earlier.landed.size, @landed.size)..].map(
     drop => earlier.sky.percent_across(drop.position.x)
   )
   reach = earlier.sky.terrace_reach()
@@ -266,7 +266,7 @@ spec fn World.vapor_before(self, earlier: World, grip: Grip) -> Int {
 fn World.stir(edit self, seconds: F64, is_beat: Bool) {
   // It makes no rain, and the river gains only what lands.
   claim @keeps_count_since(old self) and @wrung == old @wrung
-  claim @water.river - old @water.river <= @splashes.size - old @splashes.size
+  claim @water.river - old @water.river <= @landed.size - old @landed.size
   claim @has_watered_since(old self) and @bank.has_lost_nothing_of(old @bank)
 
   (surface, carried) = (@surface(), @load())
@@ -287,7 +287,7 @@ fn World.stir(edit self, seconds: F64, is_beat: Bool) {
   landed = weather.fall(edit @water, edit @rng, surface, seconds)
   @bank.wait(seconds)
   @bank.water(landed.map(drop => @sky.percent_across(drop.position.x)), @sky.terrace_reach())
-  @splashes.append(landed)
+  @landed.append(landed)
   easing.approach(edit @level, F64(@water.river), seconds, 0.4)
 
   @mist_due += weather.mist_rate(@water.river) * seconds
@@ -310,7 +310,7 @@ fn World.stir(edit self, seconds: F64, is_beat: Bool) {
 fn World.wring(edit self) {
   claim identical(@grips, old @grips) and identical(@bank, old @bank)
   claim (@water.rain.size > old @water.rain.size) == is_any_too_small(@grips, old @water)
-  claim identical(@splashes, old @splashes) and @water.river == old @water.river
+  claim identical(@landed, old @landed) and @water.river == old @water.river
   claim @keeps_count_since(old self)
 
   // What `step` claims of the fresh rain, in terms of the vapor before the squeeze.

@@ -93,7 +93,7 @@ test "rain lands on the river's surface" {
   before = player.landings.size
   player.frame_rate = 50
   player.wait(3, now => {
-    expect now.world.splashes.all(drop => drop.position.y.is_near(now.world.surface() + 5.0, 6))
+    expect now.world.landed.all(drop => drop.position.y.is_near(now.world.surface() + 5.0, 6))
   })
 
   expect player.landings.size - before > 30
@@ -133,7 +133,7 @@ test "a loop that nobody pulls stays as it was left, and stops raining" {
   expect player.world.wrung <= wrung + 5
 }
 
-test "a dragon that's waiting to be led ties no knots" {
+test "a dragon that's waiting to be led makes no loops" {
   set_time_limit(60s)
   var player = at_full_size()
   for _ in 0..45 {
