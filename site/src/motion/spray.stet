@@ -81,13 +81,13 @@ pub fn Spray.follow(edit self, world: World, seconds: F64) -> List<Happening> {
 }
 
 fn Spray.splash(edit self, world: World, seconds: F64) -> List<Happening> {
-  // Spray begins only where the body meets the river, and never while the dragon hovers.
+  // Spray begins only where the body meets the river, and never while the dragon is idle.
   claim @only_adds_to(old self) and identical(@soaked, old @soaked)
   claim every droplet in @droplets[old @droplets.size..] {
     is_at_waterline(droplet.drop.position, world)
   }
 
-  claim if @wake.is_hovering() { @droplets.size == old @droplets.size }
+  claim if @wake.idling.is_idle() { @droplets.size == old @droplets.size }
 
   var news = List<Happening>()
   for breach in @wake.follow(world, seconds) {
@@ -222,9 +222,9 @@ fn Spray.drip(edit self, world: World, seconds: F64) {
       continue
     }
 
-    // What comes out while the dragon hovers doesn't drip until it flies on.
+    // What comes out while the dragon is idle doesn't drip until it flies on.
     since = world.time - (@soaked[index] else continue)
-    if not (@wake.seconds_hovered() <= since < seconds_to_dry) { continue }
+    if not (@wake.idling.seconds_idle() <= since < seconds_to_dry) { continue }
     rate = if index <= head_joints { head_drips } else { body_drips }
     for _ in 0..@ration(rate * ramp(since, seconds_to_dry, 0) * seconds, drip_specks) {
       // It's flung off to one side, and is left behind as the dragon flies on.

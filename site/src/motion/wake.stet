@@ -1,6 +1,7 @@
 // Where the body goes through the river's surface, and how hard.
-import ../rules/plane { Point, distance, point }
+import ../rules/plane { Point, point }
 import ./easing { ramp }
+import ./idling { Idling }
 import ./world { World }
 
 // The body throws no spray at the first speed, and all that it can at the second.
@@ -9,12 +10,6 @@ const full_spray_speed = 1600.0
 
 // Speed along the surface counts for less than speed through it.
 const glancing = point(0.4, 1)
-
-// The dragon hovers once its pearl has stayed within `tremble` of one place for this many seconds,
-// which is time for the head to cross the sky. Its own speed is no guide: a tail can lash for long
-// after the head has stopped, and a resize makes the head lurch.
-const seconds_to_hover = 1.5
-const tremble = 10.0
 
 // The body goes no further than this in a frame, even on a slow screen.
 const longest_drift = 200.0
@@ -26,25 +21,14 @@ pub const leading_joints = 16
 // `force` is from 0 to 1, and a breach is fresh in the frame that it opens.
 pub data Breach { joint: Int, x: F64, velocity: Point, force: F64, is_fresh: Bool }
 
-// The dragon as it was last seen. Its pearl has been near `perch` for `still_for` seconds.
-pub type Wake {
-  body: List<Point>,
-  places: List<F64>,
-  perch: Point,
-  is_tied: Bool,
-  still_for: F64 = seconds_to_hover,
-}
+// The body as it was last seen, and how far across its breaches were.
+pub type Wake { body: List<Point>, places: List<F64>, pub readonly idling: Idling }
 
-// A dragon that's first seen counts as hovering, wherever it is.
 pub fn Wake.new(world: World) -> Wake {
   body = world.dragon.body()
   places = joints_at(world.surface(), body).map(index => body[index].x)
-  Wake { body, places, perch: world.pearl, is_tied: world.is_tied() }
+  Wake { body, places, idling: Idling(world) }
 }
-
-pub fn Wake.is_hovering(self) -> Bool { @still_for >= seconds_to_hover }
-
-pub fn Wake.seconds_hovered(self) -> F64 { max(0.0, @still_for - seconds_to_hover) }
 
 // Whether the snout has gone through the surface since the dragon was last seen.
 pub fn Wake.has_head_crossed(self, world: World) -> Bool {
@@ -54,7 +38,8 @@ pub fn Wake.has_head_crossed(self, world: World) -> Bool {
 // Looks afresh at a dragon that a resize has moved. That's no plunge, and nor is the lurch after
 // it.
 pub fn Wake.restart(edit self, world: World) {
-  self = Wake { ..Wake(world), still_for: max(@still_for, seconds_to_hover) }
+  @idling.restart(world)
+  self = Wake { ..Wake(world), idling: @idling }
 }
 
 // Call this each time that the world has advanced.
@@ -64,14 +49,9 @@ pub fn Wake.follow(edit self, world: World, seconds: F64) -> List<Breach> {
       and identical(breach.x, world.dragon.joints[breach.joint].position.x)
   }
 
-  claim if @is_hovering() { result.is_empty() }
+  claim if @idling.is_idle() { result.is_empty() }
 
-  // A load drops as it's tied, though the pearl stays still.
-  is_stirred = distance(world.pearl, @perch) > tremble or (world.is_tied() and not @is_tied)
-  @still_for += seconds
-  if is_stirred { (@perch, @still_for) = (world.pearl, 0.0) }
-  vigor = ramp(@still_for, seconds_to_hover, seconds_to_hover / 2.0)
-
+  @idling.follow(world, seconds)
   body = world.dragon.body()
   joints = joints_at(world.surface(), body)
 
@@ -92,13 +72,14 @@ pub fn Wake.follow(edit self, world: World, seconds: F64) -> List<Breach> {
     // On a slow screen, the joint behind the head may have been going the other way a frame ago.
     mover = if heads == index { 0 } else { index }
     velocity = (body[mover] - @body[mover]) / seconds
-    force = ramp((velocity * glancing).length() * vigor, sprayless_speed, full_spray_speed)
+    force =
+      ramp((velocity * glancing).length() * @idling.vigor(), sprayless_speed, full_spray_speed)
     is_fresh = heads == index or not carried_on.has(index)
     Breach { joint: index, x: body[index].x, velocity, force, is_fresh }
   })
 
-  (@body, @places, @is_tied) = (body, breaches.map(breach => breach.x), world.is_tied())
-  if @is_hovering() { [] } else { breaches }
+  (@body, @places) = (body, breaches.map(breach => breach.x))
+  if @idling.is_idle() { [] } else { breaches }
 }
 
 // The joints that are on the other side of the surface from the one before.

@@ -40,7 +40,7 @@ test "a head that comes out opens a second breach" {
   expect fresh[0].velocity.y < 0.0
 }
 
-test "a dragon in the river hovers soon after its pearl stops, though the hand trembles" {
+test "a dragon in the river is idle soon after its pearl stops, though the hand trembles" {
   var player = aloft(60), wake = Wake(player.world)
   player.move_to(0.5, 200, 780, now => { _ = wake.follow(now.world, 1.0 / 60.0) })
   for frame in 1..=180 {
@@ -49,14 +49,4 @@ test "a dragon in the river hovers soon after its pearl stops, though the hand t
     if frame < 85 { expect not breaches.is_empty() }
     if frame > 95 { expect breaches.is_empty() }
   }
-}
-
-test "tying a knot stirs a dragon that was hovering" {
-  var player = Player()
-  player.circle_top_cloud(1.3)
-  var wake = Wake(player.world)
-  expect wake.is_hovering()
-  player.world.toggle_knot()
-  _ = wake.follow(player.world, 0.02)
-  expect not wake.is_hovering()
 }
