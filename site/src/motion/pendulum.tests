@@ -18,7 +18,7 @@ fn lower(edit player: Player, seconds: F64, y: F64, fastest: F64) {
       load = now.world.load() else panic("the knot has come undone")
       expect (now.marks()[0] - mark).abs() <= fastest * frame and load.cloud.y > lowest - 70.0
       (mark, lowest) = (now.marks()[0], max(lowest, load.cloud.y))
-      for breach in wake.follow(now.world, frame) {
+      for breach in wake.follow(now.world, frame).breaches {
         expect breach.force == 0.0 or not (load.first <= breach.joint <= load.last)
       }
     })

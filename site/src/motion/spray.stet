@@ -6,15 +6,18 @@ import ./dragon { joint_count }
 import ./easing { mix, ramp }
 import ./scenery { Happening, Ripple }
 import ./sky { Sky }
-import ./wake { Breach, Wake, leading_joints }
+import ./wake { Breach, Wake }
 import ./weather
 import ./world { World, longest_step }
 
-// A speck is a droplet or a ripple, and a downpour has about this many. The body's spray stops well
-// short of that, which leaves some for drips, and they leave some for the head's next plunge.
+// A speck is a droplet or a ripple, and a downpour has about this many. Only the head's splashes
+// may bring them up to it. Drips stop short of that, and the body's spray leaves some for drips.
 const most_specks = 320
 const drip_specks = 260
 const body_specks = 180
+
+// The head's earlier splashes may have used up what was kept for it. So at each plunge the oldest
+// specks give way, until there's room for this many, which is a full burst and its ripples.
 const plunge_specks = 75
 
 // At full force, a fresh breach throws up the first at once, and then the second in each second.
@@ -74,13 +77,17 @@ pub fn Spray.follow(edit self, world: World, seconds: F64) -> List<Happening> {
   if seconds == 0.0 { return [] }
   @ripples.retain(ripple => world.time - ripple.start < ripple.life())
   fall(edit @droplets, edit @ripples, edit @rng, world, seconds)
-  if @wake.has_head_crossed(world) and world.dragon.snout().y > world.surface() { @make_room() }
-  news = @splash(world, seconds)
+  sighting = @wake.follow(world, seconds)
+  if sighting.has_plunged { @make_room_for_plunge() }
+  news = @splash(sighting.breaches, world, seconds)
   @drip(world, seconds)
   news
 }
 
-fn Spray.splash(edit self, world: World, seconds: F64) -> List<Happening> {
+fn Spray.splash(edit self, breaches: [Breach], world: World, seconds: F64) -> List<Happening> {
+  proved require every breach in breaches { wake.is_breach_of(world, breach) }
+  proved require if @wake.idling.is_idle() { breaches.is_empty() }
+
   // Spray begins only where the body meets the river, and never while the dragon is idle.
   claim @only_adds_to(old self) and identical(@soaked, old @soaked)
   claim every droplet in @droplets[old @droplets.size..] {
@@ -90,7 +97,7 @@ fn Spray.splash(edit self, world: World, seconds: F64) -> List<Happening> {
   claim if @wake.idling.is_idle() { @droplets.size == old @droplets.size }
 
   var news = List<Happening>()
-  for breach in @wake.follow(world, seconds) {
+  for breach in breaches {
     @ruffle(breach, world.time, seconds)
     @throw(breach, world.surface(), seconds)
     if breach.is_fresh and breach.force > 0.0 { news.push(:splash(breach.force * heft(breach))) }
@@ -145,9 +152,8 @@ fn fall(
 
 fn Spray.specks(self) -> Int { @droplets.size + @ripples.size }
 
-// The oldest specks give way to a plunge, ripples first, since earlier ones may have used up what
-// was kept back.
-fn Spray.make_room(edit self) {
+// The oldest ripples go first, and then the oldest droplets.
+fn Spray.make_room_for_plunge(edit self) {
   surplus = max(0, @specks() + plunge_specks - most_specks)
   faded = min(surplus, @ripples.size)
   @ripples.remove_range(0, faded)
@@ -161,7 +167,7 @@ fn Spray.ration(edit self, wanted: F64, limit: Int) -> Int {
 }
 
 fn limit_for(breach: Breach) -> Int {
-  if breach.is_fresh and breach.joint < leading_joints { most_specks } else { body_specks }
+  if breach.is_heads { most_specks } else { body_specks }
 }
 
 // How much water a stretch moves, from 0 to 1, since the body thins toward the tail.

@@ -14,12 +14,16 @@ const glancing = point(0.4, 1)
 // The body goes no further than this in a frame, even on a slow screen.
 const longest_drift = 200.0
 
-// A fresh breach is the head's if it's this near the snout, which may be well past it by then.
-pub const leading_joints = 16
+// A breach is the head's if it opens this near the snout, which may be well past it by then.
+const leading_joints = 16
 
 // A place where the body goes through the surface, at the joint that's this many from the snout.
-// `force` is from 0 to 1, and a breach is fresh in the frame that it opens.
-pub data Breach { joint: Int, x: F64, velocity: Point, force: F64, is_fresh: Bool }
+// `force` is from 0 to 1. A breach is fresh in the frame that it opens, and only then can it be the
+// head's.
+pub data Breach { joint: Int, x: F64, velocity: Point, force: F64, is_fresh: Bool, is_heads: Bool }
+
+// What one frame has shown. The head has plunged if its snout has just gone under.
+pub data Sighting { breaches: List<Breach>, has_plunged: Bool }
 
 // The body as it was last seen, and how far across its breaches were.
 pub type Wake { body: List<Point>, places: List<F64>, pub readonly idling: Idling }
@@ -30,11 +34,6 @@ pub fn Wake.new(world: World) -> Wake {
   Wake { body, places, idling: Idling(world) }
 }
 
-// Whether the snout has gone through the surface since the dragon was last seen.
-pub fn Wake.has_head_crossed(self, world: World) -> Bool {
-  (@body[0].y > world.surface()) != (world.dragon.snout().y > world.surface())
-}
-
 // Looks afresh at a dragon that a resize has moved. That's no plunge, and nor is the lurch after
 // it.
 pub fn Wake.restart(edit self, world: World) {
@@ -43,17 +42,30 @@ pub fn Wake.restart(edit self, world: World) {
 }
 
 // Call this each time that the world has advanced.
-pub fn Wake.follow(edit self, world: World, seconds: F64) -> List<Breach> {
-  claim every breach in result {
-    goes_through(world, breach.joint)
-      and identical(breach.x, world.dragon.joints[breach.joint].position.x)
-  }
-
-  claim if @idling.is_idle() { result.is_empty() }
+pub fn Wake.follow(edit self, world: World, seconds: F64) -> Sighting {
+  claim every breach in result.breaches { is_breach_of(world, breach) }
+  claim if @idling.is_idle() { result.breaches.is_empty() }
 
   @idling.follow(world, seconds)
-  body = world.dragon.body()
-  joints = joints_at(world.surface(), body)
+  (body, surface) = (world.dragon.body(), world.surface())
+  is_snout_under = body[0].y > surface
+  has_snout_crossed = is_snout_under != (@body[0].y > surface)
+  breaches = @find_breaches(body, surface, has_snout_crossed, seconds)
+  (@body, @places) = (body, breaches.map(breach => breach.x))
+  Sighting {
+    breaches: if @idling.is_idle() { [] } else { breaches },
+    has_plunged: has_snout_crossed and is_snout_under,
+  }
+}
+
+fn Wake.find_breaches(
+  self,
+  body: [Point],
+  surface: F64,
+  has_snout_crossed: Bool,
+  seconds: F64,
+) -> List<Breach> {
+  joints = joints_at(surface, body)
 
   // Each breach of the last frame has become the one that's now nearest to it, or else has closed.
   carried_on = @places.filter_map(x => {
@@ -61,25 +73,27 @@ pub fn Wake.follow(edit self, world: World, seconds: F64) -> List<Breach> {
     near.min_by(index => (body[index].x - x).abs())
   })
 
-  // The head's own breach is new, though an older one may just have closed beside it.
-  heads = if @has_head_crossed(world) {
-    joints.first_where(index => index < leading_joints)
-  } else {
-    none
-  }
+  joints.map(index => {
+    // The breach that the snout has just made is fresh, though an older one may have closed beside
+    // it. It has the snout's speed, since on a slow screen the joint that's there now may have been
+    // going the other way a frame ago.
+    is_leading = index < leading_joints
+    is_snouts = has_snout_crossed and is_leading and index == joints[0]
+    is_fresh = is_snouts or not carried_on.has(index)
+    mover = if is_snouts { 0 } else { index }
 
-  breaches = joints.map(index => {
-    // On a slow screen, the joint behind the head may have been going the other way a frame ago.
-    mover = if heads == index { 0 } else { index }
     velocity = (body[mover] - @body[mover]) / seconds
     force =
       ramp((velocity * glancing).length() * @idling.vigor(), sprayless_speed, full_spray_speed)
-    is_fresh = heads == index or not carried_on.has(index)
-    Breach { joint: index, x: body[index].x, velocity, force, is_fresh }
+    Breach {
+      joint: index,
+      x: body[index].x,
+      velocity,
+      force,
+      is_fresh,
+      is_heads: is_fresh and is_leading,
+    }
   })
-
-  (@body, @places) = (body, breaches.map(breach => breach.x))
-  if @idling.is_idle() { [] } else { breaches }
 }
 
 // The joints that are on the other side of the surface from the one before.
@@ -96,7 +110,12 @@ fn joints_at(surface: F64, body: [Point]) -> List<Int> {
   found
 }
 
-// These two check `joints_at`, so they mustn't call it.
+// These check `joints_at`, so they mustn't call it.
+
+pub spec fn is_breach_of(world: World, breach: Breach) -> Bool {
+  goes_through(world, breach.joint)
+    and identical(breach.x, world.dragon.joints[breach.joint].position.x)
+}
 
 pub spec fn goes_through(world: World, joint: Int) -> Bool {
   1 <= joint < world.dragon.joints.size and is_under(world, joint) != is_under(world, joint - 1)

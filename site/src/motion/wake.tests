@@ -5,7 +5,7 @@ fn breaches_to(edit player: Player, seconds: F64, x: F64, y: F64) -> List<Breach
   var wake = Wake(player.world), found = List<Breach>()
   for time in [seconds, 0.2] {
     player.move_to(time, x, y, now => {
-      found.append(wake.follow(now.world, 1.0 / F64(now.frame_rate)))
+      found.append(wake.follow(now.world, 1.0 / F64(now.frame_rate)).breaches)
     })
   }
 
@@ -45,7 +45,7 @@ test "a dragon in the river is idle soon after its pearl stops, though the hand 
   player.move_to(0.5, 200, 780, now => { _ = wake.follow(now.world, 1.0 / 60.0) })
   for frame in 1..=180 {
     player.step_to(point(200.0 + F64(frame % 3), 780))
-    breaches = wake.follow(player.world, 1.0 / 60.0)
+    breaches = wake.follow(player.world, 1.0 / 60.0).breaches
     if frame < 85 { expect not breaches.is_empty() }
     if frame > 95 { expect breaches.is_empty() }
   }
