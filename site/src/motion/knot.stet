@@ -7,17 +7,9 @@ import ../rules/plane { Point, direction, distance, origin, point, turn_between 
 import ../rules/water { Form, Puff, Water }
 import ./dragon { Dragon, joint_count }
 import ./easing { ramp }
+import ./load { Load, Shift, is_too_wide }
+import ./pendulum { Pendulum }
 import ./puffs { nearly_full, quite_full }
-
-// These set the feel of the load. The spin is in radians a second.
-const gravity = 1800.0
-const air_drag = 1.8
-const water_drag = 6.0
-const buoyancy = 18.0
-const fastest_spin = 6.0
-
-// A load that's pressed onto the river slides aside at most this much faster than the pearl goes.
-const easing_speed = 70.0
 
 // The body slips through the knot until about this many joints are ahead of it, but leaves the
 // tail at least a few.
@@ -35,12 +27,17 @@ const widest_lean = 1.4
 const gentle_speed = 450.0
 const haste_lag = 0.25
 
+// A head that's far behind is in a hurry, even if the pearl has stopped. Its speed shows that,
+// since it strains harder the further it has to go, even while the load holds it back. Only one
+// part in this many counts as haste, or a head that's waiting for a load to ease aside would fling
+// it.
+const strain_per_haste = 9.0
+
 // A head that's this far from its loop has pulled away, since a tied neck is never so long.
 const pulled_away = 230.0
 
 pub type Knot {
-  // How fast the load is moving.
-  sway: Point = origin,
+  pendulum: Pendulum = Pendulum(),
   // The room that each grip had when it was tied.
   rooms: List<Int>,
   since_slip: F64 = 0.0,
@@ -70,48 +67,6 @@ fn Knot.haste(self, pearl: Point) -> F64 { distance(@trail, pearl) / haste_lag }
 // Whether the load is to be kept from spilling.
 fn Knot.is_gentle(self, pearl: Point) -> Bool { not @is_tight and @haste(pearl) < gentle_speed }
 
-// A turn about `from`, and a move from there to `to`. It changes no shape, though a `turn` that's
-// longer than 1 enlarges it.
-data Swing { from: Point, to: Point, turn: Point = point(1, 0) }
-
-fn Swing.carry(self, spot: Point) -> Point { @to + (spot - @from).rotate(@turn) }
-
-// What's tied up: the joints from `first` to `last`, and the puffs in them. `cloud` is the middle
-// of their water, and `fullness` is that of the fullest loop.
-pub data Load { first: Int, last: Int, caught: List<Int>, cloud: Point, fullness: F64 }
-
-pub fn Load.of(nooses: [Loop], held: [Grip], water: Water) -> Load {
-  var load = Load { first: joint_count, last: 0, caught: [], cloud: origin, fullness: 0 }
-  var weight = 0.0
-  for grip in held {
-    spots = grip.caught.map(index => water.puffs[index].form.position)
-    all_coils = nooses.first_where(
-      noose => spots.any(spot => noose.turns_around(spot) == grip.coils)
-    ) else panic("a grip has the coils of some loop")
-    load.first = min(load.first, min(grip.noose.first, all_coils.first) - 1)
-    load.last = max(load.last, max(grip.noose.last, all_coils.last) + 1)
-    load.caught.extend(grip.caught)
-    load.fullness = max(load.fullness, water.fullness(grip.noose))
-  }
-
-  for index in load.caught {
-    share = F64(water.puffs[index].drops + 1)
-    weight += share
-    load.cloud = load.cloud.mix(water.puffs[index].form.position, share / weight)
-  }
-
-  load
-}
-
-// A load swings every way, so its puffs have to fit the shorter side of the air, with this to
-// spare.
-const clearance = 20.0
-
-pub fn is_too_wide(caught: [Int], water: Water, air: Point) -> Bool {
-  spots = caught.map(index => water.puffs[index].form.position)
-  spots.any(one => spots.any(other => distance(one, other) > min(air.x, air.y) - clearance))
-}
-
 // Moves the dragon and the cloud that it holds.
 pub fn Knot.tow(
   edit self,
@@ -126,10 +81,9 @@ pub fn Knot.tow(
   before = dragon.body()
   snout = dragon.haul(seconds, pearl)
 
-  // A head that's far behind is in a hurry, even if the pearl has stopped.
-  haste = max(@haste(pearl), dragon.speed / 9.0)
-  swing = @swing(before, snout, load, water, air, haste, seconds)
-  carry(edit dragon, edit water, load, swing)
+  haste = max(@haste(pearl), dragon.speed / strain_per_haste)
+  shift = @pendulum.swing(before, snout, load, water, air, haste, seconds)
+  load.move(edit dragon, edit water, shift)
   @loosen(edit dragon, water, before, pearl, air.y, seconds)
 }
 
@@ -203,8 +157,8 @@ pub fn Knot.give(
 ) {
   can_give = held.all(grip => @rooms.any(tied => 15 * (grip.noose.room - tied).abs() <= tied))
   if not (@is_gentle(pearl) and load.fullness > quite_full and can_give) { return }
-  swelling = Swing { from: load.cloud, to: load.cloud, turn: point(1.0 + 0.15 * seconds, 0) }
-  carry(edit dragon, edit water, load, swelling)
+  swelling = Shift { from: load.cloud, to: load.cloud, turn: point(1.0 + 0.15 * seconds, 0) }
+  load.move(edit dragon, edit water, swelling)
 }
 
 // Has the load nudge the free puffs aside, though never out of the air.
@@ -237,92 +191,9 @@ pub fn Knot.rescale(
   air: Point,
 ) {
   @trail *= stretch
-  var swing = Swing { from: load.cloud, to: load.cloud * stretch }
-  swing.to += way_back(load, water, swing, air)
-  carry(edit dragon, edit water, load, swing)
-}
-
-fn carry(edit dragon: Dragon, edit water: Water, load: Load, swing: Swing) {
-  dragon.lay(dragon.body().map(spot => swing.carry(spot)))
-  for index in load.caught {
-    form = water.puffs[index].form
-    water.reshape_puff(index, Form { ..form, position: swing.carry(form.position) })
-  }
-}
-
-// `air` is the far corner of the part of the sky that's above the river.
-fn Knot.swing(
-  edit self,
-  body: [Point],
-  snout: Point,
-  load: Load,
-  water: Water,
-  air: Point,
-  haste: F64,
-  seconds: F64,
-) -> Swing {
-  lowest = body[load.first..=load.last].map(joint => joint.y).max() else panic("there's no load")
-  weight = gravity - max(0.0, lowest - air.y + 40.0) * buoyancy
-  drag = air_drag + water_drag * ramp(lowest, air.y, air.y + 60.0)
-  @sway += (point(0, weight) - @sway * drag) * seconds
-
-  // A load that's tied at the edge of the air is moved in, but that mustn't set it swinging.
-  inward = way_back(load, water, Swing { from: origin, to: origin }, air)
-  start = load.cloud + inward
-  var swing = Swing { from: body[0], to: snout + inward }, goal = start + @sway * seconds
-
-  // The head gives way under a load that's high above it, or that could be wedged in a corner.
-  shortfall = distance(load.cloud, body[0]) - distance(goal, swing.to)
-  if goal.y < snout.y and shortfall > 0.0 {
-    swing.to += (snout - goal).normalize_or_zero() * (shortfall * ramp(air.y - goal.y, 150, 300))
-  }
-
-  // A load that meets the river or a side of the window slides along it, and then stops the head.
-  arm = load.cloud - body[0]
-  var back = origin, spin = fastest_spin
-  for _ in 0..4 {
-    // From under the head, it would have to shoot aside to keep up with even the slowest descent.
-    // So the head waits for it.
-    if back.y < 0.0 {
-      spin = min(fastest_spin, (haste + easing_speed) / arm.length())
-      goal.x -= back.y * way_aside(arm, snout, air)
-    }
-
-    turn = turn_between(arm, goal - swing.to)
-    swing.turn = direction(turn.clamp(-spin * seconds, spin * seconds))
-    back = way_back(load, water, swing, air)
-    goal = swing.carry(load.cloud) + back
-  }
-
-  swing.to += back
-  @sway = (goal - start) / seconds
-  swing
-}
-
-// Which way to edge a load that's on the river, right under the head: the way that it leans, unless
-// it would be cornered there. This is 1 for the right, and fades to 0 once it's well to one side.
-fn way_aside(arm: Point, snout: Point, air: Point) -> F64 {
-  room = if arm.x < 0.0 { snout.x } else { air.x - snout.x }
-  is_cornered = room < min(1.5 * arm.length(), 0.45 * air.x)
-  side = if is_cornered { -arm.x } else { arm.x }
-  ramp(arm.x.abs(), 0.4 * arm.length(), 0.2 * arm.length()).copysign(side)
-}
-
-// How far to move the cloud after a swing, for all of it to be in the air. If there's no room for
-// all of it, that's as much as will fit around the middle of each puff.
-fn way_back(load: Load, water: Water, swing: Swing, air: Point) -> Point {
-  spots = load.caught.map(index => swing.carry(water.puffs[index].form.position))
-  var low = spots[0], high = spots[0]
-  for spot in spots { (low, high) = (low.min(spot), high.max(spot)) }
-
-  var forward = origin, backward = origin
-  for at, index in load.caught {
-    margin = ((air - (high - low)) / 2.0).min(origin + water.puffs[index].form.radius)
-    forward = forward.max(margin - spots[at])
-    backward = backward.min(air - margin - spots[at])
-  }
-
-  forward + backward
+  var shift = Shift { from: load.cloud, to: load.cloud * stretch }
+  shift.to += load.way_back(water, shift, air)
+  load.move(edit dragon, edit water, shift)
 }
 
 // The neck bends, the tail trails and the body slips, but none of them if that would change a

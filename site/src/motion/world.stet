@@ -10,7 +10,8 @@ import ../rules/water { Form, Raindrop, Water }
 import ./cinches
 import ./dragon { Dragon }
 import ./easing
-import ./knot { Knot, Load }
+import ./knot { Knot }
+import ./load { Load, is_too_wide }
 import ./puffs
 import ./sky { Sky, cloud_count }
 import ./weather
@@ -145,7 +146,7 @@ pub fn World.marks(self) -> List<F64> {
 
 // Whether the cloud that the body holds couldn't be carried in that sky.
 pub fn World.is_too_wide_for(self, sky: Sky) -> Bool {
-  knot.is_too_wide(@grips.flat_map(grip => grip.caught), @water, sky.air(@level))
+  is_too_wide(@grips.flat_map(grip => grip.caught), @water, sky.air(@level))
 }
 
 // Undoes the knot if its load is too wide for that sky.
