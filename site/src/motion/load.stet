@@ -10,12 +10,23 @@ import ./dragon { Dragon, joint_count }
 // spare.
 const clearance = 20.0
 
-// What's tied up: the joints from `first` to `last`, and the puffs in them. `cloud` is the middle
-// of their water, and `fullness` is that of the fullest loop.
-pub data Load { first: Int, last: Int, caught: List<Int>, cloud: Point, fullness: F64 }
+// What's tied up, as it was when it was found.
+pub data Load {
+  // Its joints run from `first` to `last`.
+  first: Int,
+  last: Int,
+  // The number of each puff, and its place.
+  caught: List<Int> = [],
+  spots: List<Point> = [],
+  // The middle of their water.
+  cloud: Point = origin,
+  // The room of each grip, and the fullness of the fullest.
+  rooms: List<Int> = [],
+  fullness: F64 = 0.0,
+}
 
 pub fn Load.of(nooses: [Loop], held: [Grip], water: Water) -> Load {
-  var load = Load { first: joint_count, last: 0, caught: [], cloud: origin, fullness: 0 }
+  var load = Load { first: joint_count, last: 0 }
   var weight = 0.0
   for grip in held {
     spots = grip.caught.map(index => water.puffs[index].form.position)
@@ -25,6 +36,8 @@ pub fn Load.of(nooses: [Loop], held: [Grip], water: Water) -> Load {
     load.first = min(load.first, min(grip.noose.first, all_coils.first) - 1)
     load.last = max(load.last, max(grip.noose.last, all_coils.last) + 1)
     load.caught.extend(grip.caught)
+    load.spots.extend(spots)
+    load.rooms.push(grip.noose.room)
     load.fullness = max(load.fullness, water.fullness(grip.noose))
   }
 

@@ -9,9 +9,6 @@ import ./easing { approach, ramp }
 import ./sky { Sky }
 import ./spine
 
-pub const nearly_full = 0.95
-pub const quite_full = 0.98
-
 pub fn radius_for(drops: Int) -> F64 { F64(drops).sqrt() * 8.0 }
 
 // A free puff drifts home, and is stirred by the dragon as that goes by.
@@ -61,16 +58,6 @@ pub fn gather(puff: Puff, others: [Puff], grip: Grip, fullness: F64, seconds: F6
   form.bulge = form.bulge.mix(at_most(outward * 1.5, 46) * squeezed, easing.share(seconds, 0.15))
   form.haze = max(0.0, form.haze - seconds * squeezed * 4.0)
   form
-}
-
-// A towed loop that's nearly full nudges free puffs aside, or it couldn't pass a cloud without
-// spilling. They're too slow for one that's swung hard, and one that's quite full has no push left.
-// This returns how fast the puff is moved.
-pub fn nudge(form: Form, coils: [Point], fullness: F64) -> Point {
-  firmness = ramp(fullness, 0.55, 0.75) * ramp(fullness, quite_full, nearly_full)
-  nearest = coils.min_by(joint => distance(joint, form.position)) else panic("there are no coils")
-  away = form.position - nearest
-  away.normalize_or_zero() * (800.0 * firmness * ramp(away.length(), 60, 12))
 }
 
 // Each cloud moves as a whole to the middle of its loop, so that two have met by the time that it's

@@ -102,7 +102,7 @@ pub fn World.resize(edit self, sky: Sky) {
 
   if sky == @sky { return }
   stretch = point(sky.width / @sky.width, sky.height / @sky.height)
-  @check_knot(sky)
+  @untie_if_too_wide_for(sky)
   load = @load()
   for index, puff in copy @water.puffs {
     if load is some(tied) and tied.caught.has(index) { continue }
@@ -115,8 +115,7 @@ pub fn World.resize(edit self, sky: Sky) {
 
   @pearl *= stretch
   if edit @knot is some(tied) and load is some(held) {
-    tied.rescale(edit @dragon, edit @water, held, stretch, sky.air(@level))
-    tied.fence_out(edit @water, held, loops.find(@dragon.body()), @pearl, sky.air(@level))
+    tied.rescale(edit @dragon, edit @water, held, stretch, @pearl, sky.air(@level))
   } else {
     @dragon.rescale(stretch)
   }
@@ -149,8 +148,7 @@ pub fn World.is_too_wide_for(self, sky: Sky) -> Bool {
   is_too_wide(@grips.flat_map(grip => grip.caught), @water, sky.air(@level))
 }
 
-// Undoes the knot if its load is too wide for that sky.
-fn World.check_knot(edit self, sky: Sky) {
+fn World.untie_if_too_wide_for(edit self, sky: Sky) {
   if @is_tied() and @is_too_wide_for(sky) { (@knot, @knot_failed) = (none, @time) }
 }
 
@@ -160,14 +158,14 @@ pub fn World.toggle_knot(edit self) {
   claim identical(@dragon, old @dragon) and identical(@water, old @water)
   claim identical(@bank, old @bank)
 
-  @knot = if @is_tied() or @grips.is_empty() {
-    none
-  } else {
-    Knot(@grips, @water, @dragon.snout(), @pearl)
-  }
-
   @knot_failed = none
-  @check_knot(@sky)
+  if @is_tied() or @grips.is_empty() {
+    @knot = none
+  } else if @is_too_wide_for(@sky) {
+    @knot_failed = @time
+  } else {
+    @knot = Knot(@grips, @water, @dragon.snout(), @pearl)
+  }
 }
 
 pub fn World.surface(self) -> F64 { @sky.surface(@level) }
@@ -274,12 +272,8 @@ fn World.stir(edit self, seconds: F64, is_beat: Bool) {
   @time += seconds
   if edit @knot is some(tied) and carried is some(load) {
     // The puffs find their places in the loops before all of that is carried off.
-    (spots, air) = (@water.spots(), @sky.air(@level))
     move_puffs(edit @water, @grips, @dragon, @sky, @time, seconds)
-    knot.fence_in(edit @water, load, @loops, spots)
-    tied.give(edit @dragon, edit @water, load, @grips, @pearl, seconds)
-    tied.make_way(edit @water, load, @dragon.body(), @pearl, air, seconds)
-    tied.tow(edit @dragon, edit @water, load, @pearl, air, seconds)
+    tied.tow(edit @dragon, edit @water, load, @loops, @pearl, @sky.air(@level), seconds)
   } else {
     @dragon.advance(seconds, @pearl, cinches.find(@loops, @grips, @water), surface)
     move_puffs(edit @water, @grips, @dragon, @sky, @time, seconds)
@@ -299,13 +293,13 @@ fn World.stir(edit self, seconds: F64, is_beat: Bool) {
 
   @loops = loops.find(@dragon.body())
   if @knot is some(tied) and carried is some(load) {
-    tied.fence_out(edit @water, load, @loops, @pearl, @sky.air(@level))
+    tied.shed_strays(edit @water, load, @loops, @pearl, @sky.air(@level))
   }
 
   if is_beat { weather.merge_wisps(edit @water, free_puffs(@water, @grips)) }
   @grips = grips.find(@loops, @water.spots())
   if @grips.is_empty() { @knot = none }
-  @check_knot(@sky)
+  @untie_if_too_wide_for(@sky)
 }
 
 fn World.wring(edit self) {
