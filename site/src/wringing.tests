@@ -1,6 +1,6 @@
 // These wring clouds on the page, and read back its picture and its counts.
-import test_tabs { BrowserTab, TestColor, css, wait }
-import ./page { Pointer, hint, ledger, open_calm_sky }
+import test_tabs { BrowserTab, TestColor, css, open_tab, wait }
+import ./page { Pointer, hint, ledger, open_calm_sky, tallies }
 import ./paint/pixels {
   is_bolt, is_carp, is_dark_cloud, is_dry_flank, is_hide, is_ink, is_petal, is_rain, is_ripple,
   is_storm, is_white_cloud, pixel, row_of, surface_in,
@@ -8,6 +8,18 @@ import ./paint/pixels {
 import ./rules/plane { point }
 
 with test_tabs
+
+test "the first cloud that README.md describes gives the middle terrace about 200 drops" {
+  set_time_limit(3m)
+  tab = open_tab("/")
+  tab.set_frame_rate(15)
+  wait(1s)
+  var mouse = Pointer.mouse(tab)
+  mouse.circle_top_cloud(2.2)
+  mouse.move_to(1, 120, 120)
+  wait(5s)
+  expect tallies(tab) is [0, 170..=230, 0]
+}
 
 // Takes the pearl, and starts toward the top cloud by way of the one at (860, 410). That draws the
 // tail clear of the window's left edge.
